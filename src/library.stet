@@ -1,0 +1,157 @@
+// The teacher's drawings. A drawing refers to its components and holds no copy of their strokes,
+// which is why correcting a component corrects every character that uses it.
+import ./geometry { Area, Stroke, squeeze }
+
+pub type Id = Int
+
+pub data Placement { component: Id, area: Area }
+pub type Part = stroke(Stroke) | component(Placement)
+
+// A character or a component. Its parts are in the order that they're written.
+pub data Drawing {
+  name: Text,
+  meaning: Text = "",
+  is_in_lesson: Bool = false,
+  parts: List<Part> = [],
+}
+
+pub table Refusal   | message: Str {
+  unknown_component | "it would use a component that doesn't exist"
+  contains_itself   | "a drawing can't contain itself"
+  still_used        | "other drawings use it"
+}
+
+// `levels` is the evidence that no drawing contains itself.
+pub type Library { pub readonly drawings: Map<Id, Drawing>, levels: Map<Id, Size> }
+  // Every component that a drawing uses exists, and is on a lower level than that drawing.
+  claim is_complete(@drawings)
+  claim is_layered(@drawings, @levels)
+
+spec fn is_complete(drawings: Map<Id, Drawing>) -> Bool {
+  every _, drawing in drawings {
+    every part in drawing.parts {
+      if part is :component(placed) { drawings.has(placed.component) }
+    }
+  }
+}
+
+spec fn is_layered(drawings: Map<Id, Drawing>, levels: Map<Id, Size>) -> Bool {
+  every id, drawing in drawings {
+    every part in drawing.parts {
+      if part is :component(placed) { level(levels, placed.component) < level(levels, id) }
+    }
+  }
+}
+
+fn level(levels: Map<Id, Size>, id: Id) -> Size { levels.get(id) else 0 }
+
+fn Drawing.any_component(self, test: fn(Id) -> Bool) -> Bool {
+  @parts.any(part => part is :component(placed) and test(placed.component))
+}
+
+// Raises each drawing until it's above its components. Fewer are left to raise in each round,
+// unless some drawing contains itself.
+fn find_levels(drawings: Map<Id, Drawing>) -> Map<Id, Size> {
+  claim if succeeds { is_layered(drawings, result) }
+
+  var levels = Map<Id, Size>(), last_raised = drawings.size
+  loop {
+    too_low = drawings.keys().filter(id => is_too_low(drawings, levels, id))
+    if too_low.is_empty() { return levels }
+    if too_low.size >= last_raised { fail Refusal.contains_itself }
+    for id in too_low { levels[id] = level(levels, id) + 1 }
+    last_raised = too_low.size
+  }
+}
+
+fn is_too_low(drawings: Map<Id, Drawing>, levels: Map<Id, Size>, id: Id) -> Bool {
+  drawings[id].any_component(component => level(levels, component) >= level(levels, id))
+}
+
+pub fn Library.empty() -> Library { Library { drawings: Map(), levels: Map() } }
+
+pub fn Library.of(take drawings: Map<Id, Drawing>) -> Library {
+  claim if succeeds { identical(result.drawings, old drawings) }
+
+  if drawings.any((_, drawing) => drawing.any_component(id => not drawings.has(id))) {
+    fail Refusal.unknown_component
+  }
+
+  levels = find_levels(drawings)
+  Library { drawings, levels }
+}
+
+// Adds a drawing or replaces one.
+pub fn Library.put(edit self, id: Id, drawing: Drawing) {
+  claim if fails { identical(self, old self) } else { @drawings.get(id) == drawing }
+  claim every other: Id {
+    other == id or @drawings.get(other) == (old @drawings).get(other)
+  }
+
+  var drawings = copy @drawings
+  drawings[id] = drawing
+  self = Library.of(drawings)
+}
+
+pub fn Library.add(edit self, drawing: Drawing) -> Id {
+  claim if succeeds {
+    not (old @drawings).has(result) and @drawings.get(result) == drawing
+  }
+
+  id = (@drawings.keys().max() else 0) + 1
+  @put(id, drawing)
+  id
+}
+
+// Returns the drawings that have this one as a part.
+pub fn Library.users(self, id: Id) -> List<Id> {
+  @drawings.keys().filter(user => @drawings[user].any_component(component => component == id))
+}
+
+pub fn Library.remove(edit self, id: Id) {
+  claim if fails { identical(self, old self) } else { not @drawings.has(id) }
+  claim every other: Id {
+    other == id or @drawings.get(other) == (old @drawings).get(other)
+  }
+
+  if not @users(id).is_empty() { fail Refusal.still_used }
+  @drawings.retain((other, _) => other != id)
+}
+
+// Returns a drawing's strokes in the teacher's order.
+pub fn Library.strokes(self, id: Id) -> List<Stroke> {
+  require @drawings.has(id)
+
+  claim result == written(self, id, @drawings[id].parts.size)
+  claim terminates
+  decreases level(@levels, id)
+
+  var strokes = List<Stroke>()
+  for at, part in @drawings[id].parts {
+    invariant strokes == written(self, id, at)
+
+    match part {
+      :stroke(stroke) => strokes.push(stroke)
+      :component(placed) => strokes.append(squeeze(@strokes(placed.component), placed.area))
+    }
+  }
+
+  strokes
+}
+
+// The strokes of a drawing's first parts. A component gives those that it has in this library.
+spec fn written(library: Library, id: Id, part_count: Int) -> [Stroke] {
+  decreases (level(library.levels, id), max(part_count, 0))
+
+  drawing = library.drawings.get(id) else return []
+  last = drawing.parts.get(part_count - 1) else return []
+  earlier = written(library, id, part_count - 1)
+  match last {
+    :stroke(stroke) => earlier + [stroke]
+    :component(placed) => {
+      inner = written(library, placed.component, library.drawings[placed.component].parts.size)
+      if inner.size > Size.max_items() { return [] }  // No real list is this long.
+      earlier + squeeze(inner, placed.area)
+    }
+  }
+}
