@@ -15,6 +15,10 @@ pub data Drawing {
   parts: List<Part> = [],
 }
 
+pub fn Drawing.title(self) -> Text {
+  if @meaning.is_empty() { @name } else { "{@name}  {@meaning}" }
+}
+
 pub table Refusal   | message: Str {
   unknown_component | "it would use a component that doesn't exist"
   contains_itself   | "a drawing can't contain itself"
@@ -101,6 +105,10 @@ pub fn Library.add(edit self, drawing: Drawing) -> Id {
   id = (@drawings.keys().max() else 0) + 1
   @put(id, drawing)
   id
+}
+
+pub fn Library.lesson(self) -> List<Id> {
+  @drawings.keys().filter(id => @drawings[id].is_in_lesson)
 }
 
 // Returns the drawings that have this one as a part.
