@@ -1,0 +1,43 @@
+import ./sketches { bar, post, through }
+import ./starter
+
+fn shape_of(taught: Stroke, drawn: [(Int, Int)]) -> Shape { compare(taught, through(drawn)).shape }
+
+expect compare(bar(), bar()) == Likeness { shape: :forward, distance: 0 }
+expect compare(bar(), through([(21, 15), (3, 15)])) == Likeness { shape: :backward, distance: 300 }
+expect compare(bar(), post()).shape is :different
+
+test "a shape may be smaller, elsewhere or a little tilted" {
+  expect shape_of(bar(), [(0, 0), (4, 0)]) is :forward
+  expect shape_of(bar(), [(3, 16), (21, 8)]) is :forward
+  expect shape_of(bar(), [(3, 19), (21, 5)]) is :different
+}
+
+test "a dot may be tilted further" {
+  dot = through([(5, 5), (6, 7)])
+  expect shape_of(dot, [(5, 5), (7, 6)]) is :forward
+  expect shape_of(dot, [(5, 5), (3, 6)]) is :different
+}
+
+test "a corner isn't its diagonal, or the other way round it" {
+  corner = through([(5, 5), (19, 5), (19, 19)])
+  expect shape_of(corner, [(5, 5), (19, 5), (19, 13)]) is :forward
+  expect shape_of(corner, [(5, 5), (19, 19)]) is :different
+  expect shape_of(corner, [(5, 5), (5, 19), (19, 19)]) is :different
+}
+
+test "every stroke of the starter's is backward when it's turned round" {
+  library = starter.library()
+  for stroke in library.drawings.keys().flat_map(id => library.strokes(id)) {
+    expect compare(stroke, stroke.reversed()) == Likeness { shape: :backward, distance: 0 }
+  }
+}
+
+test "any straight stroke is backward when it's turned round" (from: Point, to: Point) {
+  stroke = Stroke { points: [from, to] }
+  expect compare(stroke, stroke.reversed()).shape == if from == to { :forward } else { :backward }
+}
+
+test "any two strokes can be compared" (taught: Stroke, drawn: Stroke) {
+  expect compare(taught, drawn).distance == compare(taught, drawn.reversed()).distance
+}
