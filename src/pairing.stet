@@ -84,14 +84,14 @@ fn closest_free(partners: [Size?], distances: [Size?]) -> Size? {
 // Pairs the free strokes so that the sum of the squared distances is least. Taking the closest pair
 // first would match a 三 that's drawn too low with the wrong lines, and call it out of turn.
 fn closest_overall(partners: [Size?], distances: [List<Size?>], drawn_count: Size) -> List<Size?> {
-  unpaired = u32(farthest_rearranged.pow(2))
+  unpaired = cost(farthest_rearranged, 0)
   is_taken = List.filled_by(drawn_count, drawn => partners.has(drawn))
   var costs = List.filled(partners.size * drawn_count, unpaired)
   for taught, row in distances {
     if partners[taught] is not none { continue }
     for drawn, allowed in row {
       if allowed is some(distance) and distance < farthest_rearranged and not is_taken[drawn] {
-        costs[taught * drawn_count + drawn] = u32(distance * distance)
+        costs[taught * drawn_count + drawn] = cost(distance, drawn - taught)
       }
     }
   }
@@ -101,4 +101,9 @@ fn closest_overall(partners: [Size?], distances: [List<Size?>], drawn_count: Siz
     drawn: Size = try assigned[taught]
     if costs[taught * drawn_count + drawn] < unpaired { some(drawn) } else { none }
   })
+}
+
+// The turns only break ties, so that strokes which can't be told apart are taken to be in order.
+fn cost(distance: Size, turns_apart: Int) -> u32 {
+  u32(distance * distance * 1000 + min(turns_apart * turns_apart, 999))
 }

@@ -1,0 +1,133 @@
+// Marks a pupil's attempt at a character against the teacher's model of it.
+import ./geometry { Stroke, step }
+import ./likeness { Likeness, Shape, compare }
+import ./pairing
+
+// A stroke of the wrong shape counts as a try at one of the teacher's only if it's this close.
+const farthest_misshapen = 7 * step
+
+// How one of the teacher's strokes was drawn.
+pub data Found {
+  // Its position in the attempt.
+  drawn: Size,
+  shape: Shape,
+  // If it's out of turn, a stroke of the model's that it was drawn on the wrong side of.
+  out_of_turn_with: Size?,
+}
+
+// Returns an item for each stroke of the model, which is none if that stroke is missing.
+pub fn mark(model: [Stroke], attempt: [Stroke]) -> List<Found?> {
+  claim result.size == model.size
+
+  // A stroke is never called missing or misshapen while the pupil drew one of its shape, in either
+  // direction and at any turn, that isn't counted as the right shape for another.
+  claim every taught in 0..model.size {
+    has_right_shape(result[taught]) or every drawn in 0..attempt.size {
+      compare(model[taught], attempt[drawn]).shape is :different or any other in 0..model.size {
+        has_right_shape(result[other]) and result[other]?.drawn == drawn
+      }
+    }
+  }
+
+  // A stroke is reported as backward exactly when it is.
+  claim every taught in 0..model.size {
+    if result[taught] is some(found) {
+      found.drawn < attempt.size
+        and found.shape == compare(model[taught], attempt[found.drawn]).shape
+    }
+  }
+
+  // No stroke is counted twice, and of two that are in the wrong order, at least one is reported.
+  claim every later in 0..model.size {
+    every earlier in 0..later {
+      if result[earlier] is some(first) and result[later] is some(second) {
+        first.drawn < second.drawn
+          or (first.drawn > second.drawn
+            and (first.out_of_turn_with is not none or second.out_of_turn_with is not none))
+      }
+    }
+  }
+
+  // A stroke that's reported as out of turn really is on the wrong side of the one that's named.
+  claim every taught in 0..model.size {
+    if result[taught] is some(found) and found.out_of_turn_with is some(other) {
+      other < model.size
+        and result[other] is some(named)
+        and if taught < other { found.drawn > named.drawn } else { found.drawn < named.drawn }
+    }
+  }
+
+  likenesses = model.map(taught => attempt.map(drawn => compare(taught, drawn)))
+  partners = find_partners(likenesses, attempt.size)
+  shifts = List.filled_by(model.size, taught => shift(partners, taught))
+  List.filled_by(model.size, taught => {
+    drawn = try partners[taught]
+    some(Found {
+      drawn,
+      shape: likenesses[taught][drawn].shape,
+      out_of_turn_with: out_of_turn_with(partners, shifts, taught),
+    })
+  })
+}
+
+spec fn has_right_shape(mark: Found?) -> Bool {
+  mark is some(found) and found.shape is not :different
+}
+
+// Returns the positions of the attempt's strokes that stand for nothing in the model.
+pub fn extras(marks: [Found?], drawn_count: Size) -> List<Size> {
+  List
+    .filled_by(drawn_count, drawn => Size(drawn))
+    .filter(drawn => not marks.any(found => found?.drawn == drawn))
+}
+
+// Strokes of the right shape are paired first, with no regard to their direction or their order.
+fn find_partners(likenesses: [List<Likeness>], drawn_count: Size) -> List<Size?> {
+  proved require every row in likenesses { row.size == drawn_count }
+
+  claim result.size == likenesses.size and pairing.is_one_to_one(result, drawn_count)
+  claim every taught in 0..result.size {
+    (result[taught] is some(own) and likenesses[taught][own].shape is not :different)
+      or every drawn in 0..drawn_count {
+        likenesses[taught][drawn].shape is :different or any other in 0..result.size {
+          result[other] == drawn and likenesses[other][drawn].shape is not :different
+        }
+      }
+  }
+
+  var partners = List<Size?>.filled(likenesses.size, none)
+  pairing.pair_up(edit partners, likenesses.map(row => row.map(distance_if_alike)), drawn_count)
+  pairing.pair_up(edit partners, likenesses.map(row => row.map(distance_if_close)), drawn_count)
+  partners
+}
+
+fn distance_if_alike(likeness: Likeness) -> Size? {
+  if likeness.shape is :different { none } else { likeness.distance }
+}
+
+fn distance_if_close(likeness: Likeness) -> Size? {
+  if likeness.distance > farthest_misshapen { none } else { likeness.distance }
+}
+
+// Whether both strokes were drawn, and in the opposite order to the teacher's.
+fn are_swapped(partners: [Size?], one: Size, other: Size) -> Bool {
+  (some(drawn), some(other_drawn)) = (partners[one], partners[other]) else return false
+  if one < other { drawn > other_drawn } else { drawn < other_drawn }
+}
+
+// How many turns early or late a stroke is, leaving aside strokes that are missing or extra.
+fn shift(partners: [Size?], taught: Size) -> Int {
+  drawn = partners[taught] else return 0
+  due = partners[..taught].count(partner => partner is not none)
+  (partners.count(partner => partner is some(other) and other < drawn) - due).abs()
+}
+
+// Of two swapped strokes, the one that's shifted further is blamed, or both if it's a tie. So a
+// first stroke that's left until last is one mistake, and doesn't put all the others out of turn.
+fn out_of_turn_with(partners: [Size?], shifts: [Int], taught: Size) -> Size? {
+  for other in 0..partners.size {
+    if are_swapped(partners, taught, other) and shifts[taught] >= shifts[other] { return other }
+  }
+
+  none
+}

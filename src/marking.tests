@@ -1,0 +1,83 @@
+import random
+import ./sketches { bar, post, through }
+import ./starter
+
+fn found(drawn: Size, shape: Shape = :forward, out_of_turn_with: Size? = none) -> Found? {
+  Found { drawn, shape, out_of_turn_with }
+}
+
+// Lines that differ only in their height.
+fn lines(heights: [Int]) -> List<Stroke> { heights.map(y => through([(4, y), (20, y)])) }
+
+expect mark([bar(), post()], [bar(), post()]) == [found(0), found(1)]
+expect mark([bar(), bar()], [bar(), bar()]) == [found(0), found(1)]
+expect mark([bar(), post()], []) == [none, none]
+expect mark([], [bar()]).is_empty()
+
+test "a stroke can be both backward and out of turn" {
+  expect mark([bar(), post()], [post().reversed(), bar()])
+    == [found(1, :forward, 1), found(0, :backward, 0)]
+}
+
+test "a stroke of the right shape isn't missing, even in the far corner" {
+  expect mark([through([(0, 0), (4, 0)])], [through([(24, 24), (20, 24)])]) == [found(0, :backward)]
+}
+
+test "the right shape is preferred to a wrong one that's closer" {
+  marks = mark([bar()], [through([(10, 10), (14, 14)]), through([(21, 1), (3, 1)])])
+  expect marks == [found(1, :backward)] and extras(marks, 2) == [0]
+}
+
+test "a wrong shape is a try at the stroke only if it's close" {
+  dot = through([(3, 3), (5, 5)])
+  expect mark([dot], [through([(5, 3), (3, 5)])]) == [found(0, :different)]
+  expect mark([dot], [through([(20, 18), (18, 20)])]) == [none]
+}
+
+test "a missing or an extra stroke doesn't put the rest out of turn" {
+  expect mark(lines([4, 12, 20]), lines([4, 20])) == [found(0), none, found(1)]
+  expect mark(lines([4, 20]), lines([12, 4, 20])) == [found(1), found(2)]
+}
+
+test "lines that are all drawn a line too low are still in turn" {
+  expect mark(lines([4, 9, 14]), lines([9, 14, 19])) == [found(0), found(1), found(2)]
+}
+
+test "one stroke that's left until last is the only one blamed" {
+  expect mark(lines([4, 8, 12, 16]), lines([8, 12, 16, 4]))
+    == [found(3, :forward, 1), found(0), found(1), found(2)]
+}
+
+test "the stroke between two that are exchanged isn't blamed" {
+  expect mark(lines([4, 12, 20]), lines([20, 12, 4]))
+    == [found(2, :forward, 1), found(1), found(0, :forward, 0)]
+}
+
+test "strokes that are shuffled, reversed or left out are all told apart" (seed: u32) {
+  library = starter.library()
+  var rng = random.new(seed)
+  model = library.strokes(1 + rng.below(library.drawings.size))
+  var order = List.filled_by(model.size, taught => taught)
+  rng.shuffle(edit order)
+  order.truncate(model.size - rng.below(3))
+  is_reversed = List.filled_by(model.size, _ => rng.below(2) == 0)
+  attempt =
+    order.map(taught => if is_reversed[taught] { model[taught].reversed() } else { model[taught] })
+
+  for taught, marked in mark(model, attempt) {
+    expect marked?.drawn == order.find(taught)
+    if marked is some(stroke) {
+      expect stroke.shape == if is_reversed[taught] { :backward } else { :forward }
+    }
+  }
+}
+
+test "an exact copy has no mistakes" (model: List<Stroke>) {
+  expect mark(model, model) == List.filled_by(model.size, drawn => found(drawn))
+}
+
+test "an exact copy has no mistakes where strokes lie on top of each other" (picks: List<u8>) {
+  strokes = [bar(), bar().reversed(), post()]
+  model = picks.map(pick => strokes[pick % 3])
+  expect mark(model, model) == List.filled_by(model.size, drawn => found(drawn))
+}
