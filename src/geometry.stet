@@ -22,6 +22,8 @@ pub data Stroke { points: List<Point> } where points.size >= 2, "a stroke needs 
 
 pub fn Stroke.start(self) -> Point { @points[0] }
 
+pub fn Stroke.end(self) -> Point { @points[@points.size - 1] }
+
 pub fn Stroke.reversed(self) -> Stroke { Stroke { points: @points.reversed() } }
 
 pub fn Stroke.length(self) -> Int {
@@ -32,6 +34,8 @@ pub fn Stroke.length(self) -> Int {
 
 // A stretch of one axis.
 pub data Span { low: Coordinate, high: Coordinate } where low < high, "a span can't be empty"
+
+pub fn Span.middle(self) -> Coordinate { (@low + @high) / 2 }
 
 // Slides the span as far as it can go, up to `distance`.
 pub fn Span.moved(self, distance: Int) -> Span {

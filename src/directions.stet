@@ -1,0 +1,73 @@
+// Says in words where a stroke starts and which way it goes.
+import ./geometry { Point, Stroke, side, step }
+
+// A `sharp` turn is a right angle or more, a `blunt` one is 45 degrees or more, and anything less
+// is part of a curve.
+pub type Turn = slight | blunt | sharp
+
+// Returns the turn at each point between the stroke's ends.
+pub fn turns(stroke: Stroke) -> List<Turn> {
+  points = stroke.points
+  List.filled_by(points.size - 2, i => turn(points[i], points[i + 1], points[i + 2]))
+}
+
+fn turn(from: Point, at: Point, to: Point) -> Turn {
+  ahead = (at.x - from.x) * (to.x - at.x) + (at.y - from.y) * (to.y - at.y)
+  aside = ((at.x - from.x) * (to.y - at.y) - (at.y - from.y) * (to.x - at.x)).abs()
+  if from == at or at == to or aside < ahead {
+    :slight
+  } else if ahead > 0 {
+    :blunt
+  } else {
+    :sharp
+  }
+}
+
+// Cuts a stroke at its corners.
+pub fn legs(stroke: Stroke) -> List<Stroke> {
+  var legs = List<Stroke>(), start = 0
+  for i, bend in turns(stroke) {
+    if bend is :slight { continue }
+    legs.push(Stroke { points: stroke.points[start..i + 2] })
+    start = i + 1
+  }
+
+  legs + [Stroke { points: stroke.points[start..] }]
+}
+
+// Returns words such as "right, then down".
+pub fn route(stroke: Stroke) -> Text { legs(stroke).map(describe_leg).join(", then ") }
+
+fn describe_leg(leg: Stroke) -> Text {
+  (across, down) = (leg.end().x - leg.start().x, leg.end().y - leg.start().y)
+  way = compass(leaning(across, down), leaning(down, across))
+  is_curved = leg.length() * 100 > leg.start().distance_to(leg.end()) * 101
+  if is_curved { "{way} in a curve" } else { way }
+}
+
+type Leaning = back | level | on
+
+// A movement along one axis doesn't count if the line is within about 22 degrees of the other.
+fn leaning(along: Int, other: Int) -> Leaning {
+  if along.abs() * 5 <= other.abs() * 2 { :level } else if along < 0 { :back } else { :on }
+}
+
+table compass(across: Leaning, down: Leaning) -> Str {
+  :back  | :back  => "up-left"
+  :level | :back  => "up"
+  :on    | :back  => "up-right"
+  :back  | :level => "left"
+  :level | :level => "around"
+  :on    | :level => "right"
+  :back  | :on    => "down-left"
+  :level | :on    => "down"
+  :on    | :on    => "down-right"
+}
+
+const regions = [
+  ["top left", "top", "top right"],
+  ["left", "middle", "right"],
+  ["bottom left", "bottom", "bottom right"],
+]
+
+pub fn region(point: Point) -> Str { regions[point.y * 3 / (side + 1)][point.x * 3 / (side + 1)] }

@@ -1,0 +1,90 @@
+import ./geometry { Point }
+import ./sketches { bar, post, through }
+import ./starter
+
+fn said(model: [Stroke], attempt: [Stroke]) -> List<Text> {
+  remarks(model, attempt).map(remark => remark.text)
+}
+
+expect said([bar(), post()], [through([(4, 13), (19, 11)]), through([(11, 2), (12, 22)])])
+  .is_empty()
+
+test "a backward stroke is called backward, and nothing else" {
+  expect said([bar(), post()], [bar().reversed(), post()])
+    == ["Stroke 1 is backward. It starts at the left and goes right."]
+}
+
+test "strokes out of turn are called that, and nothing else" {
+  expect remarks([bar(), post()], [post(), bar()]) == [
+    Remark { drawn: 1, text: "Stroke 1 is out of turn. It comes before stroke 2." },
+    Remark { drawn: 0, text: "Stroke 2 is out of turn. It comes after stroke 1." },
+  ]
+}
+
+test "missing and extra strokes are named" {
+  expect said([bar(), post()], [bar(), through([(1, 1), (3, 3)])])
+    == ["Stroke 2 is missing. It starts at the top and goes down.", "Your stroke 2 is extra."]
+}
+
+test "a wrong shape is set beside the right one" {
+  expect said([through([(5, 5), (19, 5), (19, 19)])], [through([(5, 5), (10, 13), (19, 19)])])
+    == ["Stroke 1 has the wrong shape. It goes right, then down. Yours goes down-right in a curve."]
+}
+
+test "a hook matters" {
+  hooked = through([(12, 3), (12, 21), (10, 19)])
+  expect said([hooked], [post()])
+    == ["Stroke 1 needs a corner or a hook. It goes down, then up-left."]
+  expect said([post()], [hooked]) == ["Stroke 1 has a corner too many. It goes down."]
+}
+
+test "a hook that's too small for the pen doesn't" {
+  expect said([Stroke { points: post().points + [Point { x: 1160, y: 2060 }] }], [post()])
+    .is_empty()
+}
+
+test "士 isn't accepted for 土" {
+  earth = [through([(6, 10), (18, 10)]), post(), through([(3, 21), (21, 21)])]
+  scholar = [through([(3, 10), (21, 10)]), post(), through([(6, 21), (18, 21)])]
+  expect said(earth, scholar) == ["Stroke 1 is too long.", "Stroke 3 is too short."]
+}
+
+test "a misplaced stroke is told which way it's off" {
+  (high, low) = (through([(2, 2), (8, 2)]), through([(12, 9), (18, 9)]))
+  expect said([high], [low]) == ["Stroke 1 is too low and too far right."]
+  expect said([low], [high]) == ["Stroke 1 is too high and too far left."]
+}
+
+fn on_grid(point: Point) -> Point {
+  Point { x: (point.x + step / 2) / step * step, y: (point.y + step / 2) / step * step }
+}
+
+test "squeezed and curved characters can be got right with straight lines on the pen's grid" {
+  library = starter.library()
+  for id, _ in library.drawings {
+    model = library.strokes(id)
+    attempt = model.map(stroke => Stroke {
+      points: (legs(stroke).map(leg => leg.start()) + [stroke.end()]).map(on_grid),
+    })
+
+    expect said(model, attempt) == []
+  }
+}
+
+test "the model's strokes are never called missing or extra, however they're drawn" (
+  strokes: List<(Stroke, Bool, u8)>,
+) {
+  model = strokes.map(each => each.0)
+  attempt = strokes
+    .sorted_by(each => each.2)
+    .map(((stroke, is_reversed, _)) => if is_reversed { stroke.reversed() } else { stroke })
+  for text in said(model, attempt) {
+    expect text.contains("is backward") or text.contains("is out of turn")
+  }
+}
+
+test "any attempt can be explained" (model: List<Stroke>, attempt: List<Stroke>) {
+  texts = said(model, attempt)
+  expect model.size - texts.count(text => text.contains("missing"))
+    == attempt.size - texts.count(text => text.contains("extra"))
+}
