@@ -1,7 +1,7 @@
 // Draws a character's square on the terminal, in braille. A cell has 2 by 4 dots, which come out
 // about evenly spaced.
 import extra/tui { Frame, Style }
-import ./geometry { Point, Stroke, side }
+import /src/geometry { Point, Stroke, side }
 
 // A cell has only one style, so where inks meet, the last one drawn colors it. A guide is hidden
 // there, or its dots would look like part of the stroke.

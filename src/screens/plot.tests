@@ -1,4 +1,4 @@
-import ./sketches { bar, post }
+import /src/sketches { bar, post }
 
 fn picture(plot: Plot) -> Text {
   var frame = Frame.new(extent(plot.size))

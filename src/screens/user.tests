@@ -1,0 +1,33 @@
+// Someone at an 80 by 24 terminal, for the screens' tests.
+import extra/term_ui as ui
+import /src/app { App }
+import /src/library { Library }
+import /src/starter
+import ./view
+
+pub type User { pub app: App, pub screen: Text = "", session: ui.Session }
+
+pub fn User.new(take library: Library = starter.library(), size: (Int, Int) = (80, 24)) -> User {
+  var user = User { app: App { library }, session: ui.Session.new(size) }
+  user.press("")
+  user
+}
+
+const key_codes = [
+  ("↑", "\x1b[A"),
+  ("↓", "\x1b[B"),
+  ("→", "\x1b[C"),
+  ("←", "\x1b[D"),
+  ("⎋", "\x1b"),
+  ("⌫", "\x7f"),
+]
+
+pub fn User.press(edit self, keys: Str) {
+  var codes: Text = keys
+  for (symbol, code) in key_codes { codes = codes.replace(symbol, code) }
+  @session.send_keys(codes, uses_alt: false)
+  frame = @session.render((edit provider) => with ui.View = edit provider { view.show(edit @app) })
+  @screen = frame.text().replace("\u{a0}", " ")
+}
+
+pub fn User.sees(self, text: Str) -> Bool { @screen.contains(text) }
