@@ -1,26 +1,46 @@
-// Runs Stroke Order Sheets on the terminal.
+// Runs Stroke Order Sheets on the terminal, and saves the library as it changes.
 import cli
 import io
 import screen_io { ScreenIo }
+import system
 import terminal
 import extra/term_ui as ui
+import extra/tui { Style }
 import ./app { App }
 import ./screens/view
-import ./starter
+import ./storage { Storage }
 
 // Draws Chinese characters stroke by stroke, makes practice sheets and checks a pupil's attempt.
-data Options is cli.Cli {}
+// The drawings and the sheet are kept in FOLDER, which is ./characters unless you name another.
+data Options { folder: cli.File? }
+
+Options is cli.Cli { folder as "FOLDER" }
 
 // How long the program has to finish after a signal such as SIGTERM.
 const time_to_stop = 5s
-
+const save_interval = 250ms
 const screen_options = ui.Options { uses_mouse: false, uses_alt: false }
 
+type State { app: App, storage: Storage, save_problem: Text? = none }
+
+// After a failure, the teacher can go on drawing, under a warning that stays until a save works.
+fn autosave(edit state: State) {
+  if ui.every("save", save_interval) {
+    state.save_problem = none
+    state.storage.save(state.app.library) catch problem { state.save_problem = problem.message() }
+  }
+
+  if state.save_problem is some(message) {
+    ui.text("Not saved: {message}", style: Style { color: :red, bold: true })
+  }
+}
+
 // Takes over the terminal, runs the view until it ends, and then puts the terminal back.
-fn run_on_screen(edit app: App) -> ui.Ending {
+fn run_on_screen(edit state: State) -> ui.Ending {
   (ending, received) = terminal.full_screen(time_to_stop, screen => with ScreenIo = screen.io() {
-    ui.run(edit app, screen_options, (edit draft, edit provider) => with ui.View = edit provider {
-      view.show(edit draft)
+    ui.run(edit state, screen_options, (edit draft, edit provider) => with ui.View = edit provider {
+      view.show(edit draft.app)
+      autosave(edit draft)
     })
   })
 
@@ -29,14 +49,20 @@ fn run_on_screen(edit app: App) -> ui.Ending {
   ending
 }
 
+fn report(message: Str) -> u8 { io.report(1, "strokes: {system.unquoted_line(message)}") }
+
 fn main() -> u8 {
-  _ = cli.read<Options>("strokes") catch e { return cli.report(e) }
-  var app = App { library: starter.library() }
-  ending = run_on_screen(edit app) catch e {
-    return io.report(1, "strokes: can't use the terminal: {e}")
+  options = cli.read<Options>("strokes") catch e { return cli.report(e) }
+  folder: Path = options.folder?.path() else "characters"
+  (opened, library) = storage.open(folder) catch problem { return report(problem.message()) }
+  var state = State { app: App { library }, storage: opened }
+  ending = run_on_screen(edit state) catch e { return report("can't use the terminal: {e}") }
+
+  state.storage.save(state.app.library) catch problem {
+    place = state.storage.rescue(state.app.library)
+    return report("not saved: {problem.message()}. Your drawings are {place}")
   }
 
-  // Save the user's work however it ended, but act on what they chose only after a quit.
   match ending {
     :quit => 0
     :interrupted => 130  // as a shell reports Ctrl-C

@@ -1,37 +1,146 @@
-// These tests run the real main on a fake terminal. Time is simulated, so waiting takes no time.
-import sockets { FakeSignals }
-import system { FakeEnv, FakeLog, FakeStdin, FakeStdout }
-import unix { FakeTerminal }
-
-with Env = FakeEnv.new(),
-  Log = FakeLog.new(),
-  Signals = FakeSignals.new(),
-  Stdin = FakeStdin { input: [], stays_open: true },
-  Stdout, Console = FakeStdout.new(),
-  Terminal = FakeTerminal.new()
-
-test "q quits, and the terminal is put back" {
-  // If the q were lost, the program would rightly keep running.
-  run_as_written()
-  Stdin.after(2s, "q")
-  expect main() == 0 and Terminal.mode is :normal
-  expect Stdout.out.contains("Stroke Order Sheets")
+// These tests run the real main on a simulated machine, where waiting takes no time.
+import tasks
+import unix
+import extra/tui
+import server/scenarios {
+  HostProcess, becomes_true, main_host, read_file, run_command, start_command, write_file,
 }
 
-test "Ctrl-C isn't a success" {
-  run_as_written()
-  Stdin.after(1s, "\x03")
-  expect main() == 130
+const library_file = "characters/library.json"
+
+fn on_machine(scene: fn()) { scenarios.run(main, autostart: false, scene) }
+
+fn screen(program: HostProcess) -> Text {
+  var pane = tui.Pane.new(80, 24, 0)
+  _ = pane.push(program.terminal_output().bytes)
+  pane.frame(0).text()
 }
 
-test "the terminal is put back after SIGTERM" {
-  run_as_written()  // If the signal were lost, the program would rightly keep running.
-  Signals.after(1s, :term)
-  _ = main()
-  expect Terminal.mode is :normal and Signals.exit_signal == :term
+// Types the keys, and waits for the screen to show the text.
+fn press(program: HostProcess, keys: Str, expected: Str) {
+  program.type_text(keys)
+  expect becomes_true(2s, () => screen(program).contains(expected))
 }
 
-test "it says so if there's no terminal" {
-  Terminal.attached = false
-  expect main() == 1 and Log.lines.any(line => line.contains("can't use the terminal"))
+fn start(arguments: Str = "") -> HostProcess {
+  program = start_command(arguments, has_terminal: true)
+  press(program, "", "Stroke Order Sheets")
+  _ = tasks.sleep(1s)
+  program
+}
+
+// This also checks that the terminal is put back.
+fn exit_after(program: HostProcess, keys: Str) -> Int? {
+  program.type_text(keys)
+  code = program.wait_for_exit(10s)
+  expect not screen(program).contains("Stroke Order Sheets")
+  code
+}
+
+// The starter's lesson has five characters.
+fn lesson_size(file: Str = library_file) -> Int? { read_file(file)?.count(`"is_in_lesson":true`) }
+
+test "the last change is saved at q or Ctrl-C, and is there next time" with scenarios {
+  on_machine(() => {
+    expect exit_after(start("week"), " q") == 0 and lesson_size("week/library.json") == 6
+    expect exit_after(start("week"), " \x03") == 130 and lesson_size("week/library.json") == 5
+  })
+}
+
+test "after a signal, the last change is saved and the terminal is put back" with scenarios {
+  signal: unix.SignalKind = each(:hup, :term)
+  on_machine(() => {
+    program = start()
+    program.type_text(" ")
+    _ = tasks.sleep(10ms)
+    program.signal(signal)
+    expect exit_after(program, "") == (if signal is :hup { 129 } else { 143 })
+    expect lesson_size() == 6
+  })
+}
+
+test "a change is saved without waiting for the end" with scenarios {
+  on_machine(() => {
+    program = start()
+    program.type_text(" ")
+    _ = tasks.sleep(500ms)
+    program.signal(:kill)
+    expect lesson_size() == 6
+  })
+}
+
+test "two copies that are used at once don't overwrite each other's work" with scenarios {
+  on_machine(() => {
+    (first, second) = (start(), start())
+    write_file("characters/unsaved-1.json", "an earlier rescue")
+    first.type_text(" q")
+    second.type_text("\x1b[B q")
+    expect [first, second].filter_map(program => program.wait_for_exit(10s)).sorted() == [0, 1]
+    expect [library_file, "characters/unsaved-2.json"]
+        .filter_map(file => lesson_size(file))
+        .sorted()
+      == [4, 6]
+    expect read_file("characters/unsaved-1.json") == "an earlier rescue"
+  })
+}
+
+test "a full disk is shown, and the save is tried again" with scenarios {
+  on_machine(() => {
+    program = start()
+    main_host().edit_disk(disk => disk.free_bytes = 0)
+    press(program, " ", "Not saved")
+    main_host().edit_disk(disk => disk.free_bytes = 1 << 20)
+    expect becomes_true(1s, () => not screen(program).contains("Not saved"))
+    expect lesson_size() == 6 and exit_after(program, "q") == 0
+  })
+}
+
+test "drawings that can't be saved anywhere are printed" with scenarios {
+  on_machine(() => {
+    program = start()
+    main_host().edit_disk(disk => disk.free_bytes = 0)
+    expect exit_after(program, " q") == 1 and lesson_size() == 5
+    expect program.terminal_output().count(`"is_in_lesson":true`) == 6
+  })
+}
+
+test "a crash, a power cut or a bad disk leaves the old library or the new one" with scenarios {
+  on_machine(() => {
+    program = start()
+    var code: Int? = none
+    simulate(() => {
+      program.type_text(" q")
+      code = program.wait_for_exit(1m)
+    })
+
+    expect exit_after(start(), "q") == 0
+    expect lesson_size() == 6 or (lesson_size() == 5 and code != 0)
+  })
+}
+
+fn library_with(part: Str) -> Text { `{"drawings":[[1,{"name":"a","parts":[` + part + `]}]]}` }
+
+test "a damaged library is refused, and left as it is" with scenarios {
+  area = `"area":{"across":{"low":0,"high":9},"down":{"low":0,"high":9}}}}`
+  damaged: Text = each(
+    "",
+    library_with(`{"stroke":{"points":[]}}`),
+    library_with(`{"stroke":{"points":[{"x":0,"y":0},{"x":2401,"y":0}]}}`),
+    library_with(`{"component":{"component":1,` + area),
+    library_with(`{"component":{"component":2,` + area),
+    `{"drawings":[[1,{"name":"a"}],[1,{"name":"b"}]]}`,
+  )
+  on_machine(() => {
+    write_file(library_file, damaged)
+    outcome = run_command("")
+    expect outcome.exit_code == 1 and outcome.stderr.contains("library.json is damaged")
+    expect read_file(library_file) == damaged
+  })
+}
+
+test "it says so if there's no terminal" with scenarios {
+  on_machine(() => {
+    outcome = run_command("")
+    expect outcome.exit_code == 1 and outcome.stderr.contains("can't use the terminal")
+  })
 }

@@ -4,6 +4,12 @@ import ./library { Drawing, Id, Library, Part, Placement }
 import ./pen { Pen }
 
 pub fn library() -> Library {
+  build() catch _ {
+    panic("each component is added before the characters that use it")
+  }
+}
+
+fn build() -> Library {
   var library = Library.empty()
   _ = library.add(drawing("三", "sān, three", [
     draw("5,5 19,5"),

@@ -1,0 +1,88 @@
+// Keeps the library in its folder.
+import io
+import json { Json }
+import ./library { Drawing, Id, Library, Refusal }
+import ./starter
+
+data Saved { drawings: Map<Id, Drawing> }
+Saved is Json { is_saved = true }
+
+pub type Problem = disk(io.Error) | damaged(Text) | changed_elsewhere
+
+pub fn Problem.message(self) -> Text {
+  match self {
+    :disk(error) => error.unquoted()
+    :damaged(reason) => "library.json is damaged: {reason}"
+    :changed_elsewhere => "another program has changed library.json"
+  }
+}
+
+// `known` is what the file held when this program last read or wrote it.
+pub type Storage { folder: Path, known: Map<Id, Drawing>? }
+
+// A folder that has no library yet gets the starter's.
+pub fn open(folder: Path) -> (Storage, Library) {
+  bytes = io.read(library_file(folder)) catch error {
+    if error.reason is :missing { return (Storage { folder, known: none }, starter.library()) }
+    fail Problem.disk(error)
+  }
+
+  library = Library.of(decode(bytes)) catch Refusal(refusal) {
+    fail Problem.damaged(refusal.message)
+  }
+
+  (Storage { folder, known: library.drawings }, library)
+}
+
+fn library_file(folder: Path) -> Path { "{folder}/library.json" }
+
+fn encode(library: Library) -> Text {
+  claim json.try_decode<Saved>(result)?.drawings == library.drawings
+
+  json.encode(Saved { drawings: library.drawings })
+}
+
+fn decode(bytes: [u8]) -> Map<Id, Drawing> {
+  saved = json.decode_saved<Saved>(bytes) catch error { fail Problem.damaged("{error}") }
+  saved.drawings
+}
+
+// Saves the library if it has changed, unless that would overwrite someone else's changes.
+pub fn Storage.save(edit self, library: Library) {
+  if @known == library.drawings { return }
+  @write(library) catch io.Error(error) { fail Problem.disk(error) }
+  @known = library.drawings
+}
+
+fn Storage.write(self, library: Library) {
+  io.make_folders(@folder)
+  io.update(library_file(@folder), had => {
+    // An earlier save may have got through even though it reported a failure.
+    if had is some(bytes) {
+      found = decode(bytes)
+      if @known != found and found != library.drawings { fail Problem.changed_elsewhere }
+    }
+
+    encode(library).into_bytes()
+  })
+}
+
+// Puts a library that couldn't be saved in a new file, or failing that on the terminal, and says
+// where it is.
+pub fn Storage.rescue(self, library: Library) -> Text {
+  text = encode(library)
+  var number = 1
+  loop {
+    path: Path = "{@folder}/unsaved-{number}.json"
+    io.save_new(path, text) catch error {
+      if error.reason is not :exists { break }
+      number += 1
+      continue
+    }
+
+    return "in {path.display()}"
+  }
+
+  Console.print(text)
+  "printed above"
+}
