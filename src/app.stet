@@ -1,10 +1,15 @@
 // The state of the interface. It knows nothing about keys or the terminal.
+import ./editor { Editor }
 import ./library { Drawing, Id, Library, Refusal }
+
+pub type Screen = editing(Editor)
 
 pub data App {
   library: Library,
   // A position on the shelf, which is the list of all drawings.
   selected: Size = 0,
+  // The screens that are open on top of the shelf. The last is the one that shows.
+  screens: List<Screen> = [],
   // What came of the last key.
   notice: Text = "",
 }
@@ -19,3 +24,7 @@ pub fn App.toggle_lesson(edit self, id: Id) {
     @refuse(refusal)
   }
 }
+
+pub fn App.open_editor(edit self, id: Id) { @screens.push(:editing(Editor.new(id))) }
+
+pub fn App.go_back(edit self) { _ = @screens.pop() }

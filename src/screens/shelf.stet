@@ -13,11 +13,12 @@ const columns = [
 pub fn show(edit app: App) {
   ui.label("Stroke Order Sheets", style: widgets.bold)
   app.selected = browser(app.library, app.library.drawings.keys(), app.selected)
-  key_help([("↑↓", "choose"), ("Space", "in/out of lesson"), ("q", "quit")])
+  key_help([("↑↓", "choose"), ("Enter", "draw"), ("Space", "in/out of lesson"), ("q", "quit")])
 
   if pressed('q') { ui.quit() }
 
   id = app.selected_id() else return
+  if ui.is_pressed(:enter) { app.open_editor(id) }
   if pressed(' ') { app.toggle_lesson(id) }
 }
 

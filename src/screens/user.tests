@@ -1,7 +1,8 @@
 // Someone at an 80 by 24 terminal, for the screens' tests.
 import extra/term_ui as ui
 import /src/app { App }
-import /src/library { Library }
+import /src/geometry { Point, Stroke, step }
+import /src/library { Id, Library }
 import /src/starter
 import ./view
 
@@ -31,3 +32,31 @@ pub fn User.press(edit self, keys: Str) {
 }
 
 pub fn User.sees(self, text: Str) -> Bool { @screen.contains(text) }
+
+pub fn User.strokes(self, id: Id) -> List<Stroke> { @app.library.strokes(id) }
+
+// Types the keys that draw these strokes, whose points have to be on the pen's grid.
+pub fn User.draw(edit self, strokes: [Stroke]) {
+  var keys = "", tip = @pen_tip()
+  for stroke in strokes {
+    for point in stroke.points {
+      keys += arrows(point.x - tip.x, "←", "→") + arrows(point.y - tip.y, "↑", "↓") + " "
+      tip = point
+    }
+
+    keys += "\r"
+  }
+
+  @press(keys)
+}
+
+fn User.pen_tip(self) -> Point {
+  match @app.screens.last() {
+    some(:editing(editor)) => editor.pen.tip
+    else => panic("this screen has no pen")
+  }
+}
+
+fn arrows(distance: Int, back: Str, on: Str) -> Text {
+  (if distance < 0 { back } else { on }).repeat(distance.abs() / step)
+}

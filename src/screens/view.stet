@@ -2,6 +2,7 @@
 import extra/term_ui as ui
 import extra/tui { Style }
 import /src/app { App }
+import ./editing
 import ./shelf
 
 pub fn show(edit app: App) {
@@ -11,6 +12,18 @@ pub fn show(edit app: App) {
     false
   })
 
-  shelf.show(edit app)
+  show_top_screen(edit app)
   ui.text(app.notice, style: Style { color: :yellow, bold: true })
+}
+
+// A screen may open another or close itself, so it works on a copy that's put back afterward.
+fn show_top_screen(edit app: App) {
+  if app.screens.is_empty() { return shelf.show(edit app) }
+  top = app.screens.size - 1
+  var screen = app.screens[top]
+  match edit screen {
+    :editing(editor) => editing.show(edit app, edit editor)
+  }
+
+  if top < app.screens.size { app.screens[top] = screen }
 }

@@ -1,0 +1,110 @@
+// The teacher's work on one drawing. Each change goes straight into the library, so the characters
+// that use the drawing are never out of date.
+import ./geometry { Stroke, squeeze }
+import ./library { Drawing, Id, Library, Part }
+import ./pen { Pen }
+
+pub type Mode =
+  | drawing
+  // The pen's next stroke replaces the selected one.
+  | redrawing
+
+data Snapshot { parts: List<Part>, selected: Size }
+
+pub type Editor {
+  pub readonly id: Id,
+  pub pen: Pen = Pen.new(),
+  pub readonly mode: Mode = :drawing,
+  // A position among the drawing's parts, or 0 if it has none.
+  pub readonly selected: Size = 0,
+  history: List<Snapshot> = [],
+}
+
+pub fn Editor.new(id: Id) -> Editor { Editor { id } }
+
+pub fn Editor.parts(self, library: Library) -> [Part] { library.drawings[@id].parts }
+
+pub fn Editor.selected_part(self, library: Library) -> Part? { @parts(library).get(@selected) }
+
+// The selection wraps around at either end.
+pub fn Editor.select_by(edit self, library: Library, offset: Int) {
+  count = @parts(library).size
+  if count > 0 { @selected = (@selected + offset).floor_mod(count) }
+}
+
+pub fn Editor.lift_pen(edit self, edit library: Library) {
+  stroke = @pen.lift() else return
+  if @mode is :redrawing {
+    @replace_selected(edit library, :stroke(stroke))
+  } else {
+    @append(edit library, :stroke(stroke))
+  }
+}
+
+pub fn Editor.rework_selected(edit self, library: Library) {
+  if @selected_part(library) is some(:stroke(_)) { @mode = :redrawing }
+}
+
+pub fn Editor.reverse_selected(edit self, edit library: Library) {
+  if @selected_part(library) is some(:stroke(stroke)) {
+    @replace_selected(edit library, :stroke(stroke.reversed()))
+  }
+}
+
+// Exchanges the selected part with the one at this offset in the stroke order.
+pub fn Editor.reorder_selected(edit self, edit library: Library, offset: Int) {
+  var parts = copy @parts(library)
+  target = @selected + offset
+  if not 0 <= target < parts.size { return }
+  parts.swap(@selected, target)
+  @change(edit library, Snapshot { parts, selected: target })
+}
+
+pub fn Editor.delete_selected(edit self, edit library: Library) {
+  var parts = copy @parts(library)
+  if parts.is_empty() { return }
+  _ = parts.remove(@selected)
+  @change(edit library, Snapshot { parts, selected: max(@selected - 1, 0) })
+}
+
+pub fn Editor.undo(edit self, edit library: Library) {
+  if @history.pop() is some(earlier) { @store(edit library, earlier) }
+}
+
+// Whether something has been started and not finished.
+pub fn Editor.is_busy(self) -> Bool { @pen.is_down() or @mode is not :drawing }
+
+pub fn Editor.cancel(edit self) {
+  @pen.discard()
+  @mode = :drawing
+}
+
+fn Editor.append(edit self, edit library: Library, take part: Part) {
+  parts = @parts(library)
+  @change(edit library, Snapshot { parts: parts + [part], selected: parts.size })
+}
+
+fn Editor.replace_selected(edit self, edit library: Library, take part: Part) {
+  var parts = copy @parts(library)
+  parts[@selected] = part
+  @change(edit library, Snapshot { parts, selected: @selected })
+}
+
+fn Editor.change(edit self, edit library: Library, next: Snapshot) {
+  before = Snapshot { parts: @parts(library), selected: @selected }
+  @store(edit library, next)
+  @history.push(before)
+}
+
+fn Editor.store(edit self, edit library: Library, next: Snapshot) {
+  library.put(@id, Drawing { ..library.drawings[@id], parts: next.parts })
+  @selected = next.selected
+  @mode = :drawing
+}
+
+pub fn strokes_of(library: Library, part: Part) -> List<Stroke> {
+  match part {
+    :stroke(stroke) => [stroke]
+    :component(placed) => squeeze(library.strokes(placed.component), placed.area)
+  }
+}
