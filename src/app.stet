@@ -1,8 +1,13 @@
 // The state of the interface. It knows nothing about keys or the terminal.
+import unicode
 import ./editor { Editor }
 import ./library { Drawing, Id, Library, Refusal }
 
 pub type Screen = editing(Editor)
+
+pub type Dialog = naming(Naming) | deleting(Id)
+pub data Naming { subject: Subject, name: Text = "", meaning: Text = "" }
+pub type Subject = new_character | existing(Id)
 
 pub data App {
   library: Library,
@@ -10,6 +15,7 @@ pub data App {
   selected: Size = 0,
   // The screens that are open on top of the shelf. The last is the one that shows.
   screens: List<Screen> = [],
+  dialog: Dialog? = none,
   // What came of the last key.
   notice: Text = "",
 }
@@ -28,3 +34,31 @@ pub fn App.toggle_lesson(edit self, id: Id) {
 pub fn App.open_editor(edit self, id: Id) { @screens.push(:editing(Editor.new(id))) }
 
 pub fn App.go_back(edit self) { _ = @screens.pop() }
+
+pub fn App.start_renaming(edit self, id: Id) {
+  drawing = @library.drawings[id]
+  @dialog = :naming(Naming { subject: :existing(id), name: drawing.name, meaning: drawing.meaning })
+}
+
+pub fn App.finish_naming(edit self, naming: Naming) {
+  (name, meaning) = (unicode.trim(naming.name), unicode.trim(naming.meaning))
+  if name.is_empty() {
+    @notice = "It needs a name."
+    return
+  }
+
+  @dialog = none
+  match naming.subject {
+    :existing(id) => @library.put(id, Drawing { ..@library.drawings[id], name, meaning })
+    :new_character => {
+      id = @library.add(Drawing { name, meaning, is_in_lesson: true })
+      @selected = @library.drawings.size - 1
+      @open_editor(id)
+    }
+  }
+}
+
+pub fn App.delete(edit self, id: Id) {
+  @dialog = none
+  @library.remove(id) catch refusal { @refuse(refusal) }
+}

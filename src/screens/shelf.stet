@@ -1,6 +1,6 @@
 // The first screen, which lists every drawing.
 import extra/term_ui as ui
-import /src/app { App }
+import /src/app { App, Naming }
 import /src/geometry { Stroke }
 import /src/library { Id, Library }
 import ./widgets { board, draw_numbered, key_help, pressed }
@@ -13,12 +13,23 @@ const columns = [
 pub fn show(edit app: App) {
   ui.label("Stroke Order Sheets", style: widgets.bold)
   app.selected = browser(app.library, app.library.drawings.keys(), app.selected)
-  key_help([("↑↓", "choose"), ("Enter", "draw"), ("Space", "in/out of lesson"), ("q", "quit")])
+  key_help([
+    ("↑↓", "choose"),
+    ("Enter", "draw"),
+    ("n", "new"),
+    ("Space", "in/out of lesson"),
+    ("r", "rename"),
+    ("x", "delete"),
+    ("q", "quit"),
+  ])
 
+  if pressed('n') { app.dialog = :naming(Naming { subject: :new_character }) }
   if pressed('q') { ui.quit() }
 
   id = app.selected_id() else return
   if ui.is_pressed(:enter) { app.open_editor(id) }
+  if pressed('r') { app.start_renaming(id) }
+  if pressed('x') { app.dialog = :deleting(id) }
   if pressed(' ') { app.toggle_lesson(id) }
 }
 

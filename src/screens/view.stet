@@ -2,6 +2,7 @@
 import extra/term_ui as ui
 import extra/tui { Style }
 import /src/app { App }
+import ./dialogs
 import ./editing
 import ./shelf
 
@@ -13,6 +14,7 @@ pub fn show(edit app: App) {
   })
 
   show_top_screen(edit app)
+  dialogs.show(edit app)
   ui.text(app.notice, style: Style { color: :yellow, bold: true })
 }
 
