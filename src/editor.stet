@@ -1,13 +1,19 @@
 // The teacher's work on one drawing. Each change goes straight into the library, so the characters
 // that use the drawing are never out of date.
-import ./geometry { Stroke, squeeze }
-import ./library { Drawing, Id, Library, Part }
+import ./geometry { Area, Stroke, area_around, squeeze }
+import ./library { Drawing, Id, Library, Part, Placement }
 import ./pen { Pen }
 
 pub type Mode =
   | drawing
   // The pen's next stroke replaces the selected one.
   | redrawing
+  // She's choosing a component, and is at this position in the list of them.
+  | choosing(Size)
+  | squeezing(Squeezing)
+
+// A component that isn't new replaces the selected part.
+pub data Squeezing { placed: Placement, is_new: Bool }
 
 data Snapshot { parts: List<Part>, selected: Size }
 
@@ -42,7 +48,29 @@ pub fn Editor.lift_pen(edit self, edit library: Library) {
 }
 
 pub fn Editor.rework_selected(edit self, library: Library) {
-  if @selected_part(library) is some(:stroke(_)) { @mode = :redrawing }
+  match @selected_part(library) {
+    some(:stroke(_)) => @mode = :redrawing
+    some(:component(placed)) => @mode = :squeezing(Squeezing { placed, is_new: false })
+    none => {}
+  }
+}
+
+pub fn Editor.browse_components(edit self, position: Size) { @mode = :choosing(position) }
+
+// The component starts where it was drawn, at its own size.
+pub fn Editor.choose_component(edit self, library: Library, component: Id) {
+  placed = Placement { component, area: area_around(library.strokes(component)) }
+  @mode = :squeezing(Squeezing { placed, is_new: true })
+}
+
+pub fn Editor.squeeze_into(edit self, area: Area) {
+  if edit @mode is :squeezing(squeezing) { squeezing.placed.area = area }
+}
+
+pub fn Editor.finish_squeezing(edit self, edit library: Library) {
+  :squeezing(squeezing) = @mode else return
+  part = Part.component(squeezing.placed)
+  if squeezing.is_new { @append(edit library, part) } else { @replace_selected(edit library, part) }
 }
 
 pub fn Editor.reverse_selected(edit self, edit library: Library) {

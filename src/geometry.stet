@@ -54,6 +54,20 @@ pub fn Span.grown(self, amount: Int) -> Span {
 
 pub data Area { across: Span, down: Span }
 
+pub fn Area.moved(self, right: Int, down: Int) -> Area {
+  Area { across: @across.moved(right), down: @down.moved(down) }
+}
+
+pub fn Area.grown(self, wider: Int, taller: Int) -> Area {
+  Area { across: @across.grown(wider), down: @down.grown(taller) }
+}
+
+pub fn Area.outline(self) -> Stroke {
+  (left, right, top, bottom) = (@across.low, @across.high, @down.low, @down.high)
+  corners = [(left, top), (right, top), (right, bottom), (left, bottom), (left, top)]
+  Stroke { points: corners.map(((x, y)) => Point { x, y }) }
+}
+
 pub const whole_square = Area {
   across: Span { low: 0, high: side },
   down: Span { low: 0, high: side },

@@ -116,6 +116,18 @@ pub fn Library.users(self, id: Id) -> List<Id> {
   @drawings.keys().filter(user => @drawings[user].any_component(component => component == id))
 }
 
+// Returns the drawings that can be a part of this one, which are those that don't contain it.
+pub fn Library.usable_in(self, id: Id) -> List<Id> {
+  var containers = Set.of([id])
+  for other in @drawings.keys().sorted_by(other => level(@levels, other)) {
+    if @drawings[other].any_component(component => containers.has(component)) {
+      containers.add(other)
+    }
+  }
+
+  @drawings.keys().filter(other => not containers.has(other))
+}
+
 pub fn Library.remove(edit self, id: Id) {
   claim if fails { identical(self, old self) } else { not @drawings.has(id) }
   claim every other: Id {

@@ -63,6 +63,8 @@ test "a change is refused only for a missing component or a cycle" (
       expect library.put(id, using(components)) fails :contains_itself
     } else {
       library.put(id, using(components))
+      expect library.usable_in(id)
+        == library.drawings.keys().filter(other => not reaches(library, other, id))
     }
   }
 }

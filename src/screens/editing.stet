@@ -3,10 +3,12 @@ import extra/term_ui as ui
 import extra/tui { Style }
 import /src/app { App }
 import /src/directions
-import /src/editor { Editor, strokes_of }
+import /src/editor { Editor, Squeezing, strokes_of }
+import /src/geometry { Area, Span, side, step }
 import /src/library { Library, Part }
 import ./drawing
 import ./plot { Ink, Plot }
+import ./shelf
 import ./widgets { board, draw_numbered, key_help, pressed }
 
 const selected_ink = Ink { style: Style { color: :cyan, bold: true }, thickness: 2 }
@@ -17,16 +19,23 @@ const command_help = [
   ("r", "redo it"),
   ("f", "flip"),
   ("x", "delete"),
+  ("a", "add component"),
+  ("e", "edit component"),
   ("u", "undo"),
   ("Esc", "back"),
 ]
 
 pub fn show(edit app: App, edit editor: Editor) {
   ui.label(heading(app.library, editor), style: widgets.bold)
-  board(
-    (edit square) => draw(edit square, app.library, editor),
-    () => part_list(app.library, editor),
-  )
+  if editor.mode is :choosing(position) {
+    editor.browse_components(shelf.browser(app.library, app.library.usable_in(editor.id), position))
+  } else {
+    board(
+      (edit square) => draw(edit square, app.library, editor),
+      () => part_list(app.library, editor),
+    )
+  }
+
   handle_keys(edit app, edit editor) catch refusal { app.refuse(refusal) }
 }
 
@@ -35,16 +44,38 @@ fn heading(library: Library, editor: Editor) -> Text {
   match editor.mode {
     :drawing => "Drawing {title}"
     :redrawing => "Draw the selected stroke again"
+    :choosing(_) => "Choose a component for {title}"
+    :squeezing(_) => "Squeeze the component into {title}"
   }
 }
 
 fn draw(edit square: Plot, library: Library, editor: Editor) {
+  if editor.mode is :squeezing(squeezing) {
+    return draw_squeezing(edit square, library, editor, squeezing)
+  }
+
   draw_numbered(edit square, library.strokes(editor.id))
   if editor.selected_part(library) is some(part) {
     for stroke in strokes_of(library, part) { square.stroke(stroke, selected_ink) }
   }
 
   drawing.draw_pen(edit square, editor.pen)
+}
+
+fn draw_squeezing(edit square: Plot, library: Library, editor: Editor, squeezing: Squeezing) {
+  square.stroke(squeezing.placed.area.outline(), Ink {
+    style: Style { color: :yellow },
+    is_guide: true,
+  })
+
+  for i, part in editor.parts(library) {
+    if i == editor.selected and not squeezing.is_new { continue }
+    for stroke in strokes_of(library, part) { square.stroke(stroke, widgets.plain_ink) }
+  }
+
+  for stroke in strokes_of(library, :component(squeezing.placed)) {
+    square.stroke(stroke, selected_ink)
+  }
 }
 
 // This isn't a `ui.list`, which would take the arrows from the pen.
@@ -77,11 +108,15 @@ fn describe(library: Library, part: Part) -> Text {
 }
 
 fn handle_keys(edit app: App, edit editor: Editor) {
+  match editor.mode {
+    :drawing | :redrawing => pen_keys(edit app, edit editor)
+    :choosing(position) => choosing_keys(app.library, edit editor, position)
+    :squeezing(squeezing) => squeezing_keys(edit app.library, edit editor, squeezing.placed.area)
+  }
+
   if ui.is_pressed(:escape) {
     if editor.is_busy() { editor.cancel() } else { app.go_back() }
   }
-
-  pen_keys(edit app, edit editor)
 }
 
 fn pen_keys(edit app: App, edit editor: Editor) {
@@ -99,4 +134,53 @@ fn pen_keys(edit app: App, edit editor: Editor) {
   if pressed('f') { editor.reverse_selected(edit app.library) }
   if pressed('x') { editor.delete_selected(edit app.library) }
   if pressed('u') { editor.undo(edit app.library) }
+  if pressed('a') { editor.browse_components(0) }
+  if pressed('e') {
+    match editor.selected_part(app.library) {
+      some(:component(placed)) => app.open_editor(placed.component)
+      else => app.notice = "Select a component with Tab first."
+    }
+  }
+}
+
+fn choosing_keys(library: Library, edit editor: Editor, position: Size) {
+  key_help([("↑↓", "choose"), ("Enter", "use it"), ("Esc", "cancel")])
+  if ui.is_pressed(:enter) and library.usable_in(editor.id).get(position) is some(component) {
+    editor.choose_component(library, component)
+  }
+}
+
+fn squeezing_keys(edit library: Library, edit editor: Editor, area: Area) {
+  key_help([
+    ("4 6", "left/right half"),
+    ("8 2", "top/bottom half"),
+    ("7 9 1 3", "quarters"),
+    ("5", "whole"),
+    ("←↑↓→", "move"),
+    ("w W", "narrower/wider"),
+    ("h H", "shorter/taller"),
+    ("Enter", "done"),
+    ("Esc", "cancel"),
+  ])
+  if drawing.number_pad() is some((right, down)) {
+    editor.squeeze_into(Area { across: half(right), down: half(down) })
+  }
+
+  if drawing.arrow(:plain) is some((right, down)) {
+    editor.squeeze_into(area.moved(right * step, down * step))
+  }
+
+  if pressed('w') { editor.squeeze_into(area.grown(-step, 0)) }
+  if pressed('W') { editor.squeeze_into(area.grown(step, 0)) }
+  if pressed('h') { editor.squeeze_into(area.grown(0, -step)) }
+  if pressed('H') { editor.squeeze_into(area.grown(0, step)) }
+  if ui.is_pressed(:enter) { editor.finish_squeezing(edit library) }
+}
+
+// Returns the first half of an axis for -1, the second for 1 and both for 0, inside a margin.
+fn half(direction: Int) -> Span {
+  Span {
+    low: if direction > 0 { side / 2 } else { step },
+    high: if direction < 0 { side / 2 } else { side - step },
+  }
 }

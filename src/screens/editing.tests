@@ -1,5 +1,5 @@
 import /src/library { Drawing }
-import /src/sketches { bar, post, through }
+import /src/sketches { area, bar, post, through }
 import ./user { User }
 
 // A teacher who has just drawn 十, as drawing 1.
@@ -47,4 +47,36 @@ test "Esc drops an unfinished stroke, and then goes back" {
   expect teacher.sees("Drawing 十") and teacher.strokes(1) == [bar(), post()]
   teacher.press("⎋")
   expect teacher.sees("Stroke Order Sheets")
+}
+
+test "a component is squeezed into each half of a new character" {
+  var teacher = with_ten()
+  teacher.press("⎋n艹\ra\r4w\ra\r6w→hh\r")
+  expect teacher.sees("3-4  十")
+  expect teacher.strokes(2) == [area(1, 1, 11, 23), area(13, 1, 23, 21)].flat_map(
+    half => geometry.squeeze([bar(), post()], half)
+  )
+}
+
+test "a component can be squeezed again, and Esc leaves it as it was" {
+  var teacher = with_ten()
+  teacher.press("⎋n艹\ra\r\rr↓↓⎋")
+  expect teacher.strokes(2) == [bar(), post()]
+  teacher.press("r↑\r")
+  expect teacher.strokes(2) == [through([(3, 11), (21, 11)]), through([(12, 2), (12, 20)])]
+}
+
+test "correcting 木 from inside 林 corrects 林, 森 and 休" {
+  var teacher = User.new()
+  (id, first_strokes) = each((5, [0, 4][..]), (6, [0, 4, 8][..]), (8, [2][..]))
+  var expected = teacher.strokes(id)
+  for first in first_strokes { expected.swap(first, first + 1) }
+  teacher.press("↓↓↓↓\re]⎋")
+  expect teacher.sees("Drawing 林") and teacher.strokes(id) == expected
+}
+
+test "a drawing isn't offered the characters that contain it" {
+  var teacher = User.new()
+  teacher.press("↓↓↓\ra")
+  expect teacher.sees("good") and not teacher.sees("woods") and not teacher.sees("forest")
 }
