@@ -7,7 +7,7 @@ pub type Screen = editing(Editor)
 
 pub type Dialog = naming(Naming) | deleting(Id)
 pub data Naming { subject: Subject, name: Text = "", meaning: Text = "" }
-pub type Subject = new_character | existing(Id)
+pub type Subject = new_character | existing(Id) | group
 
 pub data App {
   library: Library,
@@ -50,6 +50,10 @@ pub fn App.finish_naming(edit self, naming: Naming) {
   @dialog = none
   match naming.subject {
     :existing(id) => @library.put(id, Drawing { ..@library.drawings[id], name, meaning })
+    :group => {
+      :editing(editor) = edit @screens[@screens.size - 1] else panic("only an editor has groups")
+      editor.save_group(edit @library, name, meaning)
+    }
     :new_character => {
       id = @library.add(Drawing { name, meaning, is_in_lesson: true })
       @selected = @library.drawings.size - 1

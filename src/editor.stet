@@ -11,6 +11,8 @@ pub type Mode =
   // She's choosing a component, and is at this position in the list of them.
   | choosing(Size)
   | squeezing(Squeezing)
+  // The parts from this one to the selected one are to be saved as a component.
+  | grouping(Size)
 
 // A component that isn't new replaces the selected part.
 pub data Squeezing { placed: Placement, is_new: Bool }
@@ -23,7 +25,7 @@ pub type Editor {
   pub readonly mode: Mode = :drawing,
   // A position among the drawing's parts, or 0 if it has none.
   pub readonly selected: Size = 0,
-  history: List<Snapshot> = [],
+  history: List<Frozen<Snapshot>> = [],
 }
 
 pub fn Editor.new(id: Id) -> Editor { Editor { id } }
@@ -31,6 +33,12 @@ pub fn Editor.new(id: Id) -> Editor { Editor { id } }
 pub fn Editor.parts(self, library: Library) -> [Part] { library.drawings[@id].parts }
 
 pub fn Editor.selected_part(self, library: Library) -> Part? { @parts(library).get(@selected) }
+
+// Returns the first of the highlighted parts, and the position after the last.
+pub fn Editor.highlighted(self) -> (Size, Size) {
+  anchor = if @mode is :grouping(first) { first } else { @selected }
+  (min(anchor, @selected), max(anchor, @selected) + 1)
+}
 
 // The selection wraps around at either end.
 pub fn Editor.select_by(edit self, library: Library, offset: Int) {
@@ -57,10 +65,8 @@ pub fn Editor.rework_selected(edit self, library: Library) {
 
 pub fn Editor.browse_components(edit self, position: Size) { @mode = :choosing(position) }
 
-// The component starts where it was drawn, at its own size.
 pub fn Editor.choose_component(edit self, library: Library, component: Id) {
-  placed = Placement { component, area: area_around(library.strokes(component)) }
-  @mode = :squeezing(Squeezing { placed, is_new: true })
+  @mode = :squeezing(Squeezing { placed: unsqueezed(library, component), is_new: true })
 }
 
 pub fn Editor.squeeze_into(edit self, area: Area) {
@@ -71,6 +77,21 @@ pub fn Editor.finish_squeezing(edit self, edit library: Library) {
   :squeezing(squeezing) = @mode else return
   part = Part.component(squeezing.placed)
   if squeezing.is_new { @append(edit library, part) } else { @replace_selected(edit library, part) }
+}
+
+pub fn Editor.start_group(edit self, library: Library) {
+  if @selected_part(library) is not none { @mode = :grouping(@selected) }
+}
+
+// Moves the highlighted parts into a new component, which takes their place. The drawing looks as
+// it did, and follows the component from now on.
+pub fn Editor.save_group(edit self, edit library: Library, name: Str, meaning: Str) {
+  var parts = copy @parts(library)
+  (first, end) = @highlighted()
+  component = library.add(Drawing { name, meaning, parts: parts[first..end] })
+  parts.remove_range(first, end)
+  parts.insert(first, :component(unsqueezed(library, component)))
+  @change(edit library, Snapshot { parts, selected: first })
 }
 
 pub fn Editor.reverse_selected(edit self, edit library: Library) {
@@ -96,7 +117,7 @@ pub fn Editor.delete_selected(edit self, edit library: Library) {
 }
 
 pub fn Editor.undo(edit self, edit library: Library) {
-  if @history.pop() is some(earlier) { @store(edit library, earlier) }
+  if @history.pop() is some(earlier) { @store(edit library, earlier.value) }
 }
 
 // Whether something has been started and not finished.
@@ -121,13 +142,18 @@ fn Editor.replace_selected(edit self, edit library: Library, take part: Part) {
 fn Editor.change(edit self, edit library: Library, next: Snapshot) {
   before = Snapshot { parts: @parts(library), selected: @selected }
   @store(edit library, next)
-  @history.push(before)
+  @history.push(Frozen.of(before))
 }
 
 fn Editor.store(edit self, edit library: Library, next: Snapshot) {
   library.put(@id, Drawing { ..library.drawings[@id], parts: next.parts })
   @selected = next.selected
   @mode = :drawing
+}
+
+// Places a component where it was drawn, at its own size.
+fn unsqueezed(library: Library, component: Id) -> Placement {
+  Placement { component, area: area_around(library.strokes(component)) }
 }
 
 pub fn strokes_of(library: Library, part: Part) -> List<Stroke> {

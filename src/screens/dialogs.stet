@@ -16,6 +16,7 @@ fn ask_name(edit app: App, take naming: Naming) {
   title = match naming.subject {
     :new_character => "New character"
     :existing(_) => "Rename"
+    :group => "Save as a component"
   }
 
   ui.dialog("naming", title, () => {

@@ -1,7 +1,7 @@
 // The screen on which the teacher draws a character or a component.
 import extra/term_ui as ui
 import extra/tui { Style }
-import /src/app { App }
+import /src/app { App, Naming }
 import /src/directions
 import /src/editor { Editor, Squeezing, strokes_of }
 import /src/geometry { Area, Span, side, step }
@@ -19,6 +19,7 @@ const command_help = [
   ("r", "redo it"),
   ("f", "flip"),
   ("x", "delete"),
+  ("g", "group"),
   ("a", "add component"),
   ("e", "edit component"),
   ("u", "undo"),
@@ -46,6 +47,7 @@ fn heading(library: Library, editor: Editor) -> Text {
     :redrawing => "Draw the selected stroke again"
     :choosing(_) => "Choose a component for {title}"
     :squeezing(_) => "Squeeze the component into {title}"
+    :grouping(_) => "Select the strokes to save as a component"
   }
 }
 
@@ -55,7 +57,9 @@ fn draw(edit square: Plot, library: Library, editor: Editor) {
   }
 
   draw_numbered(edit square, library.strokes(editor.id))
-  if editor.selected_part(library) is some(part) {
+  (first, end) = editor.highlighted()
+  for i, part in editor.parts(library) {
+    if not first <= i < end { continue }
     for stroke in strokes_of(library, part) { square.stroke(stroke, selected_ink) }
   }
 
@@ -82,11 +86,12 @@ fn draw_squeezing(edit square: Plot, library: Library, editor: Editor, squeezing
 fn part_list(library: Library, editor: Editor) {
   ui.canvas((edit frame) => {
     hidden = max(editor.selected + 1 - frame.rows, 0)
+    (first, end) = editor.highlighted()
     var written = 0
     for i, part in editor.parts(library) {
       count = strokes_of(library, part).size
       line = "{stroke_numbers(written, count).pad_start(5)}  {describe(library, part)}"
-      frame.put(0, i - hidden, line, Style { reverse: i == editor.selected })
+      frame.put(0, i - hidden, line, Style { reverse: first <= i < end })
       written += count
     }
   })
@@ -112,6 +117,7 @@ fn handle_keys(edit app: App, edit editor: Editor) {
     :drawing | :redrawing => pen_keys(edit app, edit editor)
     :choosing(position) => choosing_keys(app.library, edit editor, position)
     :squeezing(squeezing) => squeezing_keys(edit app.library, edit editor, squeezing.placed.area)
+    :grouping(_) => grouping_keys(edit app, edit editor)
   }
 
   if ui.is_pressed(:escape) {
@@ -134,6 +140,7 @@ fn pen_keys(edit app: App, edit editor: Editor) {
   if pressed('f') { editor.reverse_selected(edit app.library) }
   if pressed('x') { editor.delete_selected(edit app.library) }
   if pressed('u') { editor.undo(edit app.library) }
+  if pressed('g') { editor.start_group(app.library) }
   if pressed('a') { editor.browse_components(0) }
   if pressed('e') {
     match editor.selected_part(app.library) {
@@ -141,6 +148,13 @@ fn pen_keys(edit app: App, edit editor: Editor) {
       else => app.notice = "Select a component with Tab first."
     }
   }
+}
+
+fn grouping_keys(edit app: App, edit editor: Editor) {
+  key_help([("↑↓", "more or fewer strokes"), ("Enter", "name them"), ("Esc", "cancel")])
+  if ui.is_pressed(:down) or ui.is_pressed(:tab) { editor.select_by(app.library, 1) }
+  if ui.is_pressed(:up) or ui.is_pressed(:tab, :shift) { editor.select_by(app.library, -1) }
+  if ui.is_pressed(:enter) { app.dialog = :naming(Naming { subject: :group }) }
 }
 
 fn choosing_keys(library: Library, edit editor: Editor, position: Size) {

@@ -80,3 +80,14 @@ test "a drawing isn't offered the characters that contain it" {
   teacher.press("↓↓↓\ra")
   expect teacher.sees("good") and not teacher.sees("woods") and not teacher.sees("forest")
 }
+
+test "strokes that are saved as a component stay as they were, and then follow it" {
+  var teacher = with_ten()
+  (dot, base) = (through([(1, 1), (2, 2)]), through([(2, 21), (22, 21)]))
+  teacher.draw([base, dot])
+  teacher.press(each("\t\tg↓", "\t\t\tg↑") + "\r丄\r")
+  expect teacher.sees("2-3  丄") and teacher.strokes(2) == [post(), base]
+  expect teacher.strokes(1) == [bar(), post(), base, dot]
+  teacher.press("ef")
+  expect teacher.strokes(1) == [bar(), post().reversed(), base, dot]
+}

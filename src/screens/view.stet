@@ -22,7 +22,7 @@ pub fn show(edit app: App) {
 fn show_top_screen(edit app: App) {
   if app.screens.is_empty() { return shelf.show(edit app) }
   top = app.screens.size - 1
-  var screen = app.screens[top]
+  var screen = copy app.screens[top]
   match edit screen {
     :editing(editor) => editing.show(edit app, edit editor)
   }
