@@ -3,7 +3,7 @@ import unicode
 import ./editor { Editor }
 import ./library { Drawing, Id, Library, Refusal }
 
-pub type Screen = editing(Editor)
+pub type Screen = editing(Editor) | preview
 
 pub type Dialog = naming(Naming) | deleting(Id)
 pub data Naming { subject: Subject, name: Text = "", meaning: Text = "" }
@@ -32,6 +32,14 @@ pub fn App.toggle_lesson(edit self, id: Id) {
 }
 
 pub fn App.open_editor(edit self, id: Id) { @screens.push(:editing(Editor.new(id))) }
+
+pub fn App.open_preview(edit self) {
+  if @library.lesson().is_empty() {
+    @notice = "The lesson is empty. Put a character in it with Space."
+  } else {
+    @screens.push(:preview)
+  }
+}
 
 pub fn App.go_back(edit self) { _ = @screens.pop() }
 

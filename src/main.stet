@@ -39,7 +39,7 @@ fn autosave(edit state: State) {
 fn run_on_screen(edit state: State) -> ui.Ending {
   (ending, received) = terminal.full_screen(time_to_stop, screen => with ScreenIo = screen.io() {
     ui.run(edit state, screen_options, (edit draft, edit provider) => with ui.View = edit provider {
-      view.show(edit draft.app)
+      view.show(edit draft.app, page => draft.storage.save_sheet(page))
       autosave(edit draft)
     })
   })

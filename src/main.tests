@@ -144,3 +144,13 @@ test "it says so if there's no terminal" with scenarios {
     expect outcome.exit_code == 1 and outcome.stderr.contains("can't use the terminal")
   })
 }
+
+test "p writes the sheet, or says why it can't" with scenarios {
+  on_machine(() => {
+    program = start()
+    press(program, "sp", "Saved characters/sheet.html.")
+    expect read_file("characters/sheet.html")?.count("class='added'") == 2 + 4 + 8 + 6 + 6
+    main_host().edit_disk(disk => disk.free_bytes = 0)
+    press(program, "p", "The sheet wasn't saved")
+  })
+}

@@ -1,6 +1,7 @@
-// Keeps the library in its folder.
+// Keeps the library, and the sheet that's made from it, in their folder.
 import io
 import json { Json }
+import markup
 import ./library { Drawing, Id, Library, Refusal }
 import ./starter
 
@@ -85,4 +86,16 @@ pub fn Storage.rescue(self, library: Library) -> Text {
 
   Console.print(text)
   "printed above"
+}
+
+// Returns what to tell the teacher.
+pub fn Storage.save_sheet(self, page: Html) -> Text {
+  path: Path = "{@folder}/sheet.html"
+  {
+    io.make_folders(@folder)
+    io.save(path, page.text())
+    "Saved {path.display()}. Open it in a browser to print it."
+  } catch error {
+    "The sheet wasn't saved: {error.unquoted()}"
+  }
 }

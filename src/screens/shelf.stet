@@ -18,12 +18,14 @@ pub fn show(edit app: App) {
     ("Enter", "draw"),
     ("n", "new"),
     ("Space", "in/out of lesson"),
+    ("s", "sheet"),
     ("r", "rename"),
     ("x", "delete"),
     ("q", "quit"),
   ])
 
   if pressed('n') { app.dialog = :naming(Naming { subject: :new_character }) }
+  if pressed('s') { app.open_preview() }
   if pressed('q') { ui.quit() }
 
   id = app.selected_id() else return

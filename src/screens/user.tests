@@ -27,7 +27,10 @@ pub fn User.press(edit self, keys: Str) {
   var codes: Text = keys
   for (symbol, code) in key_codes { codes = codes.replace(symbol, code) }
   @session.send_keys(codes, uses_alt: false)
-  frame = @session.render((edit provider) => with ui.View = edit provider { view.show(edit @app) })
+  frame = @session.render((edit provider) => with ui.View = edit provider {
+    view.show(edit @app, _ => "Printed.")
+  })
+
   @screen = frame.text().replace("\u{a0}", " ")
 }
 
