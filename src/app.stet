@@ -2,8 +2,9 @@
 import unicode
 import ./editor { Editor }
 import ./library { Drawing, Id, Library, Refusal }
+import ./practice { Practice }
 
-pub type Screen = editing(Editor) | preview
+pub type Screen = editing(Editor) | practicing(Practice) | preview
 
 pub type Dialog = naming(Naming) | deleting(Id)
 pub data Naming { subject: Subject, name: Text = "", meaning: Text = "" }
@@ -32,6 +33,8 @@ pub fn App.toggle_lesson(edit self, id: Id) {
 }
 
 pub fn App.open_editor(edit self, id: Id) { @screens.push(:editing(Editor.new(id))) }
+
+pub fn App.open_practice(edit self, id: Id) { @screens.push(:practicing(Practice.new(id))) }
 
 pub fn App.open_preview(edit self) {
   if @library.lesson().is_empty() {

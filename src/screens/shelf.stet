@@ -19,6 +19,7 @@ pub fn show(edit app: App) {
     ("n", "new"),
     ("Space", "in/out of lesson"),
     ("s", "sheet"),
+    ("p", "practice"),
     ("r", "rename"),
     ("x", "delete"),
     ("q", "quit"),
@@ -30,6 +31,7 @@ pub fn show(edit app: App) {
 
   id = app.selected_id() else return
   if ui.is_pressed(:enter) { app.open_editor(id) }
+  if pressed('p') { app.open_practice(id) }
   if pressed('r') { app.start_renaming(id) }
   if pressed('x') { app.dialog = :deleting(id) }
   if pressed(' ') { app.toggle_lesson(id) }

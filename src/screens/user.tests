@@ -56,6 +56,7 @@ pub fn User.draw(edit self, strokes: [Stroke]) {
 fn User.pen_tip(self) -> Point {
   match @app.screens.last() {
     some(:editing(editor)) => editor.pen.tip
+    some(:practicing(practice)) => practice.pen.tip
     else => panic("this screen has no pen")
   }
 }

@@ -5,6 +5,7 @@ import extra/tui { Style }
 import /src/app { App }
 import ./dialogs
 import ./editing
+import ./practicing
 import ./preview
 import ./shelf
 
@@ -27,6 +28,7 @@ fn show_top_screen(edit app: App, print: fn(Html) -> Text) {
   var screen = copy app.screens[top]
   match edit screen {
     :editing(editor) => editing.show(edit app, edit editor)
+    :practicing(practice) => practicing.show(edit app, edit practice)
     :preview => preview.show(edit app, print)
   }
 

@@ -28,6 +28,10 @@ pub fn board(draw: fn(edit Plot), beside: fn()) {
 
 pub fn draw_numbered(edit square: Plot, strokes: [Stroke]) {
   for stroke in strokes { square.stroke(stroke, plain_ink) }
+  number_strokes(edit square, strokes)
+}
+
+pub fn number_strokes(edit square: Plot, strokes: [Stroke]) {
   for i, stroke in strokes {
     square.number(stroke, i + 1, Style { color: :magenta, bold: true })
   }

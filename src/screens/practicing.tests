@@ -1,0 +1,53 @@
+import /src/sketches { through }
+import /src/starter
+import ./user { User }
+
+// The lines of 三, a little off from the teacher's.
+fn top() -> Stroke { through([(6, 6), (18, 5)]) }
+fn middle() -> Stroke { through([(8, 12), (16, 12)]) }
+fn bottom() -> Stroke { through([(4, 19), (21, 19)]) }
+
+test "a good attempt is praised, and leaves the library alone" {
+  var pupil = User.new()
+  pupil.press("p")
+  pupil.draw([top(), middle(), bottom()])
+  pupil.press("\r")
+  expect pupil.sees("Every stroke is right.") and pupil.app.library == starter.library()
+}
+
+test "backward and out of turn are reported as that, and not as missing" {
+  var pupil = User.new()
+  pupil.press("p")
+  pupil.draw([middle(), bottom().reversed(), top()])
+  pupil.press("\r")
+  expect pupil.sees("2 differences")
+  expect pupil.sees("Stroke 1 is out of turn.") and pupil.sees("Stroke 3 is backward.")
+}
+
+test "remarks go when the attempt changes" {
+  var pupil = User.new()
+  pupil.press("p")
+  pupil.draw([top(), middle()])
+  pupil.press("\r")
+  expect pupil.sees("Stroke 3 is missing.")
+  (keys, count) = each((" →\r", 3), ("u", 1), ("r", 0))
+  pupil.press(keys)
+  expect pupil.sees("Strokes so far: {count}")
+}
+
+test "the teacher's strokes are hidden until he asks to trace them" {
+  var pupil = User.new()
+  pupil.press("p")
+  expect not pupil.sees("⣀⣀⣀")
+  pupil.press("t")
+  expect pupil.sees("⣀⣀⣀")
+}
+
+test "n goes round the lesson" {
+  var pupil = User.new()
+  pupil.press("p")
+  for name in "人木林休好人".chars {
+    pupil.press("n")
+    expect pupil.sees("Practicing {name}")
+  }
+}
