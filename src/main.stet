@@ -31,7 +31,8 @@ fn autosave(edit state: State) {
   }
 
   if state.save_problem is some(message) {
-    ui.text("Not saved: {message}", style: Style { color: :red, bold: true })
+    style = Style { color: :red, bold: true, reverse: true }
+    ui.overlay(:top_right, () => ui.text("Not saved: {message}", style))
   }
 }
 

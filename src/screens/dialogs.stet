@@ -24,7 +24,7 @@ fn ask_name(edit app: App, take naming: Naming) {
     is_name_entered = ui.text_input("name", edit naming.name, placeholder: "十 or shi")
     ui.label("Pinyin and meaning")
     is_meaning_entered = ui.text_input("meaning", edit naming.meaning, placeholder: "shí, ten")
-    key_help([("Tab", "other field"), ("Enter", "done"), ("Esc", "cancel")])
+    key_help([("Tab", "other field"), ("Enter", "done"), ("Esc", "cancel")], rows: 1)
 
     app.dialog = :naming(naming)
     if ui.is_pressed(:escape) { app.dialog = none }
@@ -36,7 +36,7 @@ fn ask_name(edit app: App, take naming: Naming) {
 
 fn confirm_deletion(edit app: App, id: Id) {
   ui.dialog("deleting", "Delete {app.library.drawings[id].name} for good?", () => {
-    key_help([("y", "delete"), ("Esc", "keep")])
+    key_help([("y", "delete"), ("Esc", "keep")], rows: 1)
     if pressed('y') { app.delete(id) }
     if ui.is_pressed(:escape) or pressed('n') { app.dialog = none }
   })

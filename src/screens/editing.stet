@@ -16,8 +16,8 @@ const selected_ink = Ink { style: Style { color: :cyan, bold: true }, thickness:
 const command_help = [
   ("Tab", "select"),
   ("[ ]", "earlier/later"),
-  ("r", "redo it"),
-  ("f", "flip"),
+  ("r", "redraw"),
+  ("f", "flip direction"),
   ("x", "delete"),
   ("g", "group"),
   ("a", "add component"),
@@ -63,7 +63,7 @@ fn draw(edit square: Plot, library: Library, editor: Editor) {
     for stroke in strokes_of(library, part) { square.stroke(stroke, selected_ink) }
   }
 
-  drawing.draw_pen(edit square, editor.pen)
+  if editor.mode is not :grouping(_) { drawing.draw_pen(edit square, editor.pen) }
 }
 
 fn draw_squeezing(edit square: Plot, library: Library, editor: Editor, squeezing: Squeezing) {

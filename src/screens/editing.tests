@@ -91,3 +91,11 @@ test "strokes that are saved as a component stay as they were, and then follow i
   teacher.press("ef")
   expect teacher.strokes(1) == [bar(), post().reversed(), base, dot]
 }
+
+test "the square keeps its size when the pen goes down or a notice appears" {
+  var teacher = User.new(size: (80, each(24..32)))
+  teacher.press("\r")
+  top_edge: Text = teacher.screen.lines()[1]
+  teacher.press(each(" ", "e"))
+  expect teacher.screen.lines()[1] == top_edge
+}

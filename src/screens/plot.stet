@@ -12,7 +12,12 @@ const guide = Ink { style: Style { dim: true }, is_guide: true }
 data Cell { dots: u8 = 0, ink: Ink = guide }
 
 // `size` is the number of dots between opposite edges of the square.
-pub type Plot { size: Size, cells: Map<(Int, Int), Cell> = Map(), labels: List<Label> = [] }
+pub type Plot {
+  size: Size,
+  cells: Map<(Int, Int), Cell> = Map(),
+  labels: List<Label> = [],
+  cursor: (Int, Int)? = none,
+}
 
 data Label { column: Int, row: Int, text: Text, style: Style }
 
@@ -64,8 +69,10 @@ fn Plot.line(edit self, from: (Int, Int), to: (Int, Int), ink: Ink) {
   }
 }
 
+// The terminal's cursor goes there too, since the dots alone are lost on top of a stroke.
 pub fn Plot.crosshair(edit self, point: Point, ink: Ink) {
   (x, y) = @locate(point)
+  @cursor = (x / 2, y / 4)
   for offset in -2..=2 {
     @dot(x + offset, y + offset, ink)
     @dot(x + offset, y - offset, ink)
@@ -77,11 +84,12 @@ pub fn Plot.crosshair(edit self, point: Point, ink: Ink) {
 pub fn Plot.number(edit self, stroke: Stroke, number: Size, style: Style) {
   (x, y) = @locate(stroke.start())
   ahead = @locate(stroke.points[stroke.points.size / 2])
+  text = "{number}"
   places = [(-1, 0), (0, -1), (1, 0), (0, 1), (-1, -1), (1, -1), (-2, 0), (2, 0), (-1, 1), (1, 1)]
   labels = places.map(((right, down)) => Label {
-    column: x / 2 + right,
+    column: x / 2 + right - if right < 0 { text.size - 1 } else { 0 },
     row: y / 4 + down,
-    text: "{number}",
+    text,
     style,
   })
 
@@ -118,4 +126,6 @@ pub fn Plot.paint(self, edit frame: Frame, left: Int = 0) {
   for label in @labels {
     frame.put(left + label.column, label.row, label.text, label.style)
   }
+
+  if @cursor is some((column, row)) { frame.cursor = (left + column, row) }
 }

@@ -18,7 +18,12 @@ pub fn show(edit app: App, print: fn(Html) -> Text) {
 
   show_top_screen(edit app, print)
   dialogs.show(edit app)
-  ui.text(app.notice, style: Style { color: :yellow, bold: true })
+
+  // The space keeps the notice's row while there's nothing to say.
+  ui.text(if app.notice.is_empty() { " " } else { app.notice }, style: Style {
+    color: :yellow,
+    bold: true,
+  })
 }
 
 // A screen may open another or close itself, so it works on a copy that's put back afterward.

@@ -37,15 +37,16 @@ pub fn number_strokes(edit square: Plot, strokes: [Stroke]) {
   }
 }
 
-// Lists keys and what they do, on as many rows as that takes.
-pub fn key_help(entries: [(Str, Str)]) {
+// Lists keys and what they do. Its height is fixed, so that the square doesn't change size when the
+// pen goes down.
+pub fn key_help(entries: [(Str, Str)], rows: Size = 3) {
   var runs = List<Run>()
   for (keys, action) in entries {
     runs.push(Run { text: unbroken("{keys} "), style: Style { color: :cyan, bold: true } })
     runs.push(Run { text: unbroken(action) + "  " })
   }
 
-  ui.styled_text(runs)
+  ui.column(height: :fixed(rows), () => ui.styled_text(runs))
 }
 
 fn unbroken(text: Str) -> Text { text.replace(" ", "\u{a0}") }
