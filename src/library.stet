@@ -102,7 +102,8 @@ pub fn Library.add(edit self, drawing: Drawing) -> Id {
     not (old @drawings).has(result) and @drawings.get(result) == drawing
   }
 
-  id = (@drawings.keys().max() else 0) + 1
+  var id = @drawings.size + 1
+  while @drawings.has(id) { id += 1 }
   @put(id, drawing)
   id
 }

@@ -45,6 +45,11 @@ test "a component has to exist, and stays while it's used" {
   expect library.drawings.keys() == [1]
 }
 
+test "a new drawing gets a free id, whichever are taken" {
+  var library = Library.of(Map.of([3, Int.max_value()], id => (id, using([]))))
+  expect library.add(using([])) == 4
+}
+
 type FewIds = Int where 0 <= it < 5
 
 fn reaches(library: Library, from: Id, to: Id) -> Bool {

@@ -1,4 +1,5 @@
 import random
+import ./geometry { Point }
 import ./sketches { bar, post, through }
 import ./starter
 
@@ -70,6 +71,25 @@ test "strokes that are shuffled, reversed or left out are all told apart" (seed:
       expect stroke.shape == if is_reversed[taught] { :backward } else { :forward }
     }
   }
+}
+
+// Shrinks a stroke toward the top left corner, and then shifts it by up to a step each way.
+fn sloppy(stroke: Stroke, edit rng: random.Rng) -> Stroke {
+  (right, down) = (rng.below(2 * step), rng.below(2 * step))
+  Stroke {
+    points: stroke.points.map(point => Point {
+      x: point.x * 4 / 5 + right,
+      y: point.y * 4 / 5 + down,
+    }),
+  }
+}
+
+test "a small and untidy hand isn't called backward or out of turn" (seed: u32) {
+  library = starter.library()
+  var rng = random.new(seed)
+  model = library.strokes(1 + rng.below(library.drawings.size))
+  attempt = model.map(stroke => sloppy(stroke, edit rng))
+  expect mark(model, attempt) == List.filled_by(model.size, drawn => found(drawn))
 }
 
 test "an exact copy has no mistakes" (model: List<Stroke>) {
