@@ -1,5 +1,5 @@
 // Says in words where a stroke starts and which way it goes.
-import ./geometry { Point, Stroke, side, step }
+import ./geometry { Point, Stroke, side }
 
 // A `sharp` turn is a right angle or more, a `blunt` one is 45 degrees or more, and anything less
 // is part of a curve.
@@ -70,4 +70,11 @@ const regions = [
   ["bottom left", "bottom", "bottom right"],
 ]
 
-pub fn region(point: Point) -> Str { regions[point.y * 3 / (side + 1)][point.x * 3 / (side + 1)] }
+pub fn region(point: Point) -> Str { regions[third(point.y)][third(point.x)] }
+
+fn third(value: Int) -> Size {
+  if value < side / 3 { 0 } else if value <= side * 2 / 3 { 1 } else { 2 }
+}
+
+expect region(Point { x: 800, y: 1600 }) == "middle"
+expect region(Point { x: 700, y: 1700 }) == "bottom left"

@@ -33,9 +33,10 @@ fn section(row: Row) -> Html {
 
 fn step_box(box: PracticeBox) -> Html {
   start = box.added.start()
+  radius = (box.added.length() / 5).clamp(step / 2, step)  // A large ring would hide a dot.
   var ink = box.earlier.map(stroke => line(stroke, "earlier"))
   ink.push(line(box.added, "added"))
-  ink.push("<circle cx='{start.x}' cy='{start.y}' r='{step}'/>")
+  ink.push("<circle cx='{start.x}' cy='{start.y}' r='{radius}'/>")
   square(ink)
 }
 

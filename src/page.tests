@@ -32,7 +32,7 @@ test "the new stroke stands out, with a ring at its start" {
     .text()
     .contains(
       "<polyline class='earlier' points='1,2 3,4'/><polyline class='added' points='3,4 1,2'/>"
-        + "<circle cx='3' cy='4'"
+        + "<circle cx='3' cy='4' r='50'/>"
     )
 }
 

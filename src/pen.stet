@@ -66,10 +66,13 @@ fn tangent(pins: [Pin], at: Size, length: Int) -> (Int, Int)? {
 fn path_to(pins: [Pin], at: Size) -> List<Point> {
   (from, to) = (pins[at - 1].point, pins[at].point)
   pull = from.distance_to(to) / 3
-  (leaving, arriving) = (tangent(pins, at - 1, pull), tangent(pins, at, pull))
-  if leaving is none and arriving is none { return [to] }
+  (start, end) = match (tangent(pins, at - 1, pull), tangent(pins, at, pull)) {
+    (none, none) => return [to]
+    (none, some(arriving)) => (corner_tangent(from, to, arriving), arriving)
+    (some(leaving), none) => (leaving, corner_tangent(from, to, leaving))
+    (some(leaving), some(arriving)) => (leaving, arriving)
+  }
 
-  (start, end) = (leaving else (0, 0), arriving else (0, 0))
   List.filled_by(
     curve_pieces,
     piece => Point.nearest(
@@ -77,6 +80,11 @@ fn path_to(pins: [Pin], at: Size) -> List<Point> {
       bezier([from.y, from.y + start.1, to.y - end.1, to.y], piece + 1),
     ),
   )
+}
+
+// The tangent with which a curve straightens out toward a corner, given the one at its other end.
+fn corner_tangent(from: Point, to: Point, other: (Int, Int)) -> (Int, Int) {
+  ((to.x - from.x - other.0) / 2, (to.y - from.y - other.1) / 2)
 }
 
 fn bezier(controls: [Int; 4], done: Int) -> Int {
