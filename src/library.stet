@@ -149,6 +149,7 @@ pub fn Library.strokes(self, id: Id) -> List<Stroke> {
 
   var strokes = List<Stroke>()
   for at, part in @drawings[id].parts {
+    // Each part adds what one more step of `written` does.
     invariant strokes == written(self, id, at)
 
     match part {

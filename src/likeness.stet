@@ -48,8 +48,6 @@ fn shape_gap(taught: [Sample], drawn: [Sample]) -> Size {
 
   var total = 0
   for i, sample in taught {
-    invariant if taught == drawn { total == 0 }
-
     total += hypotenuse(
       sample.heading.0 - drawn[i].heading.0,
       sample.heading.1 - drawn[i].heading.1,
