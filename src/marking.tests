@@ -96,7 +96,10 @@ test "an exact copy has no mistakes" (model: List<Stroke>) {
   expect mark(model, model) == List.filled_by(model.size, drawn => found(drawn))
 }
 
-test "an exact copy has no mistakes where strokes lie on top of each other" (picks: List<u8>) {
+// Marking compares every pair of strokes, so thousands of them would make this test slow.
+type Picks = List<u8> where it.size <= 100
+
+test "an exact copy has no mistakes where strokes lie on top of each other" (picks: Picks) {
   strokes = [bar(), bar().reversed(), post()]
   model = picks.map(pick => strokes[pick % 3])
   expect mark(model, model) == List.filled_by(model.size, drawn => found(drawn))
