@@ -1,5 +1,5 @@
 import ./geometry { Point }
-import ./sketches { bar, post, through }
+import ./sketches { bar, post, study, thanks, through }
 import ./starter
 
 fn said(model: [Stroke], attempt: [Stroke]) -> List<Text> {
@@ -29,6 +29,62 @@ test "missing and extra strokes are named" {
 test "a wrong shape is set beside the right one" {
   expect said([through([(5, 5), (19, 5), (19, 19)])], [through([(5, 5), (10, 13), (19, 19)])])
     == ["Stroke 1 has the wrong shape. It goes right, then down. Yours goes down-right in a curve."]
+}
+
+const crooked_dot = "Stroke 1 has the wrong shape. It goes down-right. Yours goes down."
+
+fn study_with_crooked_dot() -> List<Stroke> { [through([(5, 2), (5, 5)])] + study()[1..] }
+
+test "a crooked dot is called the wrong shape, and nothing else" {
+  expect said(study(), study_with_crooked_dot()) == [crooked_dot]
+}
+
+test "a crooked dot is called that though its neighbor isn't an exact copy" {
+  attempt = [through([(6, 2), (6, 4)]), through([(11, 2), (13, 5)])] + study()[2..]
+  expect said(study(), attempt) == [crooked_dot]
+}
+
+test "a crooked stroke isn't taken for a longer one that has its slope" {
+  var attempt = thanks()
+  attempt[2] = through([(11, 1), (12, 4)])
+  expect said(thanks(), attempt)
+    == ["Stroke 3 has the wrong shape. Look again at its slope and its proportions."]
+}
+
+test "a backward stroke is reported beside a crooked one" {
+  var attempt = study_with_crooked_dot()
+  attempt[7] = attempt[7].reversed()
+  expect said(study(), attempt)
+    == [crooked_dot, "Stroke 8 is backward. It starts at the bottom left and goes right."]
+}
+
+test "exchanged strokes are reported beside a crooked one" {
+  var attempt = study_with_crooked_dot()
+  attempt.swap(6, 7)
+  expect said(study(), attempt) == [
+    crooked_dot,
+    "Stroke 7 is out of turn. It comes before stroke 8.",
+    "Stroke 8 is out of turn. It comes after stroke 7.",
+  ]
+}
+
+test "alike dots that really are exchanged are out of turn" {
+  var attempt = study()
+  attempt.swap(0, 1)
+  expect said(study(), attempt) == [
+    "Stroke 1 is out of turn. It comes before stroke 2.",
+    "Stroke 2 is out of turn. It comes after stroke 1.",
+  ]
+}
+
+test "exchanged lines are out of turn though one lands on the other's place" {
+  two = [through([(4, 4), (20, 4)]), through([(4, 9), (20, 9)])]
+  expect said(two, [through([(4, 14), (20, 14)]), through([(4, 9), (20, 9)])]) == [
+    "Stroke 1 is out of turn. It comes before stroke 2.",
+    "Stroke 1 is too low.",
+    "Stroke 2 is out of turn. It comes after stroke 1.",
+    "Stroke 2 is too low.",
+  ]
 }
 
 test "a hook matters" {

@@ -15,3 +15,35 @@ pub fn area(left: Int, top: Int, right: Int, bottom: Int) -> Area {
 // The two strokes of 十.
 pub fn bar() -> Stroke { through([(3, 12), (21, 12)]) }
 pub fn post() -> Stroke { through([(12, 3), (12, 21)]) }
+
+// 学, whose first two dots are nearly alike.
+pub fn study() -> List<Stroke> {
+  [
+    through([(5, 2), (7, 5)]),
+    through([(11, 1), (13, 5)]),
+    through([(19, 1), (16, 6)]),
+    through([(3, 7), (2, 11)]),
+    through([(3, 7), (22, 7), (20, 10)]),
+    through([(7, 11), (17, 11), (12, 14)]),
+    through([(12, 14), (12, 22), (9, 21)]),
+    through([(2, 17), (22, 17)]),
+  ]
+}
+
+// 谢, whose strokes are crowded.
+pub fn thanks() -> List<Stroke> {
+  [
+    through([(2, 3), (4, 5)]),
+    through([(1, 9), (4, 9), (4, 19), (6, 17)]),
+    through([(11, 1), (10, 4)]),
+    through([(8, 4), (8, 14)]),
+    through([(8, 4), (14, 4), (14, 22), (12, 21)]),
+    through([(8, 7), (13, 7)]),
+    through([(8, 10), (13, 10)]),
+    through([(6, 14), (14, 13)]),
+    through([(13, 14), (7, 21)]),
+    through([(16, 8), (23, 8)]),
+    through([(21, 2), (21, 22), (18, 21)]),
+    through([(16, 12), (18, 15)]),
+  ]
+}
