@@ -57,6 +57,14 @@ pub fn mark(model: [Stroke], attempt: [Stroke]) -> List<Found?> {
     }
   }
 
+  // A pupil who writes in order, each stroke in its place, has each counted as the teacher's of the
+  // same turn, and none is out of turn, even if one of them is crooked.
+  claim if is_in_order_and_in_place(model, attempt) and has_at_most_one_crooked(model, attempt) {
+    every turn in 0..model.size {
+      result[turn] is some(found) and found.drawn == turn and found.out_of_turn_with is none
+    }
+  }
+
   likenesses = model.map(taught => attempt.map(drawn => compare(taught, drawn)))
   partners = find_partners(likenesses, attempt.size)
   shifts = List.filled_by(model.size, taught => shift(partners, taught))
@@ -72,6 +80,27 @@ pub fn mark(model: [Stroke], attempt: [Stroke]) -> List<Found?> {
 
 spec fn has_right_shape(mark: Found?) -> Bool {
   mark is some(found) and found.shape is not :different
+}
+
+// He drew as many strokes as she did, and each is nearer to hers of the same turn than to any
+// other.
+spec fn is_in_order_and_in_place(model: [Stroke], attempt: [Stroke]) -> Bool {
+  attempt.size == model.size and every turn in 0..model.size {
+    every other in 0..model.size {
+      other == turn
+        or compare(model[turn], attempt[turn]).distance
+          < compare(model[other], attempt[turn]).distance
+    }
+  }
+}
+
+spec fn has_at_most_one_crooked(model: [Stroke], attempt: [Stroke]) -> Bool {
+  every later in 0..model.size {
+    every earlier in 0..later {
+      compare(model[earlier], attempt[earlier]).shape is not :different
+        or compare(model[later], attempt[later]).shape is not :different
+    }
+  }
 }
 
 // Returns the positions of the attempt's strokes that stand for nothing in the model.

@@ -1,6 +1,6 @@
 import random
 import ./geometry { Point }
-import ./sketches { bar, post, through }
+import ./sketches { bar, post, study, thanks, through }
 import ./starter
 
 fn found(drawn: Size, shape: Shape = :forward, out_of_turn_with: Size? = none) -> Found? {
@@ -90,6 +90,32 @@ test "a small and untidy hand isn't called backward or out of turn" (seed: u32) 
   model = library.strokes(1 + rng.below(library.drawings.size))
   attempt = model.map(stroke => sloppy(stroke, edit rng))
   expect mark(model, attempt) == List.filled_by(model.size, drawn => found(drawn))
+}
+
+// Draws a stroke straight from its start to within two steps of its end.
+fn crooked(stroke: Stroke, edit rng: random.Rng) -> Stroke {
+  (right, down) = ((rng.below(5) - 2) * step, (rng.below(5) - 2) * step)
+  Stroke { points: [stroke.start(), Point.nearest(stroke.end().x + right, stroke.end().y + down)] }
+}
+
+test "a crooked stroke in its place never changes which stroke stands for which" (seed: u32) {
+  library = starter.library()
+  var rng = random.new(seed)
+  model = each(study(), thanks(), library.strokes(1 + rng.below(library.drawings.size)))
+  for spoiled in 0..model.size {
+    var strokes = copy model
+    strokes[spoiled] = crooked(model[spoiled], edit rng)
+    distances = model.map(taught => compare(taught, strokes[spoiled]).distance)
+    if distances.count(distance => distance <= distances[spoiled]) > 1 { continue }
+
+    var order = List.filled_by(model.size, taught => taught)
+    if rng.below(2) == 0 { rng.shuffle(edit order) }
+    attempt = order.map(taught => {
+      if rng.below(4) == 0 { strokes[taught].reversed() } else { strokes[taught] }
+    })
+
+    for taught, marked in mark(model, attempt) { expect marked?.drawn == order.find(taught) }
+  }
 }
 
 test "an exact copy has no mistakes" (model: List<Stroke>) {
