@@ -3,7 +3,7 @@ import ./geometry { Stroke, step }
 import ./likeness { Likeness, Shape, compare }
 import ./pairing
 
-// A stroke of the wrong shape counts as a try at one of the teacher's only if it's this close.
+// A stroke of the wrong shape counts as a try at one of the teacher's if it's this close.
 const farthest_misshapen = 7 * step
 
 // How one of the teacher's strokes was drawn.
@@ -59,13 +59,13 @@ pub fn mark(model: [Stroke], attempt: [Stroke]) -> List<Found?> {
 
   // A pupil who writes in order, each stroke in its place, has each counted as the teacher's of the
   // same turn, and none is out of turn, even if one of them is crooked.
-  claim if is_in_order_and_in_place(model, attempt) and has_at_most_one_crooked(model, attempt) {
+  claim if is_in_order_and_place(compare_all(model, attempt), attempt.size) {
     every turn in 0..model.size {
       result[turn] is some(found) and found.drawn == turn and found.out_of_turn_with is none
     }
   }
 
-  likenesses = model.map(taught => attempt.map(drawn => compare(taught, drawn)))
+  likenesses = compare_all(model, attempt)
   partners = find_partners(likenesses, attempt.size)
   shifts = List.filled_by(model.size, taught => shift(partners, taught))
   List.filled_by(model.size, taught => {
@@ -78,29 +78,13 @@ pub fn mark(model: [Stroke], attempt: [Stroke]) -> List<Found?> {
   })
 }
 
+// Returns a row for each of the teacher's strokes, with an item for each of the pupil's.
+fn compare_all(model: [Stroke], attempt: [Stroke]) -> List<List<Likeness>> {
+  model.map(taught => attempt.map(drawn => compare(taught, drawn)))
+}
+
 spec fn has_right_shape(mark: Found?) -> Bool {
   mark is some(found) and found.shape is not :different
-}
-
-// He drew as many strokes as she did, and each is nearer to hers of the same turn than to any
-// other.
-spec fn is_in_order_and_in_place(model: [Stroke], attempt: [Stroke]) -> Bool {
-  attempt.size == model.size and every turn in 0..model.size {
-    every other in 0..model.size {
-      other == turn
-        or compare(model[turn], attempt[turn]).distance
-          < compare(model[other], attempt[turn]).distance
-    }
-  }
-}
-
-spec fn has_at_most_one_crooked(model: [Stroke], attempt: [Stroke]) -> Bool {
-  every later in 0..model.size {
-    every earlier in 0..later {
-      compare(model[earlier], attempt[earlier]).shape is not :different
-        or compare(model[later], attempt[later]).shape is not :different
-    }
-  }
 }
 
 // Returns the positions of the attempt's strokes that stand for nothing in the model.
@@ -110,24 +94,123 @@ pub fn extras(marks: [Found?], drawn_count: Size) -> List<Size> {
     .filter(drawn => not marks.any(found => found?.drawn == drawn))
 }
 
-// Strokes of the right shape are paired first, with no regard to their direction or their order.
+// Strokes are paired by place if that accounts for them all. Otherwise those of the right shape are
+// paired first, with no regard to their direction or their order.
 fn find_partners(likenesses: [List<Likeness>], drawn_count: Size) -> List<Size?> {
   proved require every row in likenesses { row.size == drawn_count }
 
-  claim result.size == likenesses.size and pairing.is_one_to_one(result, drawn_count)
-  claim every taught in 0..result.size {
-    (result[taught] is some(own) and likenesses[taught][own].shape is not :different)
-      or every drawn in 0..drawn_count {
-        likenesses[taught][drawn].shape is :different or any other in 0..result.size {
-          result[other] == drawn and likenesses[other][drawn].shape is not :different
-        }
-      }
+  claim is_sound_pairing(likenesses, result, drawn_count)
+  claim if is_in_order_and_place(likenesses, drawn_count) {
+    every turn in 0..drawn_count { result[turn] == turn }
   }
+
+  // Going by shape, a crooked stroke could pass for its neighbor, and the neighbor for it.
+  if partners_by_place(likenesses, drawn_count) is some(by_place) { return by_place }
 
   var partners = List<Size?>.filled(likenesses.size, none)
   pairing.pair_up(edit partners, likenesses.map(row => row.map(distance_if_alike)), drawn_count)
   pairing.pair_up(edit partners, likenesses.map(row => row.map(distance_if_close)), drawn_count)
   partners
+}
+
+// No stroke is counted twice, and none of hers goes without one of its shape that's to spare.
+spec fn is_sound_pairing(
+  likenesses: [List<Likeness>],
+  partners: [Size?],
+  drawn_count: Int,
+) -> Bool {
+  partners.size == likenesses.size
+    and pairing.is_one_to_one(partners, drawn_count)
+    and every taught in 0..partners.size {
+      (partners[taught] is some(own) and likenesses[taught][own].shape is not :different)
+        or every drawn in 0..drawn_count {
+          likenesses[taught][drawn].shape is :different or any other in 0..partners.size {
+            partners[other] == drawn and likenesses[other][drawn].shape is not :different
+          }
+        }
+    }
+}
+
+// He drew as many strokes as she did, each is nearest to hers of the same turn, and at most one has
+// the wrong shape for that stroke.
+spec fn is_in_order_and_place(likenesses: [List<Likeness>], drawn_count: Int) -> Bool {
+  drawn_count == likenesses.size
+    and (every turn in 0..drawn_count { is_nearest(likenesses, turn, turn) })
+    and every later in 0..drawn_count {
+      every earlier in 0..later {
+        likenesses[earlier][earlier].shape is not :different
+          or likenesses[later][later].shape is not :different
+      }
+    }
+}
+
+// Pairs each of the pupil's strokes with the teacher's that it's nearest to, if that leaves none
+// over and at most one with the wrong shape.
+fn partners_by_place(likenesses: [List<Likeness>], drawn_count: Size) -> List<Size?>? {
+  proved require every row in likenesses { row.size == drawn_count }
+
+  claim if result is some(partners) { is_sound_pairing(likenesses, partners, drawn_count) }
+  claim if is_in_order_and_place(likenesses, drawn_count) {
+    result is some(partners) and every turn in 0..drawn_count { partners[turn] == turn }
+  }
+
+  if drawn_count != likenesses.size { return none }
+
+  places = List.filled_by(drawn_count, drawn => nearest(likenesses, drawn))
+  partners = List<Size?>.filled_by(drawn_count, taught => places.find(taught))
+  prove if is_in_order_and_place(likenesses, drawn_count) {
+    every turn in 0..drawn_count { places[turn] == turn }
+  }
+
+  prove if is_in_order_and_place(likenesses, drawn_count) {
+    every turn in 0..drawn_count { partners[turn] == turn }
+  }
+
+  if partners.has(none) { return none }
+  proof pigeonhole_in_range(partners, partner => partner else 0, 0, drawn_count)
+
+  var crooked: Size? = none
+  for taught, row in likenesses {
+    invariant every done in 0..taught {
+      is_crooked(likenesses, partners, done) == (crooked == done)
+    }
+
+    invariant if crooked is some(done) { done < taught }
+
+    drawn = try partners[taught]
+    if row[drawn].shape is not :different { continue }
+
+    // One that's both far off and in another turn is likelier to be extra.
+    is_stray = drawn != taught and row[drawn].distance > farthest_misshapen
+    if crooked is not none or is_stray { return none }
+    crooked = taught
+  }
+
+  partners
+}
+
+spec fn is_crooked(likenesses: [List<Likeness>], partners: [Size?], taught: Int) -> Bool {
+  partners[taught] is some(drawn) and likenesses[taught][drawn].shape is :different
+}
+
+spec fn is_nearest(likenesses: [List<Likeness>], taught: Int, drawn: Int) -> Bool {
+  every other in 0..likenesses.size {
+    other == taught or likenesses[taught][drawn].distance < likenesses[other][drawn].distance
+  }
+}
+
+// Returns the teacher's stroke that this one of the pupil's is nearest to, or none if it's a tie.
+fn nearest(likenesses: [List<Likeness>], drawn: Size) -> Size? {
+  proved require every row in likenesses { drawn < row.size }
+
+  claim every taught in 0..likenesses.size {
+    (result == taught) == is_nearest(likenesses, taught, drawn)
+  }
+
+  distances = likenesses.map(row => row[drawn].distance)
+  least = try distances.min()
+  first = try distances.find(least)
+  if distances[first + 1..].has(least) { none } else { first }
 }
 
 fn distance_if_alike(likeness: Likeness) -> Size? {

@@ -29,10 +29,29 @@ test "the right shape is preferred to a wrong one that's closer" {
   expect marks == [found(1, :backward)] and extras(marks, 2) == [0]
 }
 
-test "a wrong shape is a try at the stroke only if it's close" {
+test "a wrong shape is a try at the stroke if it's close" {
   dot = through([(3, 3), (5, 5)])
   expect mark([dot], [through([(5, 3), (3, 5)])]) == [found(0, :different)]
-  expect mark([dot], [through([(20, 18), (18, 20)])]) == [none]
+  expect mark([dot, bar()], [through([(5, 3), (3, 5)])]) == [found(0, :different), none]
+}
+
+test "a wrong shape that's far off is a try only in its turn, with the rest in place" {
+  (dot, far_off) = (through([(3, 3), (5, 5)]), through([(20, 18), (18, 20)]))
+  top = through([(0, 0), (6, 0)])
+  expect mark([dot], [far_off]) == [found(0, :different)]
+  expect mark([top, dot], [top, far_off]) == [found(0), found(1, :different)]
+  expect mark([top, dot], [far_off, top]) == [found(1), none]
+  expect mark([top, dot], [far_off]) == [none, none]
+}
+
+test "two strokes that have each other's shapes are exchanged, and not both crooked" {
+  model = [through([(4, 10), (8, 10)]), through([(12, 8), (12, 12)])]
+  attempt = [through([(6, 8), (6, 12)]), through([(10, 10), (14, 10)])]
+  expect mark(model, attempt) == [found(1, :forward, 1), found(0, :forward, 0)]
+}
+
+test "a stroke that's as near to two of hers is in neither's place" {
+  expect nearest(lines([0, 8, 12]).map(taught => [compare(taught, lines([10])[0])]), 0) is none
 }
 
 test "a missing or an extra stroke doesn't put the rest out of turn" {
