@@ -75,14 +75,41 @@ pub const whole_square = Area {
 
 // The margin keeps neighboring components apart, and gives a flat one such as 一 some height.
 fn span_around(values: [Coordinate]) -> Span {
-  claim every value in values { result.low <= value <= result.high }
+  claim every value in values { has_margin(result, value) }
+  claim values.is_empty() or any value in values { result.low == max(value - step, 0) }
+  claim values.is_empty() or any value in values { result.high == min(value + step, side) }
 
   (some(low), some(high)) = (values.min(), values.max()) else return whole_square.across
   Span { low: max(low - step, 0), high: min(high + step, side) }
 }
 
+// The value is a step or more from each end of the span, unless that end is the square's edge.
+spec fn has_margin(span: Span, value: Int) -> Bool {
+  span.low <= max(value - step, 0) and min(value + step, side) <= span.high
+}
+
+spec fn any_point(strokes: [Stroke], test: fn(Point) -> Bool) -> Bool {
+  any stroke in strokes {
+    any point in stroke.points { test(point) }
+  }
+}
+
 // Returns the area that the strokes cover, with a margin of one step.
 pub fn area_around(strokes: [Stroke]) -> Area {
+  claim every stroke in strokes {
+    every point in stroke.points {
+      has_margin(result.across, point.x) and has_margin(result.down, point.y)
+    }
+  }
+
+  // It's no larger than that.
+  claim if not strokes.is_empty() {
+    any_point(strokes, point => result.across.low == max(point.x - step, 0))
+      and any_point(strokes, point => result.across.high == min(point.x + step, side))
+      and any_point(strokes, point => result.down.low == max(point.y - step, 0))
+      and any_point(strokes, point => result.down.high == min(point.y + step, side))
+  }
+
   points = strokes.flat_map(stroke => stroke.points)
   Area {
     across: span_around(points.map(point => point.x)),
@@ -95,13 +122,54 @@ fn rescale(value: Coordinate, from: Span, to: Span) -> Coordinate {
 
   claim to.low <= result <= to.high
   claim if from == to { result == value }
+  claim is_as_far_along(value, from, result, to)
 
   to.low + (value - from.low) * (to.high - to.low) / (from.high - from.low)
 }
 
+// `moved` is the same fraction of the way along `to` as `value` is along `from`, rounded down.
+spec fn is_as_far_along(value: Int, from: Span, moved: Int, to: Span) -> Bool {
+  (moved - to.low) * (from.high - from.low)
+    <= (value - from.low) * (to.high - to.low)
+    < (moved + 1 - to.low) * (from.high - from.low)
+}
+
+// Each point of `squeezed` lies in `to` as the stroke's point of the same turn does in `from`.
+spec fn is_to_scale(stroke: Stroke, from: Area, squeezed: Stroke, to: Area) -> Bool {
+  squeezed.points.size == stroke.points.size and every i, point in stroke.points {
+    is_as_far_along(point.x, from.across, squeezed.points[i].x, to.across)
+      and is_as_far_along(point.y, from.down, squeezed.points[i].y, to.down)
+  }
+}
+
+// Wherever the pen went right, left, down or up between two points, it doesn't go the other way.
+spec fn runs_the_same_way(stroke: Stroke, squeezed: Stroke) -> Bool {
+  squeezed.points.size == stroke.points.size and every a in 0..stroke.points.size {
+    every b in 0..stroke.points.size {
+      (stroke.points[a].x > stroke.points[b].x or squeezed.points[a].x <= squeezed.points[b].x)
+        and (stroke.points[a].y > stroke.points[b].y
+          or squeezed.points[a].y <= squeezed.points[b].y)
+    }
+  }
+}
+
 // Stretches or shrinks a group of strokes so that the area around them becomes `target`.
 pub fn squeeze(strokes: [Stroke], target: Area) -> List<Stroke> {
+  // Each stroke keeps its turn, and is a copy to scale.
   claim result.size == strokes.size
+  claim every i, stroke in strokes { is_to_scale(stroke, area_around(strokes), result[i], target) }
+
+  // No stroke is turned round or mirrored, and none strays into a neighbor's area.
+  claim every i, stroke in strokes { runs_the_same_way(stroke, result[i]) }
+  claim every stroke in result {
+    every point in stroke.points {
+      target.across.low <= point.x <= target.across.high
+        and target.down.low <= point.y <= target.down.high
+    }
+  }
+
+  // Strokes that are saved as a component, and put back in their own area, don't move.
+  claim if target == area_around(strokes) { result == strokes }
 
   source = area_around(strokes)
   strokes.map(stroke => Stroke {
