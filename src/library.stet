@@ -56,15 +56,77 @@ fn Drawing.any_component(self, test: fn(Id) -> Bool) -> Bool {
 // Raises each drawing until it's above its components. Fewer are left to raise in each round,
 // unless some drawing contains itself.
 fn find_levels(drawings: Map<Id, Drawing>) -> Map<Id, Size> {
-  claim if succeeds { is_layered(drawings, result) }
+  proved require is_complete(drawings)
+
+  claim if succeeds { is_layered(drawings, result) } else { fails Refusal.contains_itself }
+  claim every ranks: Map<Id, Size> { succeeds or not is_layered(drawings, ranks) }
 
   var levels = Map<Id, Size>(), last_raised = drawings.size
+  spec var top = 0
   loop {
+    // Those that were raised last are on the top level, and all the others are high enough.
+    invariant every id: Id { level(levels, id) <= top }
+    invariant every id, _ in drawings {
+      level(levels, id) == top or not is_too_low(drawings, levels, id)
+    }
+
+    invariant last_raised == drawings.keys().count(id => level(levels, id) == top)
+
     too_low = drawings.keys().filter(id => is_too_low(drawings, levels, id))
     if too_low.is_empty() { return levels }
+    prove too_low.size == drawings.keys().count(id => is_too_low(drawings, levels, id))
+    prove is_too_low(drawings, levels, too_low[0]) and drawings.keys().has(too_low[0])
+    prove every ranks: Map<Id, Size> {
+      if is_layered(drawings, ranks) { too_low.size < last_raised }
+    } by {
+      one_is_high_enough(drawings, levels, top, ranks)
+    }
+
     if too_low.size >= last_raised { fail Refusal.contains_itself }
-    for id in too_low { levels[id] = level(levels, id) + 1 }
+    spec before = levels
+    for at, id in too_low {
+      invariant every other: Id {
+        level(levels, other) == level(before, other) + if too_low[..at].has(other) { 1 } else { 0 }
+      }
+
+      levels[id] = level(levels, id) + 1
+    }
+
+    prove every id in drawings.keys() {
+      (level(levels, id) == top + 1) == is_too_low(drawings, before, id)
+    }
+
+    proof count_same(
+      drawings.keys(),
+      id => level(levels, id) == top + 1,
+      id => is_too_low(drawings, before, id),
+    )
     last_raised = too_low.size
+    spec top += 1
+  }
+}
+
+// Unless there's a cycle, one of the drawings on the top level uses no other that's on it.
+proof fn one_is_high_enough(
+  drawings: Map<Id, Drawing>,
+  levels: Map<Id, Size>,
+  top: Int,
+  ranks: Map<Id, Size>,
+) {
+  require is_complete(drawings), is_layered(drawings, ranks)
+  require every id: Id { level(levels, id) <= top }
+  require every id, _ in drawings {
+    level(levels, id) == top or not is_too_low(drawings, levels, id)
+  }
+
+  require drawings.keys().any(id => is_too_low(drawings, levels, id))
+
+  claim drawings.keys().count(id => is_too_low(drawings, levels, id))
+    < drawings.keys().count(id => level(levels, id) == top)
+
+  if drawings.keys().filter(id => level(levels, id) == top).min_by(id => level(ranks, id))
+      is some(lowest) {
+    prove not is_too_low(drawings, levels, lowest)
   }
 }
 
@@ -76,6 +138,12 @@ pub fn Library.empty() -> Library { Library { drawings: Map(), levels: Map() } }
 
 pub fn Library.of(take drawings: Map<Id, Drawing>) -> Library {
   claim if succeeds { identical(result.drawings, old drawings) }
+  claim (fails Refusal.unknown_component) == not is_complete(old drawings)
+
+  // Any levels that put each drawing above its components show that none contains itself.
+  claim every ranks: Map<Id, Size> {
+    if is_layered(old drawings, ranks) { never fails Refusal.contains_itself }
+  }
 
   if drawings.any((_, drawing) => drawing.any_component(id => not drawings.has(id))) {
     fail Refusal.unknown_component
@@ -87,6 +155,9 @@ pub fn Library.of(take drawings: Map<Id, Drawing>) -> Library {
 
 // Adds a drawing or replaces one.
 pub fn Library.put(edit self, id: Id, drawing: Drawing) {
+  // A correction to a drawing's own strokes is never refused.
+  claim if adds_no_component(old @drawings, id, drawing) { succeeds }
+
   claim if fails { identical(self, old self) } else { @drawings.get(id) == drawing }
   claim every other: Id {
     other == id or @drawings.get(other) == (old @drawings).get(other)
@@ -97,9 +168,27 @@ pub fn Library.put(edit self, id: Id, drawing: Drawing) {
   self = Library.of(drawings)
 }
 
+// The drawing uses only components that the one it replaces did, if there is one.
+spec fn adds_no_component(drawings: Map<Id, Drawing>, id: Id, drawing: Drawing) -> Bool {
+  every part in drawing.parts {
+    if part is :component(placed) {
+      drawings.get(id) is some(before) and has_part(before, placed.component)
+    }
+  }
+}
+
+spec fn has_part(drawing: Drawing, component: Id) -> Bool {
+  any part in drawing.parts { part is :component(placed) and placed.component == component }
+}
+
 pub fn Library.add(edit self, drawing: Drawing) -> Id {
   claim if succeeds {
     not (old @drawings).has(result) and @drawings.get(result) == drawing
+  }
+
+  claim if fails { identical(self, old self) }
+  claim every other: Id {
+    (succeeds and other == result) or @drawings.get(other) == (old @drawings).get(other)
   }
 
   var id = @drawings.size + 1
@@ -130,6 +219,7 @@ pub fn Library.usable_in(self, id: Id) -> List<Id> {
 }
 
 pub fn Library.remove(edit self, id: Id) {
+  claim fails == any _, user in old @drawings { has_part(user, id) }
   claim if fails { identical(self, old self) } else { not @drawings.has(id) }
   claim every other: Id {
     other == id or @drawings.get(other) == (old @drawings).get(other)
