@@ -13,9 +13,23 @@ pub const center = Point { x: side / 2, y: side / 2 }
 // Returns the point of the square that's closest to (x, y).
 pub fn Point.nearest(x: Int, y: Int) -> Point { Point { x: x.clamp(0, side), y: y.clamp(0, side) } }
 
-pub fn Point.distance_to(self, other: Point) -> Int { hypotenuse(other.x - @x, other.y - @y) }
+pub fn Point.distance_to(self, other: Point) -> Int {
+  claim is_root(result, (other.x - @x) * (other.x - @x) + (other.y - @y) * (other.y - @y))
 
-pub fn hypotenuse(across: Int, down: Int) -> Int { (across * across + down * down).isqrt() }
+  hypotenuse(other.x - @x, other.y - @y)
+}
+
+pub fn hypotenuse(across: Int, down: Int) -> Int {
+  claim is_root(result, across * across + down * down)
+  claim max(across.abs(), down.abs()) <= result <= across.abs() + down.abs()
+
+  (across * across + down * down).isqrt()
+}
+
+// The root is rounded down.
+pub spec fn is_root(root: Int, square: Int) -> Bool {
+  root >= 0 and root * root <= square < (root + 1) * (root + 1)
+}
 
 // The path of the pen, from where it was put down to where it was lifted.
 pub data Stroke { points: List<Point> } where points.size >= 2, "a stroke needs two points"
@@ -24,12 +38,32 @@ pub fn Stroke.start(self) -> Point { @points[0] }
 
 pub fn Stroke.end(self) -> Point { @points[@points.size - 1] }
 
-pub fn Stroke.reversed(self) -> Stroke { Stroke { points: @points.reversed() } }
+pub fn Stroke.reversed(self) -> Stroke {
+  claim result.points.size == @points.size
+  claim every i, point in @points { result.points[@points.size - 1 - i] == point }
+
+  Stroke { points: @points.reversed() }
+}
 
 pub fn Stroke.length(self) -> Int {
+  claim result == length_to(self, @points.size - 1)
+
   var length = 0
-  for i in 1..@points.size { length += @points[i - 1].distance_to(@points[i]) }
+  for i in 1..@points.size {
+    invariant length == length_to(self, i - 1)
+
+    length += @points[i - 1].distance_to(@points[i])
+  }
+
   length
+}
+
+// How far the pen has gone when it reaches this point of the stroke.
+pub spec fn length_to(stroke: Stroke, at: Int) -> Int {
+  claim result >= 0
+
+  if not 0 < at < stroke.points.size { return 0 }
+  length_to(stroke, at - 1) + stroke.points[at - 1].distance_to(stroke.points[at])
 }
 
 // A stretch of one axis.

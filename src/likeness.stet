@@ -1,5 +1,7 @@
 // How one stroke of a pupil's compares with one of the teacher's.
-import ./geometry { Point, Stroke, hypotenuse, step }
+import ./geometry { Point, Stroke, hypotenuse, length_to, step }
+
+part proofs/likeness
 
 // Strokes are compared at this many evenly spaced places.
 const sample_count = 24
@@ -13,18 +15,30 @@ fn tolerance(taught: Stroke) -> Size {
   if taught.length() <= 3 * step { 77 } else { 52 }
 }
 
-data Sample { point: Point, heading: (Int, Int) }
+type Pace = Int where -heading_length <= it <= heading_length
+
+data Sample { point: Point, heading: (Pace, Pace) }
 
 fn samples(stroke: Stroke) -> List<Sample> {
+  // Each is in the middle of one of as many equal stretches.
   claim result.size == sample_count
+  claim every i, sample in result {
+    is_sample(sample, stroke, stroke.length() * (2 * i + 1) / (2 * sample_count))
+  }
 
   length = stroke.length()
   List.filled_by(sample_count, i => sample_at(stroke, length * (2 * i + 1) / (2 * sample_count)))
 }
 
 fn sample_at(stroke: Stroke, distance: Int) -> Sample {
+  claim if 0 <= distance <= max(length_to(stroke, stroke.points.size - 1) - 1, 0) {
+    is_sample(result, stroke, distance)
+  }
+
   var left = distance
   for i in 1..stroke.points.size {
+    invariant left == distance - length_to(stroke, i - 1) and (distance < 0 or left >= 0)
+
     (from, to) = (stroke.points[i - 1], stroke.points[i])
     (across, down, length) = (to.x - from.x, to.y - from.y, from.distance_to(to))
     if left < length {
@@ -41,13 +55,39 @@ fn sample_at(stroke: Stroke, distance: Int) -> Sample {
   Sample { point: stroke.start(), heading: (0, 0) }
 }
 
+// The sample is where the pen is, and how it's heading, when it has gone this far.
+spec fn is_sample(sample: Sample, stroke: Stroke, distance: Int) -> Bool {
+  if length_to(stroke, stroke.points.size - 1) == 0 {
+    return sample.point == stroke.points[0] and sample.heading == (0, 0)
+  }
+
+  any i in 1..stroke.points.size {
+    is_between(sample, stroke.points[i - 1], stroke.points[i], distance - length_to(stroke, i - 1))
+  }
+}
+
+spec fn is_between(sample: Sample, from: Point, to: Point, gone: Int) -> Bool {
+  (across, down, length) = (to.x - from.x, to.y - from.y, from.distance_to(to))
+  0 <= gone < length
+    and sample.point.x == from.x + across * gone / length
+    and sample.point.y == from.y + down * gone / length
+    and sample.heading.0 == across * heading_length / length
+    and sample.heading.1 == down * heading_length / length
+}
+
 // The average difference between the ways that the two pens are heading. It doesn't depend on where
 // the strokes are, or how large.
 fn shape_gap(taught: [Sample], drawn: [Sample]) -> Size {
+  proved require taught.size == drawn.size
+
   claim if taught == drawn { result == 0 }
+  claim result
+    == range_list(0, taught.size).sum(i => heading_gap(taught[i], drawn[i])) / sample_count
 
   var total = 0
   for i, sample in taught {
+    invariant total == range_list(0, i).sum(j => heading_gap(taught[j], drawn[j]))
+
     total += hypotenuse(
       sample.heading.0 - drawn[i].heading.0,
       sample.heading.1 - drawn[i].heading.1,
@@ -55,6 +95,10 @@ fn shape_gap(taught: [Sample], drawn: [Sample]) -> Size {
   }
 
   total / sample_count
+}
+
+spec fn heading_gap(one: Sample, other: Sample) -> Int {
+  hypotenuse(one.heading.0 - other.heading.0, one.heading.1 - other.heading.1)
 }
 
 // The root mean square of the distance between the two pens.
@@ -94,4 +138,38 @@ pub proof fn shape_ignores_direction(taught: Stroke, drawn: Stroke) {
   claim if compare(taught, drawn).shape is :backward {
     compare(taught, drawn.reversed()).shape is :forward
   }
+}
+
+// One of the four diagonals.
+pub spec data Way { is_rightward: Bool, is_downward: Bool }
+
+// The pen gets somewhere, and never moves against this way along either axis. That's so of any
+// straight stroke, of a sweep such as 丿, and of a corner such as 口's, but not of a hook.
+pub spec fn runs(stroke: Stroke, way: Way) -> Bool {
+  stroke.points[0] != stroke.points[stroke.points.size - 1] and every i in 1..stroke.points.size {
+    follows(
+      stroke.points[i].x - stroke.points[i - 1].x,
+      stroke.points[i].y - stroke.points[i - 1].y,
+      way,
+    )
+  }
+}
+
+spec fn follows(across: Int, down: Int, way: Way) -> Bool {
+  (if way.is_rightward { across >= 0 } else { across <= 0 })
+    and if way.is_downward { down >= 0 } else { down <= 0 }
+}
+
+// A stroke that runs the teacher's way is never called backward, and one that runs the opposite way
+// is never called forward, whatever its size and place.
+pub proof fn direction_is_told_truly(taught: Stroke, drawn: Stroke, way: Way) {
+  require runs(taught, way)
+
+  claim if runs(drawn, way) { compare(taught, drawn).shape is not :backward }
+  claim if runs(drawn.reversed(), way) { compare(taught, drawn).shape is not :forward }
+  claim compare(taught, taught.reversed()).shape is :backward
+
+  if runs(drawn, way) { opposed_strokes_differ(taught, drawn.reversed(), way) }
+  if runs(drawn.reversed(), way) { opposed_strokes_differ(taught, drawn, way) }
+  opposed_strokes_differ(taught, taught.reversed(), way)
 }

@@ -38,6 +38,18 @@ test "any straight stroke is backward when it's turned round" (from: Point, to: 
   expect compare(stroke, stroke.reversed()).shape == if from == to { :forward } else { :backward }
 }
 
+// A hook doubles back, so `direction_is_told_truly` says nothing about it.
+test "a stroke with a hook is backward when it's turned round, whichever way both point" {
+  for (x, y) in [(20, 12), (20, 20), (12, 20), (4, 20), (4, 12), (4, 4), (12, 4), (20, 4)] {
+    for right in -4..=4 {
+      for down in -4..=4 {
+        hooked = through([(12, 12), (x, y), (x + right, y + down)])
+        expect compare(hooked, hooked.reversed()).shape is :backward
+      }
+    }
+  }
+}
+
 test "any two strokes can be compared" (taught: Stroke, drawn: Stroke) {
   expect compare(taught, drawn).distance == compare(taught, drawn.reversed()).distance
 }
