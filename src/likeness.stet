@@ -1,5 +1,5 @@
 // How one stroke of a pupil's compares with one of the teacher's.
-import ./geometry { Point, Stroke, hypotenuse, length_to, step }
+import ./geometry { Point, Stroke, hypotenuse, is_root, length_to, side, step }
 
 part proofs/likeness
 
@@ -61,9 +61,17 @@ spec fn is_sample(sample: Sample, stroke: Stroke, distance: Int) -> Bool {
     return sample.point == stroke.points[0] and sample.heading == (0, 0)
   }
 
-  any i in 1..stroke.points.size {
-    is_between(sample, stroke.points[i - 1], stroke.points[i], distance - length_to(stroke, i - 1))
-  }
+  any i in 1..stroke.points.size { is_on_piece(sample, stroke, distance, i) }
+}
+
+spec fn is_on_piece(sample: Sample, stroke: Stroke, distance: Int, i: Int) -> Bool {
+  0 < i < stroke.points.size
+    and is_between(
+      sample,
+      stroke.points[i - 1],
+      stroke.points[i],
+      distance - length_to(stroke, i - 1),
+    )
 }
 
 spec fn is_between(sample: Sample, from: Point, to: Point, gone: Int) -> Bool {
@@ -103,9 +111,25 @@ spec fn heading_gap(one: Sample, other: Sample) -> Int {
 
 // The root mean square of the distance between the two pens.
 fn place_gap(taught: [Sample], drawn: [Sample]) -> Size {
+  proved require taught.size == drawn.size
+
+  claim is_root(
+    result,
+    range_list(0, taught.size).sum(i => squared_gap(taught[i], drawn[i])) / sample_count,
+  )
+
   var total = 0
-  for i, sample in taught { total += sample.point.distance_to(drawn[i].point).pow(2) }
+  for i, sample in taught {
+    invariant total == range_list(0, i).sum(j => squared_gap(taught[j], drawn[j]))
+
+    total += sample.point.distance_to(drawn[i].point).pow(2)
+  }
+
   (total / sample_count).isqrt()
+}
+
+spec fn squared_gap(one: Sample, other: Sample) -> Int {
+  one.point.distance_to(other.point) * one.point.distance_to(other.point)
 }
 
 // `forward` and `backward` are both the right shape.
@@ -117,6 +141,11 @@ pub fn compare(taught: Stroke, drawn: Stroke) -> Likeness {
   // The teacher's own stroke is never a mistake, and turning it round doesn't hide its shape.
   claim if drawn == taught { result.shape is :forward }
   claim if drawn.reversed() == taught { result.shape is not :different }
+
+  claim result.distance == min(
+    place_gap(samples(taught), samples(drawn)),
+    place_gap(samples(taught), samples(drawn.reversed())),
+  )
 
   (model, as_drawn, turned) = (samples(taught), samples(drawn), samples(drawn.reversed()))
   (forward_gap, backward_gap) = (shape_gap(model, as_drawn), shape_gap(model, turned))
@@ -131,8 +160,10 @@ pub fn compare(taught: Stroke, drawn: Stroke) -> Likeness {
   Likeness { shape, distance: min(place_gap(model, as_drawn), place_gap(model, turned)) }
 }
 
-// Whether a stroke has the right shape doesn't depend on which end the pupil started from.
+// Neither a stroke's nearness nor whether it has the right shape depends on which end the pupil
+// started from.
 pub proof fn shape_ignores_direction(taught: Stroke, drawn: Stroke) {
+  claim compare(taught, drawn).distance == compare(taught, drawn.reversed()).distance
   claim (compare(taught, drawn).shape is :different)
     == (compare(taught, drawn.reversed()).shape is :different)
   claim if compare(taught, drawn).shape is :backward {
@@ -172,4 +203,48 @@ pub proof fn direction_is_told_truly(taught: Stroke, drawn: Stroke, way: Way) {
   if runs(drawn, way) { opposed_strokes_differ(taught, drawn.reversed(), way) }
   if runs(drawn.reversed(), way) { opposed_strokes_differ(taught, drawn, way) }
   opposed_strokes_differ(taught, taught.reversed(), way)
+}
+
+pub spec fn is_moved_copy(taught: Stroke, drawn: Stroke, right: Int, down: Int) -> Bool {
+  drawn.points.size == taught.points.size and every i, point in taught.points {
+    drawn.points[i].x == point.x + right and drawn.points[i].y == point.y + down
+  }
+}
+
+// A copy has the right shape wherever it is, and is no further off than it was moved.
+pub proof fn a_moved_copy_is_near(taught: Stroke, drawn: Stroke, right: Int, down: Int) {
+  require is_moved_copy(taught, drawn, right, down)
+
+  claim compare(taught, drawn).shape is :forward
+  claim compare(taught, drawn).distance * compare(taught, drawn).distance
+    <= right * right + down * down
+
+  samples_move_with_it(taught, drawn, right, down)
+  moved_samples_are_near(samples(taught), samples(drawn), right, down)
+}
+
+// A rectangle, which may be flat.
+pub spec data Bounds { left: Int, top: Int, right: Int, bottom: Int }
+
+pub spec fn Bounds.has(self, point: Point) -> Bool {
+  @left <= point.x <= @right and @top <= point.y <= @bottom
+}
+
+// The width of the widest level or upright strip that fits between the two.
+pub spec fn Bounds.gap_to(self, other: Bounds) -> Int {
+  max(max(other.left - @right, @left - other.right), max(other.top - @bottom, @top - other.bottom))
+}
+
+// Strokes with a clear strip between them are at least that far apart.
+pub proof fn separate_strokes_are_far(taught: Stroke, hers: Bounds, drawn: Stroke, his: Bounds) {
+  require every point in taught.points { hers.has(point) }
+  require every point in drawn.points { his.has(point) }
+
+  claim compare(taught, drawn).distance >= hers.gap_to(his)
+
+  samples_stay_inside(taught, hers)
+  samples_stay_inside(drawn, his)
+  samples_stay_inside(drawn.reversed(), his)
+  separate_samples_are_far(samples(taught), hers, samples(drawn), his)
+  separate_samples_are_far(samples(taught), hers, samples(drawn.reversed()), his)
 }
