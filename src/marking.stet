@@ -57,6 +57,13 @@ pub fn mark(model: [Stroke], attempt: [Stroke]) -> List<Found?> {
     }
   }
 
+  // Of two strokes in the wrong order, the one that's further from its turn is the one reported.
+  claim every taught in 0..model.size {
+    (result[taught]?.out_of_turn_with is not none) == any other in 0..model.size {
+      are_crossed(result, taught, other) and turns_off(result, taught) >= turns_off(result, other)
+    }
+  }
+
   // A pupil who writes in order, each stroke in its place, has each counted as the teacher's of the
   // same turn, and none is out of turn, even if one of them is crooked.
   claim if is_in_order_and_place(compare_all(model, attempt), attempt.size) {
@@ -65,10 +72,17 @@ pub fn mark(model: [Stroke], attempt: [Stroke]) -> List<Found?> {
     }
   }
 
+  // If he draws such strokes in another order, each is counted as the one that it's nearest to.
+  claim if is_in_place(compare_all(model, attempt), attempt.size) {
+    every taught in 0..model.size {
+      result[taught] is some(found) and is_nearest(compare_all(model, attempt), taught, found.drawn)
+    }
+  }
+
   likenesses = compare_all(model, attempt)
   partners = find_partners(likenesses, attempt.size)
   shifts = List.filled_by(model.size, taught => shift(partners, taught))
-  List.filled_by(model.size, taught => {
+  marks = List.filled_by(model.size, taught => {
     drawn = try partners[taught]
     some(Found {
       drawn,
@@ -76,6 +90,19 @@ pub fn mark(model: [Stroke], attempt: [Stroke]) -> List<Found?> {
       out_of_turn_with: out_of_turn_with(partners, shifts, taught),
     })
   })
+
+  prove every taught in 0..model.size { shifts[taught] == turns_off(marks, taught) } by {
+    shift_is_turns_off(partners, marks, taught)
+  }
+
+  marks
+}
+
+proof fn shift_is_turns_off(partners: List<Size?>, marks: [Found?], taught: Size) {
+  require taught < marks.size == partners.size
+  require every i, found in marks { found?.drawn == partners[i] }
+
+  claim shift(partners, taught) == turns_off(marks, taught)
 }
 
 // Returns a row for each of the teacher's strokes, with an item for each of the pupil's.
@@ -87,8 +114,28 @@ spec fn has_right_shape(mark: Found?) -> Bool {
   mark is some(found) and found.shape is not :different
 }
 
+pub spec fn are_crossed(marks: [Found?], one: Int, other: Int) -> Bool {
+  marks[one] is some(first)
+    and marks[other] is some(second)
+    and ((one < other and first.drawn > second.drawn)
+      or (one > other and first.drawn < second.drawn))
+}
+
+// The difference between a stroke's turn in his order and in hers, among those that both drew.
+spec fn turns_off(marks: [Found?], taught: Int) -> Int {
+  own = marks[taught] else return 0
+  in_his = marks.count(mark => mark is some(found) and found.drawn < own.drawn)
+  in_hers = marks[..taught].count(mark => mark is not none)
+  (in_his - in_hers).abs()
+}
+
 // Returns the positions of the attempt's strokes that stand for nothing in the model.
 pub fn extras(marks: [Found?], drawn_count: Size) -> List<Size> {
+  claim every drawn in result { drawn < drawn_count }
+  claim every drawn in 0..drawn_count {
+    result.has(drawn) == every found in marks { found?.drawn != drawn }
+  }
+
   List
     .filled_by(drawn_count, drawn => Size(drawn))
     .filter(drawn => not marks.any(found => found?.drawn == drawn))
@@ -103,6 +150,8 @@ fn find_partners(likenesses: [List<Likeness>], drawn_count: Size) -> List<Size?>
   claim if is_in_order_and_place(likenesses, drawn_count) {
     every turn in 0..drawn_count { result[turn] == turn }
   }
+
+  claim if is_in_place(likenesses, drawn_count) { is_paired_by_place(likenesses, result) }
 
   // Going by shape, a crooked stroke could pass for its neighbor, and the neighbor for it.
   if partners_by_place(likenesses, drawn_count) is some(by_place) { return by_place }
@@ -144,6 +193,35 @@ spec fn is_in_order_and_place(likenesses: [List<Likeness>], drawn_count: Int) ->
     }
 }
 
+// He drew as many strokes as she did, in any order, and each of hers is the nearest to one of his.
+// At most one of those has the wrong shape, and it's in its turn or within seven steps.
+spec fn is_in_place(likenesses: [List<Likeness>], drawn_count: Int) -> Bool {
+  drawn_count == likenesses.size
+    and (every taught in 0..drawn_count {
+      any drawn in 0..drawn_count { is_nearest(likenesses, taught, drawn) }
+    })
+    and every taught in 0..drawn_count {
+      every drawn in 0..drawn_count {
+        if is_crooked_in_place(likenesses, taught, drawn) {
+          (drawn == taught or likenesses[taught][drawn].distance <= 7 * step)
+            and every earlier in 0..taught {
+              every other in 0..drawn_count { not is_crooked_in_place(likenesses, earlier, other) }
+            }
+        }
+      }
+    }
+}
+
+spec fn is_crooked_in_place(likenesses: [List<Likeness>], taught: Int, drawn: Int) -> Bool {
+  is_nearest(likenesses, taught, drawn) and likenesses[taught][drawn].shape is :different
+}
+
+spec fn is_paired_by_place(likenesses: [List<Likeness>], partners: [Size?]) -> Bool {
+  every taught, partner in partners {
+    partner is some(drawn) and is_nearest(likenesses, taught, drawn)
+  }
+}
+
 // Pairs each of the pupil's strokes with the teacher's that it's nearest to, if that leaves none
 // over and at most one with the wrong shape.
 fn partners_by_place(likenesses: [List<Likeness>], drawn_count: Size) -> List<Size?>? {
@@ -152,6 +230,10 @@ fn partners_by_place(likenesses: [List<Likeness>], drawn_count: Size) -> List<Si
   claim if result is some(partners) { is_sound_pairing(likenesses, partners, drawn_count) }
   claim if is_in_order_and_place(likenesses, drawn_count) {
     result is some(partners) and every turn in 0..drawn_count { partners[turn] == turn }
+  }
+
+  claim if is_in_place(likenesses, drawn_count) {
+    result is some(partners) and is_paired_by_place(likenesses, partners)
   }
 
   if drawn_count != likenesses.size { return none }
@@ -166,7 +248,10 @@ fn partners_by_place(likenesses: [List<Likeness>], drawn_count: Size) -> List<Si
     every turn in 0..drawn_count { partners[turn] == turn }
   }
 
+  prove if is_in_place(likenesses, drawn_count) { is_paired_by_place(likenesses, partners) }
+
   if partners.has(none) { return none }
+  prove is_paired_by_place(likenesses, partners)
   proof pigeonhole_in_range(partners, partner => partner else 0, 0, drawn_count)
 
   var crooked: Size? = none
@@ -182,6 +267,12 @@ fn partners_by_place(likenesses: [List<Likeness>], drawn_count: Size) -> List<Si
 
     // One that's both far off and in another turn is likelier to be extra.
     is_stray = drawn != taught and row[drawn].distance > farthest_misshapen
+    prove is_crooked_in_place(likenesses, taught, drawn)
+    prove if crooked is some(done) {
+      partners[done] is some(other) and is_crooked_in_place(likenesses, done, other)
+    }
+
+    prove if is_in_place(likenesses, drawn_count) { crooked is none and not is_stray }
     if crooked is not none or is_stray { return none }
     crooked = taught
   }
