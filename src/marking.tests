@@ -1,6 +1,6 @@
 import random
 import ./geometry { Point }
-import ./sketches { bar, post, study, thanks, through }
+import ./sketches { bar, characters, post, study, thanks, through }
 import ./starter
 
 fn found(drawn: Size, shape: Shape = :forward, out_of_turn_with: Size? = none) -> Found? {
@@ -73,21 +73,64 @@ test "the stroke between two that are exchanged isn't blamed" {
     == [found(2, :forward, 1), found(1), found(0, :forward, 0)]
 }
 
-test "strokes that are shuffled, reversed or left out are all told apart" (seed: u32) {
-  library = starter.library()
-  var rng = random.new(seed)
-  model = library.strokes(1 + rng.below(library.drawings.size))
-  var order = List.filled_by(model.size, taught => taught)
-  rng.shuffle(edit order)
-  order.truncate(model.size - rng.below(3))
-  is_reversed = List.filled_by(model.size, _ => rng.below(2) == 0)
-  attempt =
-    order.map(taught => if is_reversed[taught] { model[taught].reversed() } else { model[taught] })
+// `order` lists the teacher's strokes as the pupil drew them. Returns the ones that this stroke is
+// on the wrong side of, and is at least as far from its turn as.
+fn wrongly_passed(order: [Int], taught: Int) -> List<Int> {
+  at = order.find(taught) else return []
+  passed = order[..at].filter(other => other > taught) + order[at..].filter(other => other < taught)
+  passed.filter(other => turns_from_due(order, other) <= turns_from_due(order, taught))
+}
 
-  for taught, marked in mark(model, attempt) {
+fn turns_from_due(order: [Int], taught: Int) -> Int {
+  (some(at), some(due)) = (order.find(taught), order.sorted().find(taught)) else panic("it's drawn")
+  (at - due).abs()
+}
+
+fn expect_order(marks: [Found?], order: [Int]) {
+  for taught, marked in marks {
     expect marked?.drawn == order.find(taught)
-    if marked is some(stroke) {
-      expect stroke.shape == if is_reversed[taught] { :backward } else { :forward }
+    expect marked?.out_of_turn_with == wrongly_passed(order, taught).min()
+  }
+}
+
+test "strokes that are shuffled, reversed or left out are all told apart" (seed: u32) {
+  var rng = random.new(seed)
+  for model in characters() {
+    var order = List.filled_by(model.size, taught => taught)
+    rng.shuffle(edit order)
+    order.truncate(model.size - rng.below(3))
+    is_reversed = List.filled_by(model.size, _ => rng.below(2) == 0)
+    attempt = order.map(taught => if is_reversed[taught] {
+      model[taught].reversed()
+    } else {
+      model[taught]
+    })
+
+    marks = mark(model, attempt)
+    expect_order(marks, order)
+    for taught, marked in marks {
+      if marked is some(stroke) {
+        expect stroke.shape == if is_reversed[taught] { :backward } else { :forward }
+      }
+    }
+  }
+}
+
+test "a stroke that's moved by two turns or more is the only one out of turn" {
+  model = each(study(), thanks())
+  for moved in 0..model.size {
+    for turn in 0..model.size {
+      var attempt = copy model
+      attempt.insert(turn, attempt.remove(moved))
+      marks = mark(model, attempt)
+      blamed = List
+        .filled_by(model.size, taught => taught)
+        .filter(taught => marks[taught]?.out_of_turn_with is not none)
+      expect blamed == match (turn - moved).abs() {
+        0 => List<Int>()
+        1 => [min(moved, turn), max(moved, turn)]
+        else => [moved]
+      }
     }
   }
 }
@@ -117,7 +160,9 @@ fn crooked(stroke: Stroke, edit rng: random.Rng) -> Stroke {
   Stroke { points: [stroke.start(), Point.nearest(stroke.end().x + right, stroke.end().y + down)] }
 }
 
-test "a crooked stroke in its place never changes which stroke stands for which" (seed: u32) {
+test "a crooked stroke in its place never changes which is which, or which is out of turn" (
+  seed: u32,
+) {
   library = starter.library()
   var rng = random.new(seed)
   model = each(study(), thanks(), library.strokes(1 + rng.below(library.drawings.size)))
@@ -133,7 +178,7 @@ test "a crooked stroke in its place never changes which stroke stands for which"
       if rng.below(4) == 0 { strokes[taught].reversed() } else { strokes[taught] }
     })
 
-    for taught, marked in mark(model, attempt) { expect marked?.drawn == order.find(taught) }
+    expect_order(mark(model, attempt), order)
   }
 }
 

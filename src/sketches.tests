@@ -1,5 +1,6 @@
 // Short ways to write strokes and areas in tests. Their numbers are steps of the pen.
 import ./geometry { Area, Point, Span, Stroke, step }
+import ./starter
 
 pub fn through(corners: [(Int, Int)]) -> Stroke {
   Stroke { points: corners.map(((x, y)) => Point { x: x * step, y: y * step }) }
@@ -46,4 +47,52 @@ pub fn thanks() -> List<Stroke> {
     through([(21, 2), (21, 22), (18, 21)]),
     through([(16, 12), (18, 15)]),
   ]
+}
+
+// 黑, which has four dots in a row and three level lines.
+pub fn black() -> List<Stroke> {
+  [
+    through([(5, 2), (6, 10)]),
+    through([(5, 2), (19, 2), (18, 10)]),
+    through([(8, 4), (10, 7)]),
+    through([(16, 4), (14, 7)]),
+    through([(6, 9), (18, 9)]),
+    through([(12, 2), (12, 16)]),
+    through([(5, 13), (19, 13)]),
+    through([(2, 16), (22, 16)]),
+    through([(5, 19), (3, 22)]),
+    through([(9, 19), (10, 22)]),
+    through([(14, 19), (15, 22)]),
+    through([(19, 19), (22, 22)]),
+  ]
+}
+
+// 我, whose rising stroke is the reverse of its two falling ones.
+pub fn me() -> List<Stroke> {
+  [
+    through([(11, 2), (3, 5)]),
+    through([(2, 9), (22, 9)]),
+    through([(7, 4), (7, 22), (4, 21)]),
+    through([(2, 16), (12, 13)]),
+    through([(14, 2), (15, 12), (21, 22), (22, 18)]),
+    through([(20, 12), (11, 21)]),
+    through([(18, 3), (20, 6)]),
+  ]
+}
+
+// 汉, whose rising stroke and last sweep cross the square in opposite directions.
+pub fn han() -> List<Stroke> {
+  [
+    through([(3, 3), (6, 5)]),
+    through([(2, 9), (5, 11)]),
+    through([(3, 21), (7, 14)]),
+    through([(9, 4), (20, 4), (16, 15), (8, 22)]),
+    through([(11, 6), (14, 15), (22, 22)]),
+  ]
+}
+
+// Those five, and all of the starter's.
+pub fn characters() -> List<List<Stroke>> {
+  library = starter.library()
+  [study(), thanks(), black(), me(), han()] + library.drawings.keys().map(id => library.strokes(id))
 }
