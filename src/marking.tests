@@ -1,6 +1,6 @@
 import random
 import ./geometry { Point }
-import ./sketches { bar, characters, post, study, thanks, through }
+import ./sketches { bar, black, characters, han, me, post, study, thanks, through }
 import ./starter
 
 fn found(drawn: Size, shape: Shape = :forward, out_of_turn_with: Size? = none) -> Found? {
@@ -147,11 +147,94 @@ fn sloppy(stroke: Stroke, edit rng: random.Rng) -> Stroke {
 }
 
 test "a small and untidy hand isn't called backward or out of turn" (seed: u32) {
-  library = starter.library()
   var rng = random.new(seed)
-  model = library.strokes(1 + rng.below(library.drawings.size))
-  attempt = model.map(stroke => sloppy(stroke, edit rng))
-  expect mark(model, attempt) == List.filled_by(model.size, drawn => found(drawn))
+  for model in characters() {
+    attempt = model.map(stroke => sloppy(stroke, edit rng))
+    expect mark(model, attempt) == List.filled_by(model.size, drawn => found(drawn))
+  }
+}
+
+fn is_in_its_place(model: [Stroke], taught: Int, drawn: Stroke) -> Bool {
+  distances = model.map(stroke => compare(stroke, drawn).distance)
+  distances.count(distance => distance <= distances[taught]) == 1
+}
+
+// Turns a stroke about its start, by up to 17 degrees either way.
+fn tilted(stroke: Stroke, edit rng: random.Rng) -> Stroke {
+  (pivot, slope) = (stroke.start(), rng.below(61) - 30)
+  Stroke {
+    points: stroke.points.map(
+      point => Point.nearest(
+        point.x - (point.y - pivot.y) * slope / 100,
+        point.y + (point.x - pivot.x) * slope / 100,
+      )
+    ),
+  }
+}
+
+test "a hand that tilts every stroke is told just what it reversed or shuffled" (seed: u32) {
+  var rng = random.new(seed)
+  for model in characters() {
+    strokes = model.map(stroke => tilted(stroke, edit rng))
+    expect mark(model, strokes).all(marked => marked?.shape == :forward)
+
+    // A long line can swing into its neighbor's place, and README.md then promises no order.
+    if every taught, stroke in strokes { is_in_its_place(model, taught, stroke) } {
+      expect_told_apart(model, strokes, edit rng)
+    }
+  }
+}
+
+// Moves each point by up to a step each way, which can make a short stroke crooked.
+fn shaky(stroke: Stroke, edit rng: random.Rng) -> Stroke {
+  Stroke {
+    points: stroke.points.map(
+      point => Point.nearest(
+        point.x + (rng.below(3) - 1) * step,
+        point.y + (rng.below(3) - 1) * step,
+      )
+    ),
+  }
+}
+
+test "a hand that misses every corner by a step is told just what it reversed or shuffled" (
+  seed: u32,
+) {
+  var rng = random.new(seed)
+  for model in [study(), thanks(), black(), me(), han()] {
+    // README.md's limit allows one crooked stroke, so he draws any other again.
+    var strokes = List<Stroke>(), has_crooked = false
+    for taught in model {
+      var stroke = shaky(taught, edit rng)
+      while has_crooked and compare(taught, stroke).shape is :different {
+        stroke = shaky(taught, edit rng)
+      }
+
+      has_crooked = has_crooked or compare(taught, stroke).shape is :different
+      strokes.push(stroke)
+    }
+
+    expect_told_apart(model, strokes, edit rng)
+  }
+}
+
+// `strokes` are the pupil's versions of the model's. He draws them in order or not, and some
+// backward.
+fn expect_told_apart(model: [Stroke], strokes: [Stroke], edit rng: random.Rng) {
+  var order = List.filled_by(model.size, taught => taught)
+  if rng.below(2) == 0 { rng.shuffle(edit order) }
+  is_reversed = List.filled_by(model.size, _ => rng.below(4) == 0)
+  marks = mark(model, order.map(taught => if is_reversed[taught] {
+    strokes[taught].reversed()
+  } else {
+    strokes[taught]
+  }))
+
+  expect_order(marks, order)
+  for taught, marked in marks {
+    if compare(model[taught], strokes[taught]).shape is :different { continue }
+    expect marked?.shape == if is_reversed[taught] { Shape.backward } else { :forward }
+  }
 }
 
 // Draws a stroke straight from its start to within two steps of its end.
@@ -169,8 +252,7 @@ test "a crooked stroke in its place never changes which is which, or which is ou
   for spoiled in 0..model.size {
     var strokes = copy model
     strokes[spoiled] = crooked(model[spoiled], edit rng)
-    distances = model.map(taught => compare(taught, strokes[spoiled]).distance)
-    if distances.count(distance => distance <= distances[spoiled]) > 1 { continue }
+    if not is_in_its_place(model, spoiled, strokes[spoiled]) { continue }
 
     var order = List.filled_by(model.size, taught => taught)
     if rng.below(2) == 0 { rng.shuffle(edit order) }
