@@ -1,57 +1,157 @@
 // Explains to a pupil how his attempt differs from the teacher's model.
 import ./directions { legs, region, route, turns }
 import ./geometry { Stroke, area_around, step }
+import ./likeness { compare }
 import ./marking { Found }
 
 // A stroke's place or length may be off by this much without a remark.
 const slack = 3 * step
 
+// An extra stroke is given by its position in the attempt, and the others by theirs in the model.
+pub type Mistake =
+  | missing(Size)
+  | backward(Size)
+  | misshapen(Size)
+  | out_of_turn(taught: Size, other: Size)
+  // It has the right shape, but not the right corners, length or place.
+  | inexact(Size)
+  | extra(Size)
+
 // `drawn` is the position of the pupil's stroke that it's about, if there is one.
-pub data Remark { drawn: Size?, text: Text }
+pub data Remark { drawn: Size?, mistake: Mistake, detail: Text = "" }
+
+pub fn Remark.text(self) -> Text {
+  // The words name the mistake, and count strokes from 1.
+  claim match @mistake {
+    :missing(taught) => result.starts_with("Stroke {taught + 1} is missing.")
+    :backward(taught) => result.starts_with("Stroke {taught + 1} is backward.")
+    :misshapen(taught) => result.starts_with("Stroke {taught + 1} has the wrong shape.")
+    :out_of_turn(taught, _) => result.starts_with("Stroke {taught + 1} is out of turn.")
+    :inexact(taught) => result.starts_with("Stroke {taught + 1} ")
+    :extra(drawn) => result.starts_with("Your stroke {drawn + 1} is extra.")
+  }
+
+  match @mistake {
+    :missing(taught) => "Stroke {taught + 1} is missing. {@detail}"
+    :backward(taught) => "Stroke {taught + 1} is backward. {@detail}"
+    :misshapen(taught) => "Stroke {taught + 1} has the wrong shape. {@detail}"
+    :out_of_turn(taught, other) => {
+      side = if taught < other { "before" } else { "after" }
+      "Stroke {taught + 1} is out of turn. It comes {side} stroke {other + 1}."
+    }
+    :inexact(taught) => "Stroke {taught + 1} {@detail}"
+    :extra(drawn) => "Your stroke {drawn + 1} is extra."
+  }
+}
 
 // There are no remarks if the attempt is right.
 pub fn remarks(model: [Stroke], attempt: [Stroke]) -> List<Remark> {
+  // He's told of every mistake that was marked, and of no other.
+  claim every taught, found in marking.mark(model, attempt) { is_reported(found, taught, result) }
+  claim every drawn in 0..attempt.size {
+    marking.mark(model, attempt).any(found => found?.drawn == drawn)
+      or mentions(result, :extra(drawn))
+  }
+
+  claim every remark in result { is_true(remark, marking.mark(model, attempt), attempt.size) }
+
+  // A stroke isn't called missing or misshapen if he drew one that has its shape and no other's.
+  claim every taught in 0..model.size {
+    every drawn in 0..attempt.size {
+      if every other in 0..model.size {
+        (compare(model[other], attempt[drawn]).shape is not :different) == (other == taught)
+      } {
+        not mentions(result, :missing(taught)) and not mentions(result, :misshapen(taught))
+      }
+    }
+  }
+
+  // The stroke that's pointed out as backward is the teacher's shape, drawn from its other end.
+  claim every remark in result {
+    if remark.mistake is :backward(taught) {
+      remark.drawn is some(drawn) and compare(model[taught], attempt[drawn]).shape is :backward
+    }
+  }
+
   marks = marking.mark(model, attempt)
   var all = List<Remark>()
   for taught, stroke in model {
-    faults = match marks[taught] {
-      some(found) => faults_of(found, taught, stroke, attempt[found.drawn])
-      none => ["is missing. {how_to_write(stroke)}"]
-    }
+    invariant every done in 0..taught { is_reported(marks[done], done, all) }
+    invariant every remark in all { is_true(remark, marks, attempt.size) }
 
-    for fault in faults {
-      all.push(Remark { drawn: marks[taught]?.drawn, text: "Stroke {taught + 1} {fault}" })
+    match marks[taught] {
+      some(found) => all.append(remarks_on(found, taught, stroke, attempt[found.drawn]))
+      none =>
+        all.push(Remark { drawn: none, mistake: :missing(taught), detail: how_to_write(stroke) })
     }
   }
 
-  for drawn in marking.extras(marks, attempt.size) {
-    all.push(Remark { drawn, text: "Your stroke {drawn + 1} is extra." })
-  }
+  all + marking.extras(marks, attempt.size).map(drawn => Remark { drawn, mistake: :extra(drawn) })
+}
 
-  all
+spec fn mentions(remarks: [Remark], mistake: Mistake) -> Bool {
+  any remark in remarks { remark.mistake == mistake }
+}
+
+// The remarks say all that's wrong with this stroke's direction, shape and turn.
+spec fn is_reported(mark: Found?, taught: Size, remarks: [Remark]) -> Bool {
+  found = mark else return mentions(remarks, :missing(taught))
+  (found.shape is not :backward or mentions(remarks, :backward(taught)))
+    and (found.shape is not :different or mentions(remarks, :misshapen(taught)))
+    and if found.out_of_turn_with is some(other) { mentions(remarks, :out_of_turn(taught, other)) }
+}
+
+spec fn is_true(remark: Remark, marks: [Found?], drawn_count: Int) -> Bool {
+  match remark.mistake {
+    :extra(drawn) => remark.drawn == drawn
+      and drawn < drawn_count
+      and every found in marks { found?.drawn != drawn }
+    :missing(taught) => remark.drawn is none and taught < marks.size and marks[taught] is none
+    :backward(taught) | :misshapen(taught) | :out_of_turn(taught, _) | :inexact(taught) =>
+      taught < marks.size and marks[taught] is some(found) and is_true_of(remark, found, taught)
+  }
+}
+
+spec fn is_true_of(remark: Remark, found: Found, position: Int) -> Bool {
+  remark.drawn == found.drawn and match remark.mistake {
+    :backward(taught) => taught == position and found.shape is :backward
+    :misshapen(taught) => taught == position and found.shape is :different
+    :out_of_turn(taught, other) => taught == position and found.out_of_turn_with == other
+    :inexact(taught) => taught == position and found.shape is not :different
+    :missing(_) | :extra(_) => false
+  }
 }
 
 fn how_to_write(stroke: Stroke) -> Text {
   "It starts at the {region(stroke.start())} and goes {route(stroke)}."
 }
 
-fn faults_of(found: Found, position: Size, taught: Stroke, drawn: Stroke) -> List<Text> {
-  var faults = List<Text>()
+fn remarks_on(found: Found, position: Size, taught: Stroke, drawn: Stroke) -> List<Remark> {
+  claim is_reported(found, position, result)
+  claim every remark in result { is_true_of(remark, found, position) }
+
+  var faults = List<(Mistake, Text)>()
   match found.shape {
     :forward => {}
-    :backward => faults.push("is backward. {how_to_write(taught)}")
-    :different => faults.push("has the wrong shape. {contrast(taught, drawn)}")
+    :backward => faults.push((:backward(position), how_to_write(taught)))
+    :different => faults.push((:misshapen(position), contrast(taught, drawn)))
   }
 
-  if found.out_of_turn_with is some(other) {
-    side = if position < other { "before" } else { "after" }
-    faults.push("is out of turn. It comes {side} stroke {other + 1}.")
+  if found.out_of_turn_with is some(other) { faults.push((:out_of_turn(position, other), "")) }
+  if found.shape is not :different {
+    faults.append(finer_faults(taught, drawn).map(detail => (Mistake.inexact(position), detail)))
   }
 
-  if found.shape is :different { return faults }
+  faults.map(((mistake, detail)) => Remark { drawn: found.drawn, mistake, detail })
+}
 
-  finer = [corner_fault(taught, drawn), length_fault(taught, drawn), place_fault(taught, drawn)]
-  faults + finer.filter_map(fault => fault)
+fn finer_faults(taught: Stroke, drawn: Stroke) -> List<Text> {
+  // Her own stroke has none.
+  claim if drawn == taught { result.is_empty() }
+
+  [corner_fault(taught, drawn), length_fault(taught, drawn), place_fault(taught, drawn)].filter_map(
+    fault => fault
+  )
 }
 
 fn contrast(taught: Stroke, drawn: Stroke) -> Text {

@@ -3,7 +3,7 @@ import ./sketches { bar, post, study, thanks, through }
 import ./starter
 
 fn said(model: [Stroke], attempt: [Stroke]) -> List<Text> {
-  remarks(model, attempt).map(remark => remark.text)
+  remarks(model, attempt).map(remark => remark.text())
 }
 
 expect said([bar(), post()], [through([(4, 13), (19, 11)]), through([(11, 2), (12, 22)])])
@@ -15,9 +15,9 @@ test "a backward stroke is called backward, and nothing else" {
 }
 
 test "strokes out of turn are called that, and nothing else" {
-  expect remarks([bar(), post()], [post(), bar()]) == [
-    Remark { drawn: 1, text: "Stroke 1 is out of turn. It comes before stroke 2." },
-    Remark { drawn: 0, text: "Stroke 2 is out of turn. It comes after stroke 1." },
+  expect remarks([bar(), post()], [post(), bar()]).map(remark => (remark.drawn, remark.text())) == [
+    (1, "Stroke 1 is out of turn. It comes before stroke 2."),
+    (0, "Stroke 2 is out of turn. It comes after stroke 1."),
   ]
 }
 

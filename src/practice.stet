@@ -13,6 +13,10 @@ pub type Practice {
   // This is none until the attempt is checked, and again once it changes.
   pub readonly remarks: List<Remark>? = none,
 }
+  // Remarks never outlast the attempt or the character that they're about.
+  claim every method except [check] {
+    @remarks is none or (@remarks == old @remarks and @attempt == old @attempt and @id == old @id)
+  }
 
 pub fn Practice.new(id: Id) -> Practice { Practice { id } }
 
@@ -27,6 +31,9 @@ pub fn Practice.undo(edit self) {
 }
 
 pub fn Practice.check(edit self, library: Library) {
+  claim @id == old @id and @attempt == old @attempt
+  claim @remarks == feedback.remarks(library.strokes(@id), @attempt)
+
   @remarks = feedback.remarks(library.strokes(@id), @attempt)
 }
 

@@ -55,7 +55,7 @@ fn comments(model: [Stroke], practice: Practice) {
       ui.label("{remarks.size.with_noun("difference", "differences")}", style: wrong_ink.style)
       ui.scroll_list("remarks", remarks.size, takes_focus: false, i => ui.row(() => {
         ui.label("• ")
-        ui.text(remarks[i].text, width: :fill)
+        ui.text(remarks[i].text(), width: :fill)
       }))
     }
   }
