@@ -198,6 +198,10 @@ pub fn Library.add(edit self, drawing: Drawing) -> Id {
 }
 
 pub fn Library.lesson(self) -> List<Id> {
+  // It has the ticked drawings, each once and in the library's order.
+  claim every id: Id { result.has(id) == (@drawings.get(id)?.is_in_lesson == true) }
+  claim result == @drawings.keys().filter(id => result.has(id))
+
   @drawings.keys().filter(id => @drawings[id].is_in_lesson)
 }
 

@@ -5,6 +5,9 @@ import extra/tui
 import server/scenarios {
   HostProcess, becomes_true, main_host, read_file, run_command, start_command, write_file,
 }
+import ./page
+import ./sheet
+import ./starter
 
 const library_file = "characters/library.json"
 
@@ -152,5 +155,23 @@ test "p writes the sheet, or says why it can't" with scenarios {
     expect read_file("characters/sheet.html")?.count("class='added'") == 2 + 4 + 8 + 6 + 6
     main_host().edit_disk(disk => disk.free_bytes = 0)
     press(program, "p", "The sheet wasn't saved")
+  })
+}
+
+test "the sheet that's written has the latest correction, and the latest lesson" with scenarios {
+  on_machine(() => {
+    program = start()
+    press(program, "sp", "Saved characters/sheet.html.")
+    press(program, "\x1b", "Stroke Order Sheets")
+
+    // She takes 人 out of the lesson, and turns the first stroke of 木 round.
+    press(program, "\x1b[B \x1b[B\x1b[B\rf", "1  left")
+    press(program, "\x1b", "Stroke Order Sheets")
+    press(program, "sp", "Saved characters/sheet.html.")
+
+    var library = starter.library(), tree = copy library.drawings[4]
+    tree.parts[0] = :stroke(library.strokes(4)[0].reversed())
+    library.put(4, tree)
+    expect read_file("characters/sheet.html") == page.html(sheet.rows(library)[1..]).text()
   })
 }

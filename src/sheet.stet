@@ -23,6 +23,12 @@ pub data Row { title: Text, strokes: List<Stroke> }
 
 // Returns a row for each character in the lesson.
 pub fn rows(library: Library) -> List<Row> {
+  // Each has that character's title and its present strokes.
+  claim result.size == library.lesson().size
+  claim every i, id in library.lesson() {
+    result[i].title == library.drawings[id].title() and result[i].strokes == library.strokes(id)
+  }
+
   library.lesson()
     .map(id => Row { title: library.drawings[id].title(), strokes: library.strokes(id) })
 }

@@ -13,6 +13,9 @@ const added_ink = Ink { style: Style { color: :red, bold: true }, thickness: 2 }
 
 // `print` is given the page, and returns what to tell the teacher.
 pub fn show(edit app: App, print: fn(Html) -> Text) {
+  // The page is made from the lesson as it is now.
+  claim before page.html(printed) { printed == sheet.rows(old app.library) }
+
   rows = sheet.rows(app.library)
   ui.label("Practice sheet", style: widgets.bold)
   ui.with_size((columns, _) => ui.scroll_list("sheet", rows.size, i => show_row(rows[i], columns)))
