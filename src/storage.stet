@@ -18,8 +18,13 @@ pub fn Problem.message(self) -> Text {
   }
 }
 
-// `known` is what the file held when this program last read or wrote it.
-pub type Storage { folder: Path, known: Map<Id, Drawing>? }
+pub type Storage {
+  folder: Path,
+  // What the file held when this program last read or wrote it.
+  known: Map<Id, Drawing>?,
+  // What it may hold instead, since a save can get through and still report a failure.
+  unconfirmed: Map<Id, Drawing>? = none,
+}
 
 // A folder that has no library yet gets the starter's.
 pub fn open(folder: Path) -> (Storage, Library) {
@@ -50,22 +55,28 @@ fn decode(bytes: [u8]) -> Map<Id, Drawing> {
 
 // Saves the library if it has changed, unless that would overwrite someone else's changes.
 pub fn Storage.save(edit self, library: Library) {
-  if @known == library.drawings { return }
+  if @known == library.drawings and @unconfirmed is none { return }
   @write(library) catch io.Error(error) { fail Problem.disk(error) }
-  @known = library.drawings
+  (@known, @unconfirmed) = (library.drawings, none)
 }
 
-fn Storage.write(self, library: Library) {
+fn Storage.write(edit self, library: Library) {
   io.make_folders(@folder)
-  io.update(library_file(@folder), had => {
-    // An earlier save may have got through even though it reported a failure.
-    if had is some(bytes) {
-      found = decode(bytes)
-      if @known != found and found != library.drawings { fail Problem.changed_elsewhere }
+  io.update(library_file(@folder), had => @replacement_for(had, library))
+}
+
+fn Storage.replacement_for(edit self, had: [u8]?, library: Library) -> List<u8> {
+  if had is some(bytes) {
+    found = decode(bytes)
+    if @known != found and @unconfirmed != found and found != library.drawings {
+      fail Problem.changed_elsewhere
     }
 
-    encode(library).into_bytes()
-  })
+    @known = found
+  }
+
+  @unconfirmed = library.drawings
+  encode(library).into_bytes()
 }
 
 // Puts a library that couldn't be saved in a new file, or failing that on the terminal, and says
