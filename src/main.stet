@@ -53,6 +53,13 @@ fn run_on_screen(edit state: State) -> ui.Ending {
 fn report(message: Str) -> u8 { io.report(1, "strokes: {system.unquoted_line(message)}") }
 
 fn main() -> u8 {
+  // Once the screen has closed, the library is saved, or else rescued and the exit code is 1.
+  claim after run_on_screen returned _ {
+    (storage.Storage.save returned _) or (storage.Storage.rescue called)
+  }
+
+  claim if storage.Storage.rescue called { result == 1 }
+
   options = cli.read<Options>("strokes") catch e { return cli.report(e) }
   folder: Path = options.folder?.path() else "characters"
   (opened, library) = storage.open(folder) catch problem { return report(problem.message()) }

@@ -175,3 +175,13 @@ test "the sheet that's written has the latest correction, and the latest lesson"
     expect read_file("characters/sheet.html") == page.html(sheet.rows(library)[1..]).text()
   })
 }
+
+test "the last change is saved if the terminal's input ends" with scenarios {
+  on_machine(() => {
+    program = start()
+    program.type_text(" ")
+    _ = tasks.sleep(10ms)
+    program.close_input()
+    expect program.wait_for_exit(10s) == 130 and lesson_size() == 6
+  })
+}

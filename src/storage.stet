@@ -55,17 +55,37 @@ fn decode(bytes: [u8]) -> Map<Id, Drawing> {
 
 // Saves the library if it has changed, unless that would overwrite someone else's changes.
 pub fn Storage.save(edit self, library: Library) {
+  // It only skips the disk if the file is known to hold these drawings.
+  claim if succeeds {
+    (io.update returned _) or (old @known == library.drawings and old @unconfirmed is none)
+  }
+
+  claim if succeeds { @known == library.drawings and @unconfirmed is none }
+  claim never uses files except [io.make_folders, io.update]
+
   if @known == library.drawings and @unconfirmed is none { return }
   @write(library) catch io.Error(error) { fail Problem.disk(error) }
   (@known, @unconfirmed) = (library.drawings, none)
 }
 
 fn Storage.write(edit self, library: Library) {
+  claim if succeeds { Storage.replacement_for returned _ }
+
   io.make_folders(@folder)
   io.update(library_file(@folder), had => @replacement_for(had, library))
 }
 
 fn Storage.replacement_for(edit self, had: [u8]?, library: Library) -> List<u8> {
+  // Nothing is written over a file that's damaged, or has drawings that this program hasn't seen.
+  claim if succeeds and had is some(bytes) {
+    decode(bytes) returns found
+      and (old @known == found or old @unconfirmed == found or found == library.drawings)
+  }
+
+  claim if succeeds {
+    result == encode(library).bytes and @unconfirmed == library.drawings
+  }
+
   if had is some(bytes) {
     found = decode(bytes)
     if @known != found and @unconfirmed != found and found != library.drawings {
