@@ -111,6 +111,25 @@ test "a misplaced stroke is told which way it's off" {
   expect said([low], [high]) == ["Stroke 1 is too high and too far left."]
 }
 
+test "a stroke may be three steps out of place, and no more" {
+  dot = through([(10, 10), (12, 12)])
+  expect said([dot], [through([(13, 7), (15, 9)])]).is_empty()
+  expect said([dot], [through([(14, 7), (16, 9)])]) == ["Stroke 1 is too far right."]
+  expect said([dot], [through([(13, 6), (15, 8)])]) == ["Stroke 1 is too high."]
+}
+
+test "its length may be off by three steps or a third, and no more" {
+  (length, longest) = each((4, 7), (15, 20))
+  (short, long, too_long) = (
+    through([(0, 5), (length, 5)]),
+    through([(0, 5), (longest, 5)]),
+    through([(0, 5), (longest + 1, 5)]),
+  )
+  expect said([short], [long]).is_empty() and said([long], [short]).is_empty()
+  expect said([short], [too_long]) == ["Stroke 1 is too long."]
+  expect said([too_long], [short]) == ["Stroke 1 is too short."]
+}
+
 fn on_grid(point: Point) -> Point {
   Point { x: (point.x + step / 2) / step * step, y: (point.y + step / 2) / step * step }
 }

@@ -19,6 +19,15 @@ test "a dot may be tilted further" {
   expect shape_of(dot, [(5, 5), (3, 6)]) is :different
 }
 
+test "the limit is about 30 degrees, or 45 for a stroke of up to three steps" {
+  expect shape_of(bar(), [(3, 17), (21, 7)]) is :forward    // 29 degrees
+  expect shape_of(bar(), [(3, 17), (21, 6)]) is :different  // 31 degrees
+  dot = through([(5, 5), (8, 5)])
+  expect shape_of(dot, [(5, 5), (12, 12)]) is :forward
+  expect shape_of(dot, [(5, 5), (12, 13)]) is :different  // 49 degrees
+  expect shape_of(through([(5, 5), (9, 5)]), [(5, 5), (12, 12)]) is :different
+}
+
 test "a corner isn't its diagonal, or the other way round it" {
   corner = through([(5, 5), (19, 5), (19, 19)])
   expect shape_of(corner, [(5, 5), (19, 5), (19, 13)]) is :forward

@@ -35,6 +35,12 @@ test "a wrong shape is a try at the stroke if it's close" {
   expect mark([dot, bar()], [through([(5, 3), (3, 5)])]) == [found(0, :different), none]
 }
 
+test "close means within seven steps" {
+  model = [through([(2, 2), (2, 4)]), through([(24, 12), (24, 24)])]
+  expect mark(model, [through([(7, 3), (10, 3)])]) == [found(0, :different), none]
+  expect mark(model, [through([(8, 3), (10, 3)])]) == [none, none]
+}
+
 test "a wrong shape that's far off is a try only in its turn, with the rest in place" {
   (dot, far_off) = (through([(3, 3), (5, 5)]), through([(20, 18), (18, 20)]))
   top = through([(0, 0), (6, 0)])
