@@ -44,3 +44,14 @@ test "the page has the lesson's characters and no others" {
 test "a title can't add markup" {
   expect html([Row { title: "<b>", strokes: [] }]).text().contains("<h2>&lt;b&gt;")
 }
+
+test "each character has ten empty boxes to write in" {
+  page = html(sheet.rows(starter.library())).text()
+  blanks = between(page, `class="blanks">`, "</div>")
+  expect blanks.size == 5
+  for line in blanks {
+    expect line.count("<svg") == 10
+      and not line.contains("<polyline")
+      and not line.contains("<circle")
+  }
+}

@@ -51,3 +51,29 @@ test "n goes round the lesson" {
     expect pupil.sees("Practicing {name}")
   }
 }
+
+test "the stroke that a remark is about turns red, and the others green" {
+  var pupil = User.new()
+  pupil.press("p")
+  pupil.draw([bottom(), top(), middle()])
+  pupil.press("\r")
+  expect pupil.sees("1 difference") and pupil.sees("Stroke 3 is out of turn.")
+
+  // Each line is at its own height within a cell, so it has its own braille pattern.
+  (bottom_line, middle_line) = ("⠶⠶⠶⠶⠶⠶⠶⠶", "⠛⠛⠛⠛⠛⠛⠛⠛")
+  expect pupil.text_in(:red).contains(bottom_line) and not pupil.text_in(:red).contains(middle_line)
+  expect pupil.text_in(:green).contains(middle_line)
+}
+
+test "every remark can be read, by scrolling if there are many" {
+  var pupil = User.new()
+  pupil.press("↓↓↓↓↓p\r")
+  expect pupil.sees("Practicing 森") and pupil.sees("12 differences")
+  var seen = copy pupil.screen
+  for _ in 0..3 {
+    pupil.press("⇟")
+    seen.add(pupil.screen)
+  }
+
+  for number in 1..=12 { expect seen.contains("Stroke {number} is missing.") }
+}

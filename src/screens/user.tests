@@ -1,12 +1,13 @@
 // Someone at an 80 by 24 terminal, for the screens' tests.
 import extra/term_ui as ui
+import extra/tui { Color, Run }
 import /src/app { App }
 import /src/geometry { Point, Stroke, step }
 import /src/library { Id, Library }
 import /src/starter
 import ./view
 
-pub type User { pub app: App, pub screen: Text = "", session: ui.Session }
+pub type User { pub app: App, pub screen: Text = "", runs: List<Run> = [], session: ui.Session }
 
 pub fn User.new(take library: Library = starter.library(), size: (Int, Int) = (80, 24)) -> User {
   var user = User { app: App { library }, session: ui.Session.new(size) }
@@ -19,6 +20,7 @@ const key_codes = [
   ("↓", "\x1b[B"),
   ("→", "\x1b[C"),
   ("←", "\x1b[D"),
+  ("⇟", "\x1b[6~"),
   ("⎋", "\x1b"),
   ("⌫", "\x7f"),
 ]
@@ -32,6 +34,12 @@ pub fn User.press(edit self, keys: Str) {
   })
 
   @screen = frame.text().replace("\u{a0}", " ")
+  @runs = frame.runs().flat_map(row => row)
+}
+
+// Returns all that's on the screen in this color.
+pub fn User.text_in(self, color: Color) -> Text {
+  @runs.filter(run => run.style.color == color).map(run => run.text).join("")
 }
 
 pub fn User.sees(self, text: Str) -> Bool { @screen.contains(text) }
