@@ -1,4 +1,5 @@
 import /src/sketches { bar }
+import /src/starter
 import ./user { User }
 
 test "the shelf says where a component is used" {
@@ -28,6 +29,7 @@ test "renaming a component leaves the characters that use it as they were" {
   woods = teacher.strokes(5)
   teacher.press("↓↓↓r⌫mu\r")
   expect teacher.sees("mu  mù, tree") and teacher.strokes(5) == woods
+  expect teacher.app.library.lesson() == starter.library().lesson()
 }
 
 test "deleting asks first, and spares a component that's in use" {
