@@ -49,11 +49,7 @@ pub fn Stroke.length(self) -> Int {
   claim result == length_to(self, @points.size - 1)
 
   var length = 0
-  for i in 1..@points.size {
-    invariant length == length_to(self, i - 1)
-
-    length += @points[i - 1].distance_to(@points[i])
-  }
+  for i in 1..@points.size { length += @points[i - 1].distance_to(@points[i]) }
 
   length
 }

@@ -73,10 +73,6 @@ fn step_box(box: PracticeBox) -> Html {
   prove joined(ink) == box.earlier.flat_map(stroke => line_markup(stroke, :earlier))
   ink.push(line(box.added, :added))
   ink.push(ring(box.added))
-  prove joined(ink)
-    == box.earlier.flat_map(stroke => line_markup(stroke, :earlier))
-      + line_markup(box.added, :added)
-      + ring_markup(box.added)
   square(ink)
 }
 

@@ -26,9 +26,10 @@ proof fn piece_heads_its_way(sample: Sample, from: Point, to: Point, gone: Int, 
 
   (across, down, length) = ((to.x - from.x).abs(), (to.y - from.y).abs(), from.distance_to(to))
   prove length <= across + down
-  prove (across * heading_length) < (sample.heading.0.abs() + 1) * length
-  prove (down * heading_length) < (sample.heading.1.abs() + 1) * length
-  prove heading_length * length < (sample.heading.0.abs() + sample.heading.1.abs() + 2) * length
+
+  // Rounding loses less than 1 on each axis.
+  prove across * heading_length < (sample.heading.0.abs() + 1) * length
+    and down * heading_length < (sample.heading.1.abs() + 1) * length
 }
 
 proof fn sample_heads_its_way(sample: Sample, stroke: Stroke, distance: Int, way: Way) {
@@ -170,38 +171,10 @@ proof fn moved_samples_are_near(taught: List<Sample>, drawn: List<Sample>, right
   )
 }
 
-proof fn piece_stays_inside(sample: Sample, from: Point, to: Point, gone: Int, bounds: Bounds) {
-  require is_between(sample, from, to, gone), bounds.has(from), bounds.has(to)
-
-  claim bounds.has(sample.point)
-}
-
-proof fn sample_stays_inside(sample: Sample, stroke: Stroke, distance: Int, bounds: Bounds) {
-  require is_sample(sample, stroke, distance), every point in stroke.points { bounds.has(point) }
-
-  claim bounds.has(sample.point)
-
-  prove every i in 1..stroke.points.size {
-    if is_on_piece(sample, stroke, distance, i) { bounds.has(sample.point) }
-  } by {
-    piece_stays_inside(
-      sample,
-      stroke.points[i - 1],
-      stroke.points[i],
-      distance - length_to(stroke, i - 1),
-      bounds,
-    )
-  }
-}
-
 proof fn samples_stay_inside(stroke: Stroke, bounds: Bounds) {
   require every point in stroke.points { bounds.has(point) }
 
   claim every sample in samples(stroke) { bounds.has(sample.point) }
-
-  prove every i, sample in samples(stroke) { bounds.has(sample.point) } by {
-    sample_stays_inside(sample, stroke, stroke.length() * (2 * i + 1) / (2 * sample_count), bounds)
-  }
 }
 
 proof fn separate_samples_are_far(
@@ -217,9 +190,6 @@ proof fn separate_samples_are_far(
   claim place_gap(taught, drawn) >= hers.gap_to(his)
 
   gap = max(hers.gap_to(his), 0)
-  prove every i in 0..sample_count { squared_gap(taught[i], drawn[i]) >= gap * gap } by {
-    prove taught[i].point.distance_to(drawn[i].point) >= gap
-  }
 
   sum_bounds(
     range_list(0, sample_count),
