@@ -182,6 +182,7 @@ spec fn has_part(drawing: Drawing, component: Id) -> Bool {
 }
 
 pub fn Library.add(edit self, drawing: Drawing) -> Id {
+  claim if drawing.parts.all(part => part is :stroke(_)) { succeeds }
   claim if succeeds {
     not (old @drawings).has(result) and @drawings.get(result) == drawing
   }
