@@ -4,6 +4,7 @@
 
 - **Does the seven-step limit on a wrong shape still apply to an attempt that's in order and in place?** Not here, since each of its strokes has to stand for the teacher's of the same turn. So any one stroke for 一 is a try at it, however far off.
 - **Should a crooked stroke be recognized when another is missing or extra too?** It's outside the limit that README.md gives, so shape decides. 学 with its first dot straight down and its last stroke left out still has strokes 1 and 2 called out of turn.
+- **Should two crooked strokes be recognized, if all are in order and in place?** That's outside the limit too, since two strokes with each other's shapes may really be exchanged. But it's common where there are many dots: a pupil who writes 黑 in order, with each point up to a step off, is told that something is out of turn about one time in six.
 
 ## Rules that must always hold
 
@@ -32,4 +33,4 @@
 - Of two strokes in the wrong order, the one that's further from its turn is reported, or both if it's a tie. Missing and extra strokes don't put others out of turn.
 - There are no accounts, so a pupil who leaves practice mode can edit the drawings. His attempts aren't saved.
 - Changes are saved within a quarter of a second. A damaged library.json stops the program from starting, and is left as it is.
-- If a save fails, or would overwrite another program's change to library.json, a warning stays on the screen. On leaving, the drawings go to `unsaved-N.json` in the same folder, or else are printed, and the exit code is 1. Rename that file to library.json to use it.
+- If a save fails, or would overwrite another program's change to library.json, a warning stays on the screen until one works. A failed save may still have changed the file, so it's tried again even if she undoes her change. On leaving, the drawings go to `unsaved-N.json` in the same folder, or else are printed, and the exit code is 1. Rename that file to library.json to use it.
