@@ -1,5 +1,5 @@
 import ./geometry { Point }
-import ./sketches { bar, post, study, thanks, through }
+import ./sketches { area, bar, moved_by, post, study, thanks, through }
 import ./starter
 
 fn said(model: [Stroke], attempt: [Stroke]) -> List<Text> {
@@ -85,6 +85,24 @@ test "exchanged lines are out of turn though one lands on the other's place" {
     "Stroke 2 is out of turn. It comes after stroke 1.",
     "Stroke 2 is too low.",
   ]
+}
+
+test "a small 三 that's drawn far too low is out of turn only if it was" {
+  three = [2, 6, 10].map(y => through([(4, y), (20, y)]))
+  low = moved_by(three, 0, 8)
+  expect said(three, low)
+    == ["Stroke 1 is too low.", "Stroke 2 is too low.", "Stroke 3 is too low."]
+  expect said(three, [low[2], low[0], low[1]])
+    .has("Stroke 3 is out of turn. It comes after stroke 1.")
+}
+
+test "a backward stroke of a 木 that's drawn in the other half isn't called missing" {
+  tree = geometry.squeeze(starter.library().strokes(4), area(1, 1, 12, 23))
+  attempt = moved_by(tree, 10, 0).map(stroke => stroke.reversed())
+  expect remarks(tree, attempt)
+      .map(remark => remark.mistake)
+      .filter(mistake => mistake is not :inexact(_))
+    == [:backward(0), :backward(1), :backward(2), :backward(3)]
 }
 
 test "a hook matters" {

@@ -13,6 +13,15 @@ pub fn area(left: Int, top: Int, right: Int, bottom: Int) -> Area {
   }
 }
 
+pub fn moved_by(strokes: [Stroke], right: Int, down: Int) -> List<Stroke> {
+  strokes.map(stroke => Stroke {
+    points: stroke.points.map(point => Point {
+      x: point.x + right * step,
+      y: point.y + down * step,
+    }),
+  })
+}
+
 // The two strokes of 十.
 pub fn bar() -> Stroke { through([(3, 12), (21, 12)]) }
 pub fn post() -> Stroke { through([(12, 3), (12, 21)]) }
