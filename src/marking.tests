@@ -1,6 +1,6 @@
 import random
-import ./geometry { Point }
-import ./sketches { bar, black, characters, han, me, post, study, thanks, through }
+import ./geometry { Point, squeeze }
+import ./sketches { area, bar, black, characters, han, me, moved_by, post, study, thanks, through }
 import ./starter
 
 fn found(drawn: Size, shape: Shape = :forward, out_of_turn_with: Size? = none) -> Found? {
@@ -119,6 +119,30 @@ test "strokes that are shuffled, reversed or left out are all told apart" (seed:
         expect stroke.shape == if is_reversed[taught] { :backward } else { :forward }
       }
     }
+  }
+}
+
+test "a copy is told just what it reversed or shuffled, wherever in the square it is" (seed: u32) {
+  var rng = random.new(seed)
+  for character in characters() {
+    (width, height) = (8 + rng.below(17), 8 + rng.below(17))
+    small = squeeze(character, area(0, 0, width, height))
+    model = moved_by(small, rng.below(25 - width), rng.below(25 - height))
+    expect_told_apart(
+      model,
+      moved_by(small, rng.below(25 - width), rng.below(25 - height)),
+      edit rng,
+    )
+  }
+}
+
+test "the stroke that's left out of a copy in another quarter is the one that's missing" {
+  model = squeeze(each(study(), thanks(), black(), me(), han()), area(1, 1, 12, 12))
+  (right, down) = each((11, 0), (0, 11), (11, 11))
+  strokes = moved_by(model, right, down)
+  for left_out in 0..model.size {
+    order = List.filled_by(model.size, taught => taught).filter(taught => taught != left_out)
+    expect_order(mark(model, order.map(taught => strokes[taught])), order)
   }
 }
 
