@@ -25,7 +25,7 @@
 - Undo goes back as far as the opening of that drawing. Deleting a drawing asks first and can't be undone.
 - New characters start in the lesson, and components made from a group don't. The sheet follows the order of the library, with ten empty boxes under each character.
 - Printing means writing a page that a browser prints on A4. Nothing is sent to a printer.
-- Each of the pupil's strokes stands for just one of the teacher's. Among several of the same shape, it's chosen by where it is, so if he draws two lines of 三, the third is missing.
+- Each of the pupil's strokes stands for just one of the teacher's. Among several of the same shape, it's chosen by where it is within his character, wherever in the square he drew that. If he draws two lines of 三, the third is missing.
 - Nearness is the root mean square of the distance between two pens that go along the strokes together, to a hundredth of a step. A stroke that's equally near to two of the teacher's is in the place of neither.
 - A stroke has the right shape if its heading is within about 30 degrees of the teacher's on average, or 45 for a dot, wherever it is and whatever its size. Place, length and hooks are separate remarks.
 - A stroke may be three steps out of place, and its length may be off by three steps or a third, without a remark.

@@ -135,7 +135,24 @@ spec fn squared_gap(one: Sample, other: Sample) -> Int {
 // `forward` and `backward` are both the right shape.
 pub type Shape = forward | backward | different
 
-pub data Likeness { shape: Shape, distance: Size }
+pub data Offset { right: Int = 0, down: Int = 0 }
+
+fn average_offset(taught: [Sample], drawn: [Sample]) -> Offset {
+  right = drawn.sum(sample => sample.point.x) - taught.sum(sample => sample.point.x)
+  down = drawn.sum(sample => sample.point.y) - taught.sum(sample => sample.point.y)
+  Offset { right: right / sample_count, down: down / sample_count }
+}
+
+// `offset` leads from the middle of her stroke to the middle of his.
+pub data Likeness { shape: Shape, distance: Size, offset: Offset = Offset {} }
+
+// How far apart the strokes would be if his were moved back by `drift`. A mean square is the square
+// of the mean plus the spread around it, and moving a stroke only changes the mean.
+pub fn Likeness.distance_without(self, drift: Offset) -> Size {
+  spread = @distance.pow(2) - @offset.right.pow(2) - @offset.down.pow(2)
+  square = spread + (@offset.right - drift.right).pow(2) + (@offset.down - drift.down).pow(2)
+  max(square, 0).isqrt()  // The distance was rounded down, which can take a copy's below 0.
+}
 
 pub fn compare(taught: Stroke, drawn: Stroke) -> Likeness {
   // The teacher's own stroke is never a mistake, and turning it round doesn't hide its shape.
@@ -157,7 +174,8 @@ pub fn compare(taught: Stroke, drawn: Stroke) -> Likeness {
     :forward
   }
 
-  Likeness { shape, distance: min(place_gap(model, as_drawn), place_gap(model, turned)) }
+  nearer = if place_gap(model, turned) < place_gap(model, as_drawn) { turned } else { as_drawn }
+  Likeness { shape, distance: place_gap(model, nearer), offset: average_offset(model, nearer) }
 }
 
 // Neither a stroke's nearness nor whether it has the right shape depends on which end the pupil

@@ -4,7 +4,10 @@ import ./starter
 fn shape_of(taught: Stroke, drawn: [(Int, Int)]) -> Shape { compare(taught, through(drawn)).shape }
 
 expect compare(bar(), bar()) == Likeness { shape: :forward, distance: 0 }
-expect compare(bar(), through([(21, 15), (3, 15)])) == Likeness { shape: :backward, distance: 300 }
+
+expect compare(bar(), through([(21, 15), (3, 15)]))
+  == Likeness { shape: :backward, distance: 300, offset: Offset { down: 300 } }
+
 expect compare(bar(), post()).shape is :different
 
 test "a shape may be smaller, elsewhere or a little tilted" {
@@ -57,6 +60,13 @@ test "a stroke with a hook is backward when it's turned round, whichever way bot
       }
     }
   }
+}
+
+test "the distance without a drift is that of a stroke which is moved back by it" {
+  likeness = compare(through([(2, 2), (14, 2)]), through([(20, 10), (8, 10)]))
+  expect likeness.distance_without(Offset {}) == 1000
+  expect likeness.distance_without(Offset { right: 300, down: 400 }) == 500
+  expect likeness.distance_without(Offset { right: 600, down: 800 }) == 0
 }
 
 test "any two strokes can be compared" (taught: Stroke, drawn: Stroke) {

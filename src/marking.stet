@@ -1,6 +1,6 @@
 // Marks a pupil's attempt at a character against the teacher's model of it.
 import ./geometry { Stroke, step }
-import ./likeness { Likeness, Shape, compare }
+import ./likeness { Likeness, Offset, Shape, compare }
 import ./pairing
 
 // A stroke of the wrong shape counts as a try at one of the teacher's if it's this close.
@@ -156,8 +156,14 @@ fn find_partners(likenesses: [List<Likeness>], drawn_count: Size) -> List<Size?>
   // Going by shape, a crooked stroke could pass for its neighbor, and the neighbor for it.
   if partners_by_place(likenesses, drawn_count) is some(by_place) { return by_place }
 
+  alike = distances_if_alike(likenesses, find_drift(likenesses, drawn_count))
   var partners = List<Size?>.filled(likenesses.size, none)
-  pairing.pair_up(edit partners, likenesses.map(row => row.map(distance_if_alike)), drawn_count)
+  pairing.pair_up(edit partners, alike, drawn_count)
+  prove every taught, partner in partners {
+    if partner is some(drawn) { likenesses[taught][drawn].shape is not :different }
+  }
+
+  prove is_sound_pairing(likenesses, partners, drawn_count)
   pairing.pair_up(edit partners, likenesses.map(row => row.map(distance_if_close)), drawn_count)
   partners
 }
@@ -304,8 +310,34 @@ fn nearest(likenesses: [List<Likeness>], drawn: Size) -> Size? {
   if distances[first + 1..].has(least) { none } else { first }
 }
 
-fn distance_if_alike(likeness: Likeness) -> Size? {
-  if likeness.shape is :different { none } else { likeness.distance }
+// Returns how far the attempt as a whole lies from the model. It goes by the median of the strokes,
+// so that a few stray ones don't count.
+fn find_drift(likenesses: [List<Likeness>], drawn_count: Size) -> Offset {
+  alike = distances_if_alike(likenesses, Offset {})
+  var offsets = pairing.most_pairs(alike, drawn_count)
+    .map(((taught, drawn)) => likenesses[taught][drawn].offset)
+
+  // Between two middle values, the less drift the better.
+  if offsets.size % 2 == 0 { offsets.push(Offset {}) }
+  Offset {
+    right: offsets.map(offset => offset.right).sorted()[offsets.size / 2],
+    down: offsets.map(offset => offset.down).sorted()[offsets.size / 2],
+  }
+}
+
+fn distances_if_alike(likenesses: [List<Likeness>], drift: Offset) -> List<List<Size?>> {
+  claim result.size == likenesses.size
+  claim every taught, row in likenesses {
+    result[taught].size == row.size and every drawn, likeness in row {
+      (result[taught][drawn] is none) == (likeness.shape is :different)
+    }
+  }
+
+  likenesses.map(row => row.map(likeness => distance_if_alike(likeness, drift)))
+}
+
+fn distance_if_alike(likeness: Likeness, drift: Offset) -> Size? {
+  if likeness.shape is :different { none } else { likeness.distance_without(drift) }
 }
 
 fn distance_if_close(likeness: Likeness) -> Size? {

@@ -81,6 +81,24 @@ fn closest_free(partners: [Size?], distances: [Size?]) -> Size? {
   closest
 }
 
+// Returns as many (taught, drawn) pairs as there can be, however far apart, and of those the
+// closest overall.
+pub fn most_pairs(distances: [List<Size?>], drawn_count: Size) -> List<(Size, Size)> {
+  costs = distances.flat_map(row => row.map(allowed => match allowed {
+    some(distance) => u32(distance * distance)
+    none => u32.max_value()
+  }))
+
+  var pairs = List<(Size, Size)>()
+  for taught, assigned in graph.min_cost_assignment(distances.size, drawn_count, costs) {
+    if assigned is some(drawn) and distances[taught][drawn] is not none {
+      pairs.push((taught, drawn))
+    }
+  }
+
+  pairs
+}
+
 // Pairs the free strokes so that the sum of the squared distances is least. Taking the closest pair
 // first would match a 三 that's drawn too low with the wrong lines, and call it out of turn.
 fn closest_overall(partners: [Size?], distances: [List<Size?>], drawn_count: Size) -> List<Size?> {

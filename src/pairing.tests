@@ -22,3 +22,8 @@ test "a stroke that fits two goes to the closer" {
 test "earlier pairs are kept" { expect paired([1, none], [[0, 900], [900, 0]]) == [1, 0] }
 
 test "nothing is paired if nothing was drawn" { expect paired([none], [[]]) == [none] }
+
+test "the most pairs are found however far apart they are, and none that's forbidden" {
+  expect most_pairs([[0, 3300, none], [3300, none, none], [none, none, none]], 3)
+    == [(0, 1), (1, 0)]
+}
