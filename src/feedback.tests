@@ -117,6 +117,11 @@ test "a hook that's too small for the pen doesn't" {
     .is_empty()
 }
 
+test "a hook that points the other way isn't accepted" {
+  expect said([through([(12, 3), (12, 21), (9, 18)])], [through([(12, 3), (12, 21), (15, 18)])])
+    == ["Stroke 1 turns the wrong way. It goes down, then up-left."]
+}
+
 test "士 isn't accepted for 土" {
   earth = [through([(6, 10), (18, 10)]), post(), through([(3, 21), (21, 21)])]
   scholar = [through([(3, 10), (21, 10)]), post(), through([(6, 21), (18, 21)])]
