@@ -1,5 +1,5 @@
 import ./geometry { Point }
-import ./sketches { area, bar, moved_by, post, study, thanks, through }
+import ./sketches { area, bar, characters, moved_by, post, study, thanks, through }
 import ./starter
 
 fn said(model: [Stroke], attempt: [Stroke]) -> List<Text> {
@@ -122,6 +122,30 @@ test "a hook that points the other way isn't accepted" {
     == ["Stroke 1 turns the wrong way. It goes down, then up-left."]
 }
 
+// Turns a stroke clockwise about the middle of the square.
+fn rotated(corners: [(Int, Int)], quarters: Int) -> Stroke {
+  if quarters == 0 { return through(corners) }
+  rotated(corners.map(((x, y)) => (24 - y, x)), quarters - 1)
+}
+
+test "a hook is accepted only on its own side and at its own end, whichever way the stroke runs" {
+  (quarters, side, is_backward) = (each(0..4), each(-1, 1), each(false, true))
+  lead: List<(Int, Int)> = each([(12, 3)], [(3, 3), (12, 3)], [(21, 3), (12, 3)])
+  for (out, back) in [(1, 1), (1, 2), (2, 2), (2, 1), (2, 0), (3, -1)] {
+    hers = rotated(lead + [(12, 21), (12 + side * out, 21 - back)], quarters)
+    attempts = [
+      (lead + [(12, 21), (12 + side * (out + 1), 21 - back)], true),
+      (lead + [(12, 21), (12 - side * out, 21 - back)], false),
+      ([(lead[0].0 + side * out, 3 + back)] + lead + [(12, 21)], false),
+    ]
+
+    for (corners, is_right) in attempts.first_items(if lead.size == 1 { 3 } else { 2 }) {
+      his = rotated(if is_backward { corners.reversed() } else { corners }, quarters)
+      expect said([hers], [his]).all(text => text.contains("is backward")) == is_right
+    }
+  }
+}
+
 test "士 isn't accepted for 土" {
   earth = [through([(6, 10), (18, 10)]), post(), through([(3, 21), (21, 21)])]
   scholar = [through([(3, 10), (21, 10)]), post(), through([(6, 21), (18, 21)])]
@@ -157,15 +181,23 @@ fn on_grid(point: Point) -> Point {
   Point { x: (point.x + step / 2) / step * step, y: (point.y + step / 2) / step * step }
 }
 
+fn grid_copy(stroke: Stroke) -> Stroke {
+  Stroke { points: (legs(stroke).map(leg => leg.start()) + [stroke.end()]).map(on_grid) }
+}
+
 test "squeezed and curved characters can be got right with straight lines on the pen's grid" {
   library = starter.library()
   for id, _ in library.drawings {
     model = library.strokes(id)
-    attempt = model.map(stroke => Stroke {
-      points: (legs(stroke).map(leg => leg.start()) + [stroke.end()]).map(on_grid),
-    })
+    expect said(model, model.map(grid_copy)) == []
+  }
+}
 
-    expect said(model, attempt) == []
+test "the nearest copy on the pen's grid never turns the wrong way, however it's squeezed" {
+  (width, height) = (each(8, 11, 15, 24), each(8, 11, 15, 24))
+  for character in characters() {
+    model = geometry.squeeze(character, area(0, 0, width, height))
+    expect not said(model, model.map(grid_copy)).any(text => text.contains("wrong way"))
   }
 }
 
