@@ -11,16 +11,45 @@ pub fn turns(stroke: Stroke) -> List<Turn> {
   List.filled_by(points.size - 2, i => turn(points[i], points[i + 1], points[i + 2]))
 }
 
+fn movement(from: Point, to: Point) -> (Int, Int) { (to.x - from.x, to.y - from.y) }
+
+// How far the second movement goes the first one's way, and how far to its right, on one scale.
+fn ahead(first: (Int, Int), second: (Int, Int)) -> Int { first.0 * second.0 + first.1 * second.1 }
+fn aside(first: (Int, Int), second: (Int, Int)) -> Int { first.0 * second.1 - first.1 * second.0 }
+
 fn turn(from: Point, at: Point, to: Point) -> Turn {
-  ahead = (at.x - from.x) * (to.x - at.x) + (at.y - from.y) * (to.y - at.y)
-  aside = ((at.x - from.x) * (to.y - at.y) - (at.y - from.y) * (to.x - at.x)).abs()
-  if from == at or at == to or aside < ahead {
+  (arriving, leaving) = (movement(from, at), movement(at, to))
+  if from == at or at == to or aside(arriving, leaving).abs() < ahead(arriving, leaving) {
     :slight
-  } else if ahead > 0 {
+  } else if ahead(arriving, leaving) > 0 {
     :blunt
   } else {
     :sharp
   }
+}
+
+// A blunt or a sharp turn, by the way that the pen moves before and after it.
+pub type Corner { arriving: (Int, Int), leaving: (Int, Int) }
+
+pub fn corners(stroke: Stroke) -> List<Corner> {
+  var found = List<Corner>()
+  for i, bend in turns(stroke) {
+    if bend is :slight { continue }
+    (from, at, to) = (stroke.points[i], stroke.points[i + 1], stroke.points[i + 2])
+    found.push(Corner { arriving: movement(from, at), leaving: movement(at, to) })
+  }
+
+  found
+}
+
+// The pens arrive within about 60 degrees of each other, don't turn to opposite sides, and leave
+// within a right angle.
+pub fn Corner.is_like(self, other: Corner) -> Bool {
+  claim if self == other { result }
+
+  aside(@arriving, other.arriving).abs() <= 2 * ahead(@arriving, other.arriving)
+    and aside(@arriving, @leaving).sign() * aside(other.arriving, other.leaving).sign() >= 0
+    and ahead(@leaving, other.leaving) >= 0
 }
 
 // Cuts a stroke at its corners.

@@ -1,5 +1,5 @@
 // Explains to a pupil how his attempt differs from the teacher's model.
-import ./directions { legs, region, route, turns }
+import ./directions { corners, legs, region, route, turns }
 import ./geometry { Stroke, area_around, step }
 import ./likeness { compare }
 import ./marking { Found }
@@ -167,7 +167,27 @@ fn contrast(taught: Stroke, drawn: Stroke) -> Text {
 fn corner_fault(taught: Stroke, drawn: Stroke) -> Text? {
   if has_more_corners(taught, drawn) { return "needs a corner or a hook. It goes {route(taught)}." }
   if has_more_corners(drawn, taught) { return "has a corner too many. It goes {route(taught)}." }
+  if turns_wrongly(taught, drawn) { return "turns the wrong way. It goes {route(taught)}." }
   none
+}
+
+// Each has a corner that the other lacks, when his is followed her way. If it goes out and straight
+// back, that may be from either end.
+fn turns_wrongly(taught: Stroke, drawn: Stroke) -> Bool {
+  claim if drawn == taught or drawn.reversed() == taught { not result }
+
+  ways: List<Stroke> = [drawn, drawn.reversed()]
+  ways.all(
+    his => compare(taught, his).shape is :backward
+      or (has_own_corner(taught, his) and has_own_corner(his, taught))
+  )
+}
+
+fn has_own_corner(one: Stroke, other: Stroke) -> Bool {
+  claim if one == other { not result }
+
+  others = corners(other)
+  corners(one).any(corner => not others.any(each => each.is_like(corner)))
 }
 
 // A blunt turn may be meant as a corner or not, and a leg that was squeezed to less than a step

@@ -146,6 +146,11 @@ test "a hook is accepted only on its own side and at its own end, whichever way 
   }
 }
 
+test "a stroke that goes out and straight back is right from either end" {
+  there_and_back = Stroke { points: [(0, 0), (101, 0), (0, 1)].map(((x, y)) => Point { x, y }) }
+  expect said([there_and_back], [there_and_back.reversed()]).is_empty()
+}
+
 test "士 isn't accepted for 土" {
   earth = [through([(6, 10), (18, 10)]), post(), through([(3, 21), (21, 21)])]
   scholar = [through([(3, 10), (21, 10)]), post(), through([(6, 21), (18, 21)])]
