@@ -87,6 +87,37 @@ test "two copies that are used at once don't overwrite each other's work" with s
   })
 }
 
+test "a library that's deleted while the program is open is back when she leaves" with scenarios {
+  on_machine(() => {
+    program = start()
+    program.type_text(" ")
+    _ = tasks.sleep(1s)
+    main_host().edit_disk(disk => { _ = disk.files.swap_remove(library_file) })
+    expect lesson_size() is none
+    expect exit_after(program, "q") == 0 and lesson_size() == 6
+  })
+}
+
+test "a library that's damaged while the program is open is rescued when she leaves"
+    with scenarios {
+  on_machine(() => {
+    program = start()
+    program.type_text(" ")
+    _ = tasks.sleep(1s)
+    write_file(library_file, "")
+    expect exit_after(program, "q") == 1 and lesson_size("characters/unsaved-1.json") == 6
+    expect read_file(library_file) == ""
+  })
+}
+
+test "a copy that has nothing to save leaves quietly after another's change" with scenarios {
+  on_machine(() => {
+    idle = start()
+    expect exit_after(start(), " q") == 0
+    expect exit_after(idle, "q") == 0 and lesson_size() == 6
+  })
+}
+
 test "a full disk is shown, and the save is tried again" with scenarios {
   on_machine(() => {
     program = start()
