@@ -58,6 +58,11 @@ fn main() -> u8 {
     (storage.Storage.save returned _) or (storage.Storage.rescue called)
   }
 
+  // It doesn't leave on the strength of an earlier save, without another look at the file.
+  claim after run_on_screen returned _ {
+    (io.update returned _) or (io.read returned _) or (storage.Storage.rescue called)
+  }
+
   claim if storage.Storage.rescue called { result == 1 }
 
   options = cli.read<Options>("strokes") catch e { return cli.report(e) }
