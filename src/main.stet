@@ -71,7 +71,7 @@ fn main() -> u8 {
   var state = State { app: App { library }, storage: opened }
   ending = run_on_screen(edit state) catch e { return report("can't use the terminal: {e}") }
 
-  state.storage.save(state.app.library) catch problem {
+  state.storage.save_on_leaving(state.app.library) catch problem {
     place = state.storage.rescue(state.app.library)
     return report("not saved: {problem.message()}. Your drawings are {place}")
   }

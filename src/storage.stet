@@ -68,6 +68,15 @@ pub fn Storage.save(edit self, library: Library) {
   (@known, @unconfirmed) = (library.drawings, none)
 }
 
+// If the file has been deleted or damaged since it was saved, this program has the only copy. But a
+// sound library that's different is taken for the later work of another copy of the program.
+pub fn Storage.save_on_leaving(edit self, library: Library) {
+  @save(library)
+  _ = decode(io.read(library_file(@folder))) catch _ {
+    @write(library) catch io.Error(error) { fail Problem.disk(error) }
+  }
+}
+
 fn Storage.write(edit self, library: Library) {
   claim if succeeds { Storage.replacement_for returned _ }
 
