@@ -60,3 +60,13 @@ test "a library that can't be read isn't taken for a new one" {
   Fs.denied = ["characters/library.json"]
   expect open(folder) fails :disk(_)
 }
+
+test "another program's change to the order of the drawings isn't overwritten" {
+  var storage = open(folder).0
+  storage.save(version(0))
+  drawings = version(0).drawings
+  reordered = Map.of(drawings.keys().reversed(), id => (id, drawings[id]))
+  io.save(library_file(folder), encode(Library.of(reordered)))
+  expect storage.save(version(1)) fails :changed_elsewhere
+  expect open(folder).1.drawings.keys() == reordered.keys()
+}
