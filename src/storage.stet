@@ -53,11 +53,18 @@ fn decode(bytes: [u8]) -> Map<Id, Drawing> {
   saved.drawings
 }
 
+// `==` ignores a Map's order, which the sheet follows.
+fn is_same(recorded: Map<Id, Drawing>?, drawings: Map<Id, Drawing>) -> Bool {
+  claim if result { recorded == drawings and recorded?.keys() == drawings.keys() }
+
+  recorded is some(earlier) and earlier == drawings and earlier.keys() == drawings.keys()
+}
+
 // Saves the library if it has changed, unless that would overwrite someone else's changes.
 pub fn Storage.save(edit self, library: Library) {
   // It only skips the disk if the file is known to hold these drawings.
   claim if succeeds {
-    (io.update returned _) or (old @known == library.drawings and old @unconfirmed is none)
+    (io.update returned _) or (is_same(old @known, library.drawings) and old @unconfirmed is none)
   }
 
   claim if succeeds { @known == library.drawings and @unconfirmed is none }
@@ -88,7 +95,9 @@ fn Storage.replacement_for(edit self, had: [u8]?, library: Library) -> List<u8> 
   // Nothing is written over a file that's damaged, or has drawings that this program hasn't seen.
   claim if succeeds and had is some(bytes) {
     decode(bytes) returns found
-      and (old @known == found or old @unconfirmed == found or found == library.drawings)
+      and (is_same(old @known, found)
+        or is_same(old @unconfirmed, found)
+        or is_same(library.drawings, found))
   }
 
   claim if succeeds {
