@@ -70,7 +70,7 @@ pub fn Storage.save(edit self, library: Library) {
   claim if succeeds { @known == library.drawings and @unconfirmed is none }
   claim never uses files except [io.make_folders, io.update]
 
-  if @known == library.drawings and @unconfirmed is none { return }
+  if is_same(@known, library.drawings) and @unconfirmed is none { return }
   @write(library) catch io.Error(error) { fail Problem.disk(error) }
   (@known, @unconfirmed) = (library.drawings, none)
 }
@@ -106,7 +106,9 @@ fn Storage.replacement_for(edit self, had: [u8]?, library: Library) -> List<u8> 
 
   if had is some(bytes) {
     found = decode(bytes)
-    if @known != found and @unconfirmed != found and found != library.drawings {
+    if not (is_same(@known, found)
+        or is_same(@unconfirmed, found)
+        or is_same(library.drawings, found)) {
       fail Problem.changed_elsewhere
     }
 
