@@ -122,6 +122,12 @@ fn Storage.replacement_for(edit self, had: [u8]?, library: Library) -> List<u8> 
 // Puts a library that couldn't be saved in a new file, or failing that on the terminal, and says
 // where it is.
 pub fn Storage.rescue(self, library: Library) -> Text {
+  // All of it goes to one place or the other, and no file is replaced.
+  claim (io.save_new returned _) or (Console.print called)
+  claim before io.save_new(_, contents) { contents == encode(library).bytes }
+  claim before Console.print(printed) { printed == encode(library) }
+  claim never uses files except [io.save_new]
+
   text = encode(library)
   var number = 1
   loop {
