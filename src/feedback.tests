@@ -170,6 +170,11 @@ test "a stroke may be three steps out of place, and no more" {
   expect said([dot], [through([(13, 6), (15, 8)])]) == ["Stroke 1 is too high."]
 }
 
+test "a stroke may be three steps out of place though hers touches the edge" {
+  expect said([through([(0, 5), (20, 5)])], [through([(1, 5), (13, 5)])])
+    == ["Stroke 1 is too short."]
+}
+
 test "its length may be off by three steps or a third, and no more" {
   (length, longest) = each((4, 7), (15, 20))
   (short, long, too_long) = (
