@@ -175,6 +175,22 @@ test "a stroke may be three steps out of place though hers touches the edge" {
     == ["Stroke 1 is too short."]
 }
 
+test "the edges of the square make no difference to what he's told" {
+  quarters = each(0..4)
+  for length in 1..=20 {
+    for start in 0..=8 {
+      told = [0, 1].map(
+        inset => said(
+          [rotated([(inset, 12), (inset + length, 12)], quarters)],
+          [rotated([(inset + start, 12), (inset + start + 12, 12)], quarters)],
+        )
+      )
+
+      expect told[0] == told[1]
+    }
+  }
+}
+
 test "its length may be off by three steps or a third, and no more" {
   (length, longest) = each((4, 7), (15, 20))
   (short, long, too_long) = (
