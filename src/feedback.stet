@@ -1,6 +1,6 @@
 // Explains to a pupil how his attempt differs from the teacher's model.
 import ./directions { corners, legs, region, route, turns }
-import ./geometry { Stroke, area_around, step }
+import ./geometry { Stroke, step }
 import ./likeness { compare }
 import ./marking { Found }
 
@@ -207,9 +207,8 @@ fn length_fault(taught: Stroke, drawn: Stroke) -> Text? {
 fn is_much_longer(length: Int, other: Int) -> Bool { length - other > max(slack, other / 3) }
 
 fn place_fault(taught: Stroke, drawn: Stroke) -> Text? {
-  (hers, his) = (area_around([taught]), area_around([drawn]))
-  (right, down) =
-    (his.across.middle() - hers.across.middle(), his.down.middle() - hers.down.middle())
+  (hers, his) = (taught.middle(), drawn.middle())
+  (right, down) = (his.x - hers.x, his.y - hers.y)
   var ways = List<Str>()
   if down.abs() > slack {
     ways.push(if down > 0 { "too low" } else { "too high" })

@@ -38,6 +38,12 @@ pub fn Stroke.start(self) -> Point { @points[0] }
 
 pub fn Stroke.end(self) -> Point { @points[@points.size - 1] }
 
+// The middle of the smallest rectangle that holds the stroke.
+pub fn Stroke.middle(self) -> Point {
+  (xs, ys) = (@points.map(point => point.x).sorted(), @points.map(point => point.y).sorted())
+  Point { x: (xs[0] + xs[xs.size - 1]) / 2, y: (ys[0] + ys[ys.size - 1]) / 2 }
+}
+
 pub fn Stroke.reversed(self) -> Stroke {
   claim result.points.size == @points.size
   claim every i, point in @points { result.points[@points.size - 1 - i] == point }
@@ -64,8 +70,6 @@ pub spec fn length_to(stroke: Stroke, at: Int) -> Int {
 
 // A stretch of one axis.
 pub data Span { low: Coordinate, high: Coordinate } where low < high, "a span can't be empty"
-
-pub fn Span.middle(self) -> Coordinate { (@low + @high) / 2 }
 
 // Slides the span as far as it can go, up to `distance`.
 pub fn Span.moved(self, distance: Int) -> Span {
