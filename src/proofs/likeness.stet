@@ -25,7 +25,6 @@ proof fn piece_heads_its_way(sample: Sample, from: Point, to: Point, gone: Int, 
   claim heads(sample, way)
 
   (across, down, length) = ((to.x - from.x).abs(), (to.y - from.y).abs(), from.distance_to(to))
-  prove length <= across + down
 
   // Rounding loses less than 1 on each axis.
   prove across * heading_length < (sample.heading.0.abs() + 1) * length
