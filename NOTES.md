@@ -32,7 +32,7 @@
 - Each of the pupil's strokes stands for just one of the teacher's. Among several of the same shape, it's chosen by where it is within his character, wherever in the square he drew that. If he draws two lines of 三, the third is missing.
 - Nearness is the root mean square of the distance between two pens that go along the strokes together, to a hundredth of a step. A stroke that's equally near to two of the teacher's is in the place of neither.
 - A stroke has the right shape if its heading is within about 30 degrees of the teacher's on average, or 45 for a dot, wherever it is and whatever its size. Place, length and hooks are separate remarks.
-- A stroke turns the wrong way if it has a corner or a hook in place of one of hers, but to the other side, at the other end, or pointing more than a right angle away.
+- A stroke turns the wrong way if it has a corner or a hook in place of one of hers, but to the other side, at the other end, or pointing more than a right angle away. One that was squeezed to less than a step doesn't count.
 - A stroke may be three steps out of place, and its length may be off by three steps or a third of the shorter one's, without a remark.
 - A stroke of the wrong shape within seven steps of an unmatched one of the teacher's is a try at it. Further off, it's extra, unless it's in its turn and every stroke is in its place.
 - Of two strokes in the wrong order, the one that's further from its turn is reported, or both if it's a tie. Missing and extra strokes don't put others out of turn.

@@ -29,17 +29,18 @@ fn turn(from: Point, at: Point, to: Point) -> Turn {
 }
 
 // A blunt or a sharp turn, by the way that the pen moves before and after it.
-pub type Corner { arriving: (Int, Int), leaving: (Int, Int) }
+pub type Corner { arriving: (Int, Int), leaving: (Int, Int), pub readonly shorter_leg: Int }
 
 pub fn corners(stroke: Stroke) -> List<Corner> {
-  var found = List<Corner>()
-  for i, bend in turns(stroke) {
-    if bend is :slight { continue }
-    (from, at, to) = (stroke.points[i], stroke.points[i + 1], stroke.points[i + 2])
-    found.push(Corner { arriving: movement(from, at), leaving: movement(at, to) })
-  }
-
-  found
+  all = legs(stroke)
+  List.filled_by(all.size - 1, i => {
+    (into, out) = (all[i], all[i + 1])
+    Corner {
+      arriving: movement(into.points[into.points.size - 2], into.end()),
+      leaving: movement(out.start(), out.points[1]),
+      shorter_leg: min(into.length(), out.length()),
+    }
+  })
 }
 
 // The pens arrive within about 60 degrees of each other, don't turn to opposite sides, and leave

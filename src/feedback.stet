@@ -187,7 +187,8 @@ fn has_own_corner(one: Stroke, other: Stroke) -> Bool {
   claim if one == other { not result }
 
   others = corners(other)
-  corners(one).any(corner => not others.any(each => each.is_like(corner)))
+  corners(one)
+    .any(corner => corner.shorter_leg >= step and not others.any(each => each.is_like(corner)))
 }
 
 // A blunt turn may be meant as a corner or not, and a leg that was squeezed to less than a step

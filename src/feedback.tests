@@ -151,6 +151,21 @@ test "a stroke that goes out and straight back is right from either end" {
   expect said([there_and_back], [there_and_back.reversed()]).is_empty()
 }
 
+test "a corner that's too small for the pen may turn either way" {
+  (left, right) = (Point { x: 1160, y: 2060 }, Point { x: 1240, y: 2060 })
+  expect said(
+    [Stroke { points: post().points + [left] }],
+    [Stroke { points: post().points + [right] }],
+  ).is_empty()
+}
+
+test "specks that are too close to tell apart may be drawn in either order" {
+  specks = [[(0, 1), (1, 0), (0, 0), (0, 2)], [(1, 0), (2, 1), (0, 0), (0, 2)]].map(
+    points => Stroke { points: points.map(((x, y)) => Point { x, y }) }
+  )
+  expect said(specks, specks.reversed()) == []
+}
+
 test "士 isn't accepted for 土" {
   earth = [through([(6, 10), (18, 10)]), post(), through([(3, 21), (21, 21)])]
   scholar = [through([(3, 10), (21, 10)]), post(), through([(6, 21), (18, 21)])]
