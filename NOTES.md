@@ -2,12 +2,8 @@
 
 ## Open questions about the spec
 
-- **Does the seven-step limit on a wrong shape still apply to an attempt that's in order and in place?** Not here, since each of its strokes has to stand for the teacher's of the same turn. So any one stroke for 一 is a try at it, however far off.
 - **Should a crooked stroke be recognized when another is missing or extra too?** It's outside the limit that README.md gives, so shape decides. 学 with its first dot straight down and its last stroke left out still has strokes 1 and 2 called out of turn.
 - **Should two crooked strokes be recognized, if all are in order and in place?** That's outside the limit too, since two strokes with each other's shapes may really be exchanged. But it's common where there are many dots: a pupil who writes 黑 in order, with each point up to a step off, is told that something is out of turn about one time in six.
-- **Should two lines that tilt into each other's places count as exchanged?** They do, since place decides among alike strokes. For 5,13 19,13; 2,16 22,16, a pupil who draws 5,13 19,17; 2,16 22,10 is told that both are out of turn. Favoring her order would spare him, but would miss some real exchanges.
-- **Should a blunt hook that's left out get a remark?** Only a turn of a right angle or more has to be there, so a plain upright is accepted for 12,3 12,21 9,22. Asking for blunt ones too would fault a smooth curve where she drew a bend.
-- **Should correcting a component's size or position show in its characters?** It hardly does, since the component is stretched to its area again: shorten 一 from 18 steps to 8, and in the top half of a character it goes from 20 to 18. Keeping the old scale would show it, but a component that grows could then run into its neighbor.
 - **Should she be told on leaving that another program has replaced library.json, if she has nothing left to save?** She isn't, since it's taken for the later work of a second copy. So if an old backup is put over it, her session's work goes unremarked. The alternative is a warning and a rescue file whenever an idle copy is closed after another's change.
 
 ## Rules that must always hold
@@ -24,7 +20,7 @@
 
 - The pen moves on a grid of 24 by 24 steps.
 - Any drawing can be a component of another, and any can be in the lesson.
-- A component's strokes, with a margin of one step, are stretched to fill the area that it was given. A correction that makes it larger is fitted into the same area.
+- A component always fills the area that it was given: its strokes, with a margin of one step, are stretched to it. A correction that makes it larger or smaller, or moves it, is fitted into the same area.
 - A group is a run of consecutive strokes or components. Going past the last one selects from the first one to where she began. Undoing the grouping leaves the new component in the library.
 - Undo goes back as far as the opening of that drawing. Deleting a drawing asks first and can't be undone.
 - New characters start in the lesson, and components made from a group don't. The sheet follows the order of the library, with ten empty boxes under each character.
@@ -32,9 +28,12 @@
 - Each of the pupil's strokes stands for just one of the teacher's. Among several of the same shape, it's chosen by where it is within his character, wherever in the square he drew that. If he draws two lines of 三, the third is missing.
 - Nearness is the root mean square of the distance between two pens that go along the strokes together, to a hundredth of a step. A stroke that's equally near to two of the teacher's is in the place of neither.
 - A stroke has the right shape if its heading is within about 30 degrees of the teacher's on average, or 45 for a dot, wherever it is and whatever its size. Place, length and hooks are separate remarks.
+- A hook that's left out gets a remark only if it turns by a right angle or more. So a plain upright is accepted for 12,3 12,21 9,22.
 - A stroke turns the wrong way if it has a corner or a hook in place of one of hers, but to the other side, at the other end, or pointing more than a right angle away. One that was squeezed to less than a step doesn't count.
 - A stroke may be three steps out of place, and its length may be off by three steps or a third of the shorter one's, without a remark.
-- A stroke of the wrong shape within seven steps of an unmatched one of the teacher's is a try at it. Further off, it's extra, unless it's in its turn and every stroke is in its place.
+- A stroke of the wrong shape within seven steps of an unmatched one of the teacher's is a try at it. Further off, it's extra.
+- An attempt that's in order and in place has no seven-step limit. So any one stroke for 一 is a try at it, however far off. If only other strokes are out of order, the one that's in its turn has no limit either.
+- Two lines that tilt into each other's places count as exchanged. For 5,13 19,13 / 2,16 22,16, a pupil who draws 5,13 19,17 / 2,16 22,10 is told that both are out of turn.
 - Of two strokes in the wrong order, the one that's further from its turn is reported, or both if it's a tie. Missing and extra strokes don't put others out of turn.
 - There are no accounts, so a pupil who leaves practice mode can edit the drawings. His attempts aren't saved.
 - Changes are saved within a quarter of a second, not counting time that the program is suspended by Ctrl-Z. A damaged library.json stops the program from starting, and is left as it is.
