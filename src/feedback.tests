@@ -68,6 +68,82 @@ test "exchanged strokes are reported beside a crooked one" {
   ]
 }
 
+fn mistakes(model: [Stroke], attempt: [Stroke]) -> List<Mistake> {
+  remarks(model, attempt).map(remark => remark.mistake)
+}
+
+test "a shaky 黑 that's written in order is only told which strokes are crooked" {
+  model = [
+    through([(6, 2), (6, 10)]),
+    through([(6, 2), (18, 2), (18, 10)]),
+    through([(8, 4), (10, 7)]),
+    through([(16, 4), (14, 7)]),
+    through([(6, 10), (18, 10)]),
+    through([(12, 2), (12, 16)]),
+    through([(5, 13), (19, 13)]),
+    through([(2, 16), (22, 16)]),
+    through([(5, 19), (3, 22)]),
+    through([(9, 19), (10, 22)]),
+    through([(14, 19), (15, 22)]),
+    through([(19, 19), (21, 22)]),
+  ]
+  attempt = [
+    through([(6, 1), (7, 11)]),
+    through([(5, 2), (19, 3), (18, 10)]),
+    through([(9, 3), (9, 7)]),
+    through([(16, 4), (13, 8)]),
+    through([(5, 9), (18, 10)]),
+    through([(13, 1), (11, 15)]),
+    through([(4, 14), (18, 12)]),
+    through([(1, 15), (23, 16)]),
+    through([(4, 19), (4, 23)]),
+    through([(8, 18), (10, 22)]),
+    through([(14, 20), (16, 23)]),
+    through([(20, 18), (22, 23)]),
+  ]
+  expect mistakes(model, attempt) == [:misshapen(2), :misshapen(8)]
+}
+
+test "a crooked dot is called that though another stroke is left out" {
+  expect mistakes(study(), study_with_crooked_dot()[..7]) == [:misshapen(0), :missing(7)]
+}
+
+test "a crooked dot is called that though a stroke is added" {
+  attempt = study_with_crooked_dot() + [through([(20, 20), (22, 22)])]
+  expect mistakes(study(), attempt) == [:misshapen(0), :extra(8)]
+}
+
+test "backward and exchanged strokes are reported beside two crooked ones" {
+  var attempt = study_with_crooked_dot()
+  attempt[2] = through([(18, 1), (19, 6)])
+  attempt[5] = attempt[5].reversed()
+  attempt.swap(6, 7)
+  expect mistakes(study(), attempt)
+    == [:misshapen(0), :misshapen(2), :backward(5), :out_of_turn(6, 7), :out_of_turn(7, 6)]
+}
+
+test "two strokes that sit on hers with each other's shapes are both crooked" {
+  model = [through([(4, 10), (8, 10)]), through([(12, 8), (12, 12)])]
+  attempt = [through([(6, 8), (6, 12)]), through([(10, 10), (14, 10)])]
+  expect mistakes(model, attempt) == [:misshapen(0), :misshapen(1)]
+}
+
+test "a stroke that's left out isn't missing while a crooked one has its shape" {
+  var attempt = study_with_crooked_dot()
+  _ = attempt.remove(3)
+  expect said(study(), attempt) == [
+    "Stroke 1 is missing. It starts at the top left and goes down-right.",
+    "Stroke 4 is out of turn. It comes after stroke 2.",
+    "Stroke 4 is too high.",
+  ]
+}
+
+test "a 三 that's a line too low is only too low, though two of its lines sit on hers" {
+  three = [4, 9, 14].map(y => through([(4, y), (20, y)]))
+  expect said(three, moved_by(three, 0, 5))
+    == ["Stroke 1 is too low.", "Stroke 2 is too low.", "Stroke 3 is too low."]
+}
+
 test "alike dots that really are exchanged are out of turn" {
   var attempt = study()
   attempt.swap(0, 1)
