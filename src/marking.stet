@@ -79,6 +79,22 @@ pub fn mark(model: [Stroke], attempt: [Stroke]) -> List<Found?> {
     }
   }
 
+  // However many are crooked, strokes that sit on hers stand for those, and no others are paired.
+  claim if goes_by_sitting(compare_all(model, attempt), attempt.size) {
+    every taught in 0..model.size {
+      every drawn in 0..attempt.size {
+        (result[taught]?.drawn == drawn) == sits_on(compare_all(model, attempt), taught, drawn)
+      }
+    }
+  }
+
+  // A pupil whose strokes all sit on hers, in her order, isn't told that any is out of turn, unless
+  // a crooked one has the shape of one that he left out.
+  claim if all_sit_in_order(compare_all(model, attempt), attempt.size) {
+    has_crooked_like_left_out(compare_all(model, attempt), attempt.size)
+      or every found in result { found?.out_of_turn_with is none }
+  }
+
   likenesses = compare_all(model, attempt)
   partners = find_partners(likenesses, attempt.size)
   shifts = List.filled_by(model.size, taught => shift(partners, taught))
@@ -184,6 +200,58 @@ spec fn is_sound_pairing(
           }
         }
     }
+}
+
+// The two are less than two steps apart, and each is the other's nearest, with no tie.
+spec fn sits_on(likenesses: [List<Likeness>], taught: Int, drawn: Int) -> Bool {
+  row = likenesses[taught]
+  row[drawn].distance < 2 * step
+    and is_nearest(likenesses, taught, drawn)
+    and every other in 0..row.size { other == drawn or row[drawn].distance < row[other].distance }
+}
+
+spec fn is_sat_on(likenesses: [List<Likeness>], taught: Int) -> Bool {
+  any drawn in 0..likenesses[taught].size { sits_on(likenesses, taught, drawn) }
+}
+
+spec fn all_sit(likenesses: [List<Likeness>], drawn_count: Int) -> Bool {
+  every drawn in 0..drawn_count {
+    any taught in 0..likenesses.size { sits_on(likenesses, taught, drawn) }
+  }
+}
+
+spec fn all_sit_in_order(likenesses: [List<Likeness>], drawn_count: Int) -> Bool {
+  all_sit(likenesses, drawn_count) and every taught in 0..likenesses.size {
+    every drawn in 0..drawn_count {
+      if sits_on(likenesses, taught, drawn) {
+        every earlier in 0..taught {
+          every later in drawn..drawn_count { not sits_on(likenesses, earlier, later) }
+        }
+      }
+    }
+  }
+}
+
+// One of his has the wrong shape for the stroke that it sits on, and the right shape for one that
+// nothing sits on.
+spec fn has_crooked_like_left_out(likenesses: [List<Likeness>], drawn_count: Int) -> Bool {
+  any taught in 0..likenesses.size {
+    any drawn in 0..drawn_count {
+      sits_on(likenesses, taught, drawn)
+        and likenesses[taught][drawn].shape is :different
+        and any other in 0..likenesses.size {
+          not is_sat_on(likenesses, other) and likenesses[other][drawn].shape is not :different
+        }
+    }
+  }
+}
+
+// Each of his strokes sits on one of hers, or each of hers is sat on, and the exception that
+// README.md gives doesn't apply.
+spec fn goes_by_sitting(likenesses: [List<Likeness>], drawn_count: Int) -> Bool {
+  (all_sit(likenesses, drawn_count)
+      or every taught in 0..likenesses.size { is_sat_on(likenesses, taught) })
+    and not has_crooked_like_left_out(likenesses, drawn_count)
 }
 
 // He drew as many strokes as she did, each is nearest to hers of the same turn, and at most one has

@@ -267,6 +267,44 @@ fn expect_told_apart(model: [Stroke], strokes: [Stroke], edit rng: random.Rng) {
   }
 }
 
+fn sits_on_its_own(model: [Stroke], taught: Int, attempt: [Stroke], drawn: Int) -> Bool {
+  distances = attempt.map(stroke => compare(model[taught], stroke).distance)
+  distances[drawn] < 2 * step
+    and distances.count(distance => distance <= distances[drawn]) == 1
+    and is_in_its_place(model, taught, attempt[drawn])
+}
+
+fn has_its_shape(taught: Stroke, drawn: Stroke) -> Bool {
+  compare(taught, drawn).shape is not :different
+}
+
+test "a shaky hand that sits on her strokes is told just what it shuffled, left out or added" (
+  seed: u32,
+) {
+  var rng = random.new(seed)
+  for model in [study(), thanks(), black(), me(), han()] {
+    var order = List.filled_by(model.size, taught => taught)
+    if rng.below(2) == 0 { rng.shuffle(edit order) }
+    left_out = List.filled_by(rng.below(3), _ => order.remove(rng.below(order.size)))
+    var attempt = order.map(taught => {
+      shaky(if rng.below(4) == 0 { model[taught].reversed() } else { model[taught] }, edit rng)
+    })
+
+    if left_out.is_empty() and rng.below(2) == 0 {
+      attempt.append(moved_by([shaky(through([(1, 1), (3, 3)]), edit rng)], rng.below(21), 20))
+    }
+
+    // README.md promises no order for a stroke that strays, or one that's like a missing one.
+    is_within_limit = every drawn, taught in order {
+      sits_on_its_own(model, taught, attempt, drawn)
+        and (has_its_shape(model[taught], attempt[drawn])
+          or not left_out.any(other => has_its_shape(model[other], attempt[drawn])))
+    }
+
+    if is_within_limit { expect_order(mark(model, attempt), order) }
+  }
+}
+
 // Draws a stroke straight from its start to within two steps of its end.
 fn crooked(stroke: Stroke, edit rng: random.Rng) -> Stroke {
   (right, down) = ((rng.below(5) - 2) * step, (rng.below(5) - 2) * step)
