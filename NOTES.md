@@ -2,19 +2,19 @@
 
 ## Open questions about the spec
 
-- **Should a crooked stroke be recognized when another is missing or extra too?** It's outside the limit that README.md gives, so shape decides. 学 with its first dot straight down and its last stroke left out still has strokes 1 and 2 called out of turn.
-- **Should two crooked strokes be recognized, if all are in order and in place?** That's outside the limit too, since two strokes with each other's shapes may really be exchanged. But it's common where there are many dots: a pupil who writes 黑 in order, with each point up to a step off, is told that something is out of turn about one time in six.
 - **Should she be told on leaving that another program has replaced library.json, if she has nothing left to save?** She isn't, since it's taken for the later work of a second copy. So if an old backup is put over it, her session's work goes unremarked. The alternative is a warning and a rescue file whenever an idle copy is closed after another's change.
 
 ## Rules that must always hold
 
 1. Each practice box adds exactly one stroke, in the teacher's order.
 2. Correcting a component corrects every character that uses it.
-3. A stroke of the right shape drawn backward or out of turn is reported as that mistake, and is never called missing.
+3. A stroke of the right shape drawn backward or out of turn is reported as that mistake, and is never called missing. But where the marking goes by which strokes sit on the teacher's, each of his is judged only against the one that it sits on, and any other is extra.
 4. A pupil isn't told that a stroke is backward or out of turn when it wasn't.
 5. A pupil who writes in the teacher's order, each stroke in its place, isn't told that anything is out of turn because one stroke is crooked. README.md gives the limit of this rule and the one before.
-6. A character never loses a component that it uses, and never contains itself.
-7. The teacher's drawings are never lost or overwritten without her being told.
+6. A pupil whose strokes all sit on the teacher's, in her order, isn't told that any is out of turn, but for the one exception in README.md.
+7. A stroke is never called missing while he drew one of its shape that isn't counted as the right shape for another.
+8. A character never loses a component that it uses, and never contains itself.
+9. The teacher's drawings are never lost or overwritten without her being told.
 
 ## Other rules that a user would notice
 
@@ -25,13 +25,13 @@
 - Undo goes back as far as the opening of that drawing. Deleting a drawing asks first and can't be undone.
 - New characters start in the lesson, and components made from a group don't. The sheet follows the order of the library, with ten empty boxes under each character.
 - Printing means writing a page that a browser prints on A4. Nothing is sent to a printer.
-- Each of the pupil's strokes stands for just one of the teacher's. Among several of the same shape, it's chosen by where it is within his character, wherever in the square he drew that. If he draws two lines of 三, the third is missing.
+- Each of the pupil's strokes stands for just one of the teacher's. When strokes are matched by shape, and several are alike, it's chosen by where it is within his character, wherever in the square he drew that. If he draws two lines of 三, the other is missing.
 - Nearness is the root mean square of the distance between two pens that go along the strokes together, to a hundredth of a step. A stroke that's equally near to two of the teacher's is in the place of neither.
 - A stroke has the right shape if its heading is within about 30 degrees of the teacher's on average, or 45 for a dot, wherever it is and whatever its size. Place, length and hooks are separate remarks.
 - A hook that's left out gets a remark only if it turns by a right angle or more. So a plain upright is accepted for 12,3 12,21 9,22.
 - A stroke turns the wrong way if it has a corner or a hook in place of one of hers, but to the other side, at the other end, or pointing more than a right angle away. One that was squeezed to less than a step doesn't count.
 - A stroke may be three steps out of place, and its length may be off by three steps or a third of the shorter one's, without a remark.
-- A stroke of the wrong shape within seven steps of an unmatched one of the teacher's is a try at it. Further off, it's extra.
+- When strokes are matched by shape, one of the wrong shape within seven steps of an unmatched one of the teacher's is a try at it. Further off, it's extra.
 - An attempt that's in order and in place has no seven-step limit. So any one stroke for 一 is a try at it, however far off. If only other strokes are out of order, the one that's in its turn has no limit either.
 - Two lines that tilt into each other's places count as exchanged. For 5,13 19,13 / 2,16 22,16, a pupil who draws 5,13 19,17 / 2,16 22,10 is told that both are out of turn.
 - Of two strokes in the wrong order, the one that's further from its turn is reported, or both if it's a tie. Missing and extra strokes don't put others out of turn.

@@ -55,13 +55,16 @@ pub fn remarks(model: [Stroke], attempt: [Stroke]) -> List<Remark> {
 
   claim every remark in result { is_true(remark, marking.mark(model, attempt), attempt.size) }
 
-  // A stroke isn't called missing or misshapen if he drew one that has its shape and no other's.
+  // A stroke isn't called missing if he drew one that has its shape and no other's. Nor is it
+  // called misshapen, unless the marking goes by which strokes sit on hers.
   claim every taught in 0..model.size {
     every drawn in 0..attempt.size {
       if every other in 0..model.size {
         (compare(model[other], attempt[drawn]).shape is not :different) == (other == taught)
       } {
-        not mentions(result, :missing(taught)) and not mentions(result, :misshapen(taught))
+        not mentions(result, :missing(taught))
+          and (not mentions(result, :misshapen(taught))
+            or marking.goes_by_sitting(marking.compare_all(model, attempt), attempt.size))
       }
     }
   }

@@ -6,6 +6,9 @@ import ./pairing
 // A stroke of the wrong shape counts as a try at one of the teacher's if it's this close.
 const farthest_misshapen = 7 * step
 
+// A stroke can only sit on one of the teacher's if it's closer than this.
+const sitting_limit = 2 * step
+
 // How one of the teacher's strokes was drawn.
 pub data Found {
   // Its position in the attempt.
@@ -19,14 +22,17 @@ pub data Found {
 pub fn mark(model: [Stroke], attempt: [Stroke]) -> List<Found?> {
   claim result.size == model.size
 
-  // A stroke is never called missing or misshapen while the pupil drew one of its shape, in either
-  // direction and at any turn, that isn't counted as the right shape for another.
+  // A stroke is never called missing while the pupil drew one of its shape, in either direction and
+  // at any turn, that isn't counted as the right shape for another. Nor is it called misshapen,
+  // unless the marking goes by which strokes sit on hers.
   claim every taught in 0..model.size {
-    has_right_shape(result[taught]) or every drawn in 0..attempt.size {
-      compare(model[taught], attempt[drawn]).shape is :different or any other in 0..model.size {
-        has_right_shape(result[other]) and result[other]?.drawn == drawn
+    has_right_shape(result[taught])
+      or (result[taught] is not none and goes_by_sitting(compare_all(model, attempt), attempt.size))
+      or every drawn in 0..attempt.size {
+        compare(model[taught], attempt[drawn]).shape is :different or any other in 0..model.size {
+          has_right_shape(result[other]) and result[other]?.drawn == drawn
+        }
       }
-    }
   }
 
   // A stroke is reported as backward exactly when it is.
@@ -111,6 +117,18 @@ pub fn mark(model: [Stroke], attempt: [Stroke]) -> List<Found?> {
     shift_is_turns_off(partners, marks, taught)
   }
 
+  prove if goes_by_sitting(likenesses, attempt.size) {
+    every taught in 0..model.size {
+      every drawn in 0..attempt.size {
+        if marks[taught] is none and likenesses[taught][drawn].shape is not :different {
+          any other in 0..model.size {
+            has_right_shape(marks[other]) and marks[other]?.drawn == drawn
+          }
+        }
+      }
+    }
+  }
+
   marks
 }
 
@@ -122,7 +140,7 @@ proof fn shift_is_turns_off(partners: List<Size?>, marks: [Found?], taught: Size
 }
 
 // Returns a row for each of the teacher's strokes, with an item for each of the pupil's.
-fn compare_all(model: [Stroke], attempt: [Stroke]) -> List<List<Likeness>> {
+pub fn compare_all(model: [Stroke], attempt: [Stroke]) -> List<List<Likeness>> {
   model.map(taught => attempt.map(drawn => compare(taught, drawn)))
 }
 
@@ -157,12 +175,17 @@ pub fn extras(marks: [Found?], drawn_count: Size) -> List<Size> {
     .filter(drawn => not marks.any(found => found?.drawn == drawn))
 }
 
-// Strokes are paired by place if that accounts for them all. Otherwise those of the right shape are
-// paired first, with no regard to their direction or their order.
+// Strokes are paired by place if that accounts for all of his or all of hers. Otherwise those of
+// the right shape are paired first, with no regard to their direction or their order.
 fn find_partners(likenesses: [List<Likeness>], drawn_count: Size) -> List<Size?> {
   proved require every row in likenesses { row.size == drawn_count }
 
-  claim is_sound_pairing(likenesses, result, drawn_count)
+  claim if goes_by_sitting(likenesses, drawn_count) {
+    is_paired_by_sitting(likenesses, result, drawn_count)
+  } else {
+    is_sound_pairing(likenesses, result, drawn_count)
+  }
+
   claim if is_in_order_and_place(likenesses, drawn_count) {
     every turn in 0..drawn_count { result[turn] == turn }
   }
@@ -170,6 +193,7 @@ fn find_partners(likenesses: [List<Likeness>], drawn_count: Size) -> List<Size?>
   claim if is_in_place(likenesses, drawn_count) { is_paired_by_place(likenesses, result) }
 
   // Going by shape, a crooked stroke could pass for its neighbor, and the neighbor for it.
+  if partners_by_sitting(likenesses, drawn_count) is some(by_sitting) { return by_sitting }
   if partners_by_place(likenesses, drawn_count) is some(by_place) { return by_place }
 
   alike = distances_if_alike(likenesses, find_drift(likenesses, drawn_count))
@@ -232,26 +256,93 @@ spec fn all_sit_in_order(likenesses: [List<Likeness>], drawn_count: Int) -> Bool
   }
 }
 
-// One of his has the wrong shape for the stroke that it sits on, and the right shape for one that
+// His stroke has the wrong shape for this one that it sits on, and the right shape for one that
 // nothing sits on.
+spec fn is_crooked_like_left_out(likenesses: [List<Likeness>], taught: Int, drawn: Int) -> Bool {
+  sits_on(likenesses, taught, drawn)
+    and likenesses[taught][drawn].shape is :different
+    and any other in 0..likenesses.size {
+      not is_sat_on(likenesses, other) and likenesses[other][drawn].shape is not :different
+    }
+}
+
 spec fn has_crooked_like_left_out(likenesses: [List<Likeness>], drawn_count: Int) -> Bool {
   any taught in 0..likenesses.size {
-    any drawn in 0..drawn_count {
-      sits_on(likenesses, taught, drawn)
-        and likenesses[taught][drawn].shape is :different
-        and any other in 0..likenesses.size {
-          not is_sat_on(likenesses, other) and likenesses[other][drawn].shape is not :different
-        }
-    }
+    any drawn in 0..drawn_count { is_crooked_like_left_out(likenesses, taught, drawn) }
   }
 }
 
 // Each of his strokes sits on one of hers, or each of hers is sat on, and the exception that
 // README.md gives doesn't apply.
-spec fn goes_by_sitting(likenesses: [List<Likeness>], drawn_count: Int) -> Bool {
+pub spec fn goes_by_sitting(likenesses: [List<Likeness>], drawn_count: Int) -> Bool {
   (all_sit(likenesses, drawn_count)
       or every taught in 0..likenesses.size { is_sat_on(likenesses, taught) })
     and not has_crooked_like_left_out(likenesses, drawn_count)
+}
+
+spec fn is_paired_by_sitting(
+  likenesses: [List<Likeness>],
+  partners: [Size?],
+  drawn_count: Int,
+) -> Bool {
+  partners.size == likenesses.size
+    and pairing.is_one_to_one(partners, drawn_count)
+    and every taught in 0..partners.size {
+      every drawn in 0..drawn_count {
+        (partners[taught] == drawn) == sits_on(likenesses, taught, drawn)
+      }
+    }
+}
+
+// Pairs each of the teacher's strokes with the one that sits on it, unless that leaves over both
+// one of hers and one of his, or one of hers whose shape a crooked one has.
+fn partners_by_sitting(likenesses: [List<Likeness>], drawn_count: Size) -> List<Size?>? {
+  proved require every row in likenesses { row.size == drawn_count }
+
+  claim (result is not none) == goes_by_sitting(likenesses, drawn_count)
+  claim if result is some(partners) { is_paired_by_sitting(likenesses, partners, drawn_count) }
+
+  partners = List.filled_by(likenesses.size, taught => sitter(likenesses, drawn_count, taught))
+  prove is_paired_by_sitting(likenesses, partners, drawn_count)
+  prove every taught, partner in partners { (partner is not none) == is_sat_on(likenesses, taught) }
+
+  is_any_extra = any drawn in 0..drawn_count { not partners.has(drawn) }
+  prove is_any_extra == not all_sit(likenesses, drawn_count)
+  if is_any_extra and partners.has(none) { return none }
+
+  for taught, partner in partners {
+    invariant every done in 0..taught {
+      every drawn in 0..drawn_count { not is_crooked_like_left_out(likenesses, done, drawn) }
+    }
+
+    drawn = partner else continue
+    if likenesses[taught][drawn].shape is not :different { continue }
+    if any other, row in likenesses {
+      partners[other] is none and row[drawn].shape is not :different
+    } {
+      prove is_crooked_like_left_out(likenesses, taught, drawn)
+      return none
+    }
+  }
+
+  partners
+}
+
+// Returns the pupil's stroke that sits on this one of the teacher's.
+fn sitter(likenesses: [List<Likeness>], drawn_count: Size, taught: Size) -> Size? {
+  proved require taught < likenesses.size
+  proved require every row in likenesses { row.size == drawn_count }
+
+  claim if result is some(drawn) { drawn < drawn_count }
+  claim every drawn in 0..drawn_count { (result == drawn) == sits_on(likenesses, taught, drawn) }
+
+  distances = likenesses[taught].map(likeness => likeness.distance)
+  drawn = try find_least(distances)
+  if distances[drawn] < sitting_limit and nearest(likenesses, drawn) == taught {
+    drawn
+  } else {
+    none
+  }
 }
 
 // He drew as many strokes as she did, each is nearest to hers of the same turn, and at most one has
@@ -372,7 +463,11 @@ fn nearest(likenesses: [List<Likeness>], drawn: Size) -> Size? {
     (result == taught) == is_nearest(likenesses, taught, drawn)
   }
 
-  distances = likenesses.map(row => row[drawn].distance)
+  find_least(likenesses.map(row => row[drawn].distance))
+}
+
+// Returns the position of the least distance, or none if it's a tie.
+fn find_least(distances: [Size]) -> Size? {
   least = try distances.min()
   first = try distances.find(least)
   if distances[first + 1..].has(least) { none } else { first }

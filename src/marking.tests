@@ -50,10 +50,28 @@ test "a wrong shape that's far off is a try only in its turn, with the rest in p
   expect mark([top, dot], [far_off]) == [none, none]
 }
 
-test "two strokes that have each other's shapes are exchanged, and not both crooked" {
-  model = [through([(4, 10), (8, 10)]), through([(12, 8), (12, 12)])]
-  attempt = [through([(6, 8), (6, 12)]), through([(10, 10), (14, 10)])]
-  expect mark(model, attempt) == [found(1, :forward, 1), found(0, :forward, 0)]
+// He draws two strokes with each other's shapes, and then these for a line of hers at height 20.
+fn mark_with_shapes_exchanged(rest: [Stroke]) -> List<Found?> {
+  model = [through([(4, 10), (8, 10)]), through([(12, 8), (12, 12)])] + lines([20])
+  mark(model, [through([(6, 8), (6, 12)]), through([(10, 10), (14, 10)])] + rest)
+}
+
+test "two strokes that have each other's shapes are both crooked if every stroke sits on hers" {
+  y = each(20 * step, 22 * step - 1)
+  line = Stroke { points: [Point { x: 4 * step, y }, Point { x: 20 * step, y }] }
+  expect mark_with_shapes_exchanged([line])
+    == [found(0, :different), found(1, :different), found(2)]
+}
+
+test "they're exchanged if another stroke is two steps off, or ties with one more" {
+  expect mark_with_shapes_exchanged(each(lines([22]), lines([19, 21])))
+    == [found(1, :forward, 1), found(0, :forward, 0), found(2)]
+}
+
+test "a stroke that's sat on has the wrong shape though he drew its shape elsewhere" {
+  dot = through([(3, 3), (5, 5)])
+  marks = mark([dot], [through([(13, 13), (15, 15)]), through([(5, 3), (3, 5)])])
+  expect marks == [found(1, :different)] and extras(marks, 2) == [0]
 }
 
 test "a stroke that's as near to two of hers is in neither's place" {
