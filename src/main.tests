@@ -110,6 +110,25 @@ test "a library that's damaged while the program is open is rescued when she lea
   })
 }
 
+test "a new character is rescued if an older library is put back before she leaves" with scenarios {
+  on_machine(() => {
+    expect exit_after(start(), "q") == 0
+    older = read_file(library_file) else panic("the starter's is saved")
+    program = start()
+    press(program, "nshi\r", "Drawing shi")
+    press(program, "\x1b", "Stroke Order Sheets")
+    _ = tasks.sleep(1s)
+    saved = read_file(library_file) else panic("it's saved as she works")
+    write_file(library_file, older)
+
+    expect exit_after(program, "q") == 1 and read_file(library_file) == older
+    expect read_file("characters/unsaved-1.json") == saved and saved.contains(`"shi"`)
+    expect program.terminal_output().contains(
+      "another program has changed library.json. Your drawings are in characters/unsaved-1.json"
+    )
+  })
+}
+
 test "a copy that has nothing to save leaves quietly after another's change" with scenarios {
   on_machine(() => {
     idle = start()
