@@ -67,11 +67,11 @@ fn main() -> u8 {
 
   options = cli.read<Options>("strokes") catch e { return cli.report(e) }
   folder: Path = options.folder?.path() else "characters"
-  (opened, library) = storage.open(folder) catch problem { return report(problem.message()) }
-  var state = State { app: App { library }, storage: opened }
+  (opened, started_with) = storage.open(folder) catch problem { return report(problem.message()) }
+  var state = State { app: App { library: started_with }, storage: opened }
   ending = run_on_screen(edit state) catch e { return report("can't use the terminal: {e}") }
 
-  state.storage.save_on_leaving(state.app.library) catch problem {
+  state.storage.save_on_leaving(state.app.library, started_with) catch problem {
     place = state.storage.rescue(state.app.library)
     return report("not saved: {problem.message()}. Your drawings are {place}")
   }

@@ -129,6 +129,43 @@ test "a new character is rescued if an older library is put back before she leav
   })
 }
 
+table Leaving  | usual_code: Int {
+  q            | 0
+  ctrl_c       | 130
+  end_of_input | 130
+}
+
+fn leave(program: HostProcess, leaving: Leaving) -> Int? {
+  match leaving {
+    :q => program.type_text("q")
+    :ctrl_c => program.type_text("\x03")
+    :end_of_input => program.close_input()
+  }
+
+  program.wait_for_exit(10s)
+}
+
+test "however she leaves a replaced library, she's told unless her drawings are as they began"
+    with scenarios {
+  (leaving, is_new_folder, toggles) = (each(Leaving.all), each(false, true), each(0, 1, 2))
+  on_machine(() => {
+    if not is_new_folder { expect exit_after(start(), "q") == 0 }
+    program = start()
+    for _ in 0..toggles {
+      program.type_text(" ")
+      _ = tasks.sleep(1s)
+    }
+
+    (hers, other) = (read_file(library_file), library_with(""))
+    write_file(library_file, other)
+    is_changed = toggles == 1
+    expect leave(program, leaving) == if is_changed { 1 } else { leaving.usual_code }
+    expect read_file(library_file) == other
+    expect read_file("characters/unsaved-1.json") == if is_changed { hers } else { none }
+    expect program.terminal_output().contains("are in characters/unsaved-1.json") == is_changed
+  })
+}
+
 test "a copy that has nothing to save leaves quietly after another's change" with scenarios {
   on_machine(() => {
     idle = start()

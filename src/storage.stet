@@ -77,7 +77,19 @@ pub fn Storage.save(edit self, library: Library) {
 
 // If the file has been deleted or damaged since it was saved, this program has the only copy. But a
 // sound library that's different is taken for the later work of another copy of the program.
-pub fn Storage.save_on_leaving(edit self, library: Library) {
+pub fn Storage.save_on_leaving(edit self, library: Library, started_with: Library) {
+  // If she has changed her drawings, it doesn't succeed until it has seen them in the file, in her
+  // order, or has found no file to read and written one.
+  claim if succeeds and not is_same(started_with.drawings, library.drawings) {
+    (any io.read(from, _) returned bytes {
+      from == library_file(@folder)
+        and decode(bytes) returns found
+        and is_same(found, library.drawings)
+    })
+      or ((io.read failed _)
+        and after io.read failed _ { Storage.write(library: library) returned _ })
+  }
+
   @save(library)
   _ = decode(io.read(library_file(@folder))) catch _ {
     @write(library) catch io.Error(error) { fail Problem.disk(error) }

@@ -64,9 +64,31 @@ test "a library that can't be read isn't taken for a new one" {
 test "another program's change to the order of the drawings isn't overwritten" {
   var storage = open(folder).0
   storage.save(version(0))
-  drawings = version(0).drawings
-  reordered = Map.of(drawings.keys().reversed(), id => (id, drawings[id]))
-  io.save(library_file(folder), encode(Library.of(reordered)))
+  reordered = reversed(version(0))
+  io.save(library_file(folder), encode(reordered))
   expect storage.save(version(1)) fails :changed_elsewhere
-  expect open(folder).1.drawings.keys() == reordered.keys()
+  expect open(folder).1.drawings.keys() == reordered.drawings.keys()
+}
+
+// The same drawings in the opposite order.
+fn reversed(library: Library) -> Library {
+  Library.of(Map.of(library.drawings.keys().reversed(), id => (id, library.drawings[id])))
+}
+
+test "she can leave just when the file holds her drawings in her order, or she changed nothing" {
+  libraries = [version(0), version(1), reversed(version(0)), reversed(version(1))]
+  (started, hers, put_there) = (each(0..4), each(0..4), each(0..4))
+  io.make_folders(folder)
+  io.save(library_file(folder), encode(libraries[started]))
+  var storage = open(folder).0
+  storage.save(libraries[hers])
+  io.save(library_file(folder), encode(libraries[put_there]))
+
+  if hers == put_there or hers == started {
+    storage.save_on_leaving(libraries[hers], libraries[started])
+  } else {
+    expect storage.save_on_leaving(libraries[hers], libraries[started]) fails :changed_elsewhere
+  }
+
+  expect io.read_text(library_file(folder)) == encode(libraries[put_there])
 }
