@@ -2,7 +2,7 @@
 
 ## Open questions about the spec
 
-- **Should she be told on leaving that another program has replaced library.json, if she has nothing left to save?** She isn't, since it's taken for the later work of a second copy. So if an old backup is put over it, her session's work goes unremarked. The alternative is a warning and a rescue file whenever an idle copy is closed after another's change.
+None.
 
 ## Rules that must always hold
 
@@ -15,6 +15,7 @@
 7. A stroke is never called missing while he drew one of its shape that isn't counted as the right shape for another.
 8. A character never loses a component that it uses, and never contains itself.
 9. The teacher's drawings are never lost or overwritten without her being told.
+10. The teacher never leaves without her changes being in library.json, or being told where they are.
 
 ## Other rules that a user would notice
 
@@ -38,4 +39,5 @@
 - There are no accounts, so a pupil who leaves practice mode can edit the drawings. His attempts aren't saved.
 - Changes are saved within a quarter of a second, not counting time that the program is suspended by Ctrl-Z. A damaged library.json stops the program from starting, and is left as it is.
 - If library.json is gone when she leaves, it's written again. If it's damaged or can't be read by then, that counts as a failed save.
+- If library.json is sound when she leaves, but no longer holds her drawings in her order, it's left alone. That counts as a failed save if her drawings differ from those that she started with, even if a second copy of the program made the change. Otherwise she leaves quietly.
 - If a save fails, or would overwrite another program's change to library.json, a warning stays on the screen until one works. A failed save may still have changed the file, so it's tried again even if she undoes her change. On leaving, the drawings go to `unsaved-N.json` in the same folder, or else are printed, and the exit code is 1. Rename that file to library.json to use it.

@@ -75,8 +75,8 @@ pub fn Storage.save(edit self, library: Library) {
   (@known, @unconfirmed) = (library.drawings, none)
 }
 
-// If the file has been deleted or damaged since it was saved, this program has the only copy. But a
-// sound library that's different is taken for the later work of another copy of the program.
+// If the file has been deleted, damaged or replaced since it was saved, this program may have the
+// only copy. But a sound library is accepted if she has no changes to lose.
 pub fn Storage.save_on_leaving(edit self, library: Library, started_with: Library) {
   // If she has changed her drawings, it doesn't succeed until it has seen them in the file, in her
   // order, or has found no file to read and written one.
@@ -91,9 +91,14 @@ pub fn Storage.save_on_leaving(edit self, library: Library, started_with: Librar
   }
 
   @save(library)
-  _ = decode(io.read(library_file(@folder))) catch _ {
+  bytes = io.read(library_file(@folder)) catch _ {
     @write(library) catch io.Error(error) { fail Problem.disk(error) }
+    return
   }
+
+  found = decode(bytes)
+  is_changed = not is_same(started_with.drawings, library.drawings)
+  if is_changed and not is_same(found, library.drawings) { fail Problem.changed_elsewhere }
 }
 
 fn Storage.write(edit self, library: Library) {
