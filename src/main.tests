@@ -133,6 +133,8 @@ table Leaving  | usual_code: Int {
   q            | 0
   ctrl_c       | 130
   end_of_input | 130
+  hup          | 129
+  term         | 143
 }
 
 fn leave(program: HostProcess, leaving: Leaving) -> Int? {
@@ -140,6 +142,8 @@ fn leave(program: HostProcess, leaving: Leaving) -> Int? {
     :q => program.type_text("q")
     :ctrl_c => program.type_text("\x03")
     :end_of_input => program.close_input()
+    :hup => program.signal(:hup)
+    :term => program.signal(:term)
   }
 
   program.wait_for_exit(10s)
@@ -191,6 +195,17 @@ test "drawings that can't be saved anywhere are printed" with scenarios {
     main_host().edit_disk(disk => disk.free_bytes = 0)
     expect exit_after(program, " q") == 1 and lesson_size() == 5
     expect program.terminal_output().count(`"is_in_lesson":true`) == 6
+  })
+}
+
+test "however she leaves a full disk, the exit code is 1" with scenarios {
+  leaving = each(Leaving.all)
+  on_machine(() => {
+    program = start()
+    main_host().edit_disk(disk => disk.free_bytes = 0)
+    press(program, " ", "Not saved")
+    expect leave(program, leaving) == 1
+    expect program.terminal_output().contains("Your drawings are printed above")
   })
 }
 
