@@ -63,7 +63,8 @@ fn main() -> u8 {
     (io.update returned _) or (io.read returned _) or (storage.Storage.rescue called)
   }
 
-  claim if storage.Storage.rescue called { result == 1 }
+  // Exiting by a signal would hide that code.
+  claim if storage.Storage.rescue called { result == 1 and Signals.exit_with_signal never called }
 
   options = cli.read<Options>("strokes") catch e { return cli.report(e) }
   folder: Path = options.folder?.path() else "characters"
