@@ -41,3 +41,4 @@ None.
 - If library.json is gone when she leaves, it's written again. If it's damaged or can't be read by then, that counts as a failed save.
 - If library.json is sound when she leaves, but no longer holds her drawings in her order, it's left alone. That counts as a failed save if her drawings differ from those that she started with, even if a second copy of the program made the change. Otherwise she leaves quietly.
 - If a save fails, or would overwrite another program's change to library.json, a warning stays on the screen until one works. A failed save may still have changed the file, so it's tried again even if she undoes her change. On leaving, the drawings go to `unsaved-N.json` in the same folder, or else are printed, and the exit code is 1. Rename that file to library.json to use it.
+- After a signal such as SIGTERM, the program has five seconds to save. It then ends by that signal, or with 1 if the save failed.

@@ -2,11 +2,15 @@
 import cli
 import io
 import screen_io { ScreenIo }
+import sockets
 import system
+import tasks
 import terminal
+import unix
 import extra/term_ui as ui
 import extra/tui { Style }
 import ./app { App }
+import ./library { Library }
 import ./screens/view
 import ./storage { Storage }
 
@@ -18,6 +22,7 @@ Options is cli.Cli { folder as "FOLDER" }
 
 // How long the program has to finish after a signal such as SIGTERM.
 const time_to_stop = 5s
+const stop_signals: List<unix.SignalKind> = [:term, :int, :hup, :quit]
 const save_interval = 250ms
 const screen_options = ui.Options { uses_mouse: false, uses_alt: false }
 
@@ -36,21 +41,47 @@ fn autosave(edit state: State) {
   }
 }
 
-// Takes over the terminal, runs the view until it ends, and then puts the terminal back.
-fn run_on_screen(edit state: State) -> ui.Ending {
-  (ending, received) = terminal.full_screen(time_to_stop, screen => with ScreenIo = screen.io() {
+// Takes over the terminal, runs the view until it ends, and then puts the terminal back. It also
+// returns the signal that ended it, if one did.
+fn run_on_screen(edit state: State) -> (ui.Ending, unix.SignalKind?) {
+  terminal.full_screen(time_to_stop, screen => with ScreenIo = screen.io() {
     ui.run(edit state, screen_options, (edit draft, edit provider) => with ui.View = edit provider {
       view.show(edit draft.app, page => draft.storage.save_sheet(page))
       autosave(edit draft)
     })
   })
-
-  // If a signal stopped the program, it exits by that signal once main has returned.
-  if received is some(signal) { Signals.exit_with_signal(signal) }
-  ending
 }
 
 fn report(message: Str) -> u8 { io.report(1, "strokes: {system.unquoted_line(message)}") }
+
+fn run(edit state: State, started_with: Library) -> u8 {
+  (ending, received) = run_on_screen(edit state) catch e {
+    return report("can't use the terminal: {e}")
+  }
+
+  // A signal cancels this task, which would stop it from saving.
+  tasks.uncanceled(forever, () => finish(edit state, started_with, ending, received))
+}
+
+// Saves once more, and returns the exit code.
+fn finish(
+  edit state: State,
+  started_with: Library,
+  ending: ui.Ending,
+  received: unix.SignalKind?,
+) -> u8 {
+  state.storage.save_on_leaving(state.app.library, started_with) catch problem {
+    place = state.storage.rescue(state.app.library)
+    return report("not saved: {problem.message()}. Your drawings are {place}")
+  }
+
+  // If a signal stopped the program, it exits by that signal once main has returned.
+  if received is some(signal) { Signals.exit_with_signal(signal) }
+  match ending {
+    :quit => 0
+    :interrupted => 130  // as a shell reports Ctrl-C
+  }
+}
 
 fn main() -> u8 {
   // Once the screen has closed, the library is saved, or else rescued and the exit code is 1.
@@ -70,15 +101,7 @@ fn main() -> u8 {
   folder: Path = options.folder?.path() else "characters"
   (opened, started_with) = storage.open(folder) catch problem { return report(problem.message()) }
   var state = State { app: App { library: started_with }, storage: opened }
-  ending = run_on_screen(edit state) catch e { return report("can't use the terminal: {e}") }
 
-  state.storage.save_on_leaving(state.app.library, started_with) catch problem {
-    place = state.storage.rescue(state.app.library)
-    return report("not saved: {problem.message()}. Your drawings are {place}")
-  }
-
-  match ending {
-    :quit => 0
-    :interrupted => 130  // as a shell reports Ctrl-C
-  }
+  // The screen has its own limit, but this one also ends a last save that hangs.
+  sockets.until_signal(stop_signals, time_to_stop, () => run(edit state, started_with)).0
 }

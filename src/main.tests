@@ -209,6 +209,16 @@ test "however she leaves a full disk, the exit code is 1" with scenarios {
   })
 }
 
+test "a signal ends the program even if the last save hangs" with scenarios {
+  on_machine(() => {
+    program = start()
+    program.type_text(" ")
+    _ = tasks.sleep(10ms)
+    _ = main_host().edit_disk(disk => disk.stall(library_file))
+    expect leave(program, :term) == 143
+  })
+}
+
 test "a crash, a power cut or a bad disk leaves the old library or the new one" with scenarios {
   on_machine(() => {
     program = start()
