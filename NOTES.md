@@ -2,7 +2,7 @@
 
 ## Open questions about the spec
 
-None.
+- **Should she leave quietly if she undid a saved change, and another program kept the undo from being saved?** She doesn't, though her drawings are as she started with them. The screen already says "Not saved", and the file may still hold the change that she took back, so rule 10 applies and they're rescued, as they were before. Leaving quietly would spare her a rescue file, but could lose a stroke that she had restored.
 
 ## Rules that must always hold
 
@@ -39,6 +39,6 @@ None.
 - There are no accounts, so a pupil who leaves practice mode can edit the drawings. His attempts aren't saved.
 - Changes are saved within a quarter of a second, not counting time that the program is suspended by Ctrl-Z. A damaged library.json stops the program from starting, and is left as it is.
 - If library.json is gone when she leaves, it's written again. If it's damaged or can't be read by then, that counts as a failed save.
-- If library.json is sound when she leaves, but no longer holds her drawings in her order, it's left alone. That counts as a failed save if her drawings differ from those that she started with, even if a second copy of the program made the change. Otherwise she leaves quietly.
+- If library.json is sound when she leaves, but no longer holds her drawings in her order, it's left alone. That counts as a failed save if her drawings differ from those that she started with, even if a second copy of the program made the change. Otherwise she leaves quietly, but for the open question above. Writing the starter's drawings isn't a change of hers, even if another library got there first.
 - If a save fails, or would overwrite another program's change to library.json, a warning stays on the screen until one works. A failed save may still have changed the file, so it's tried again even if she undoes her change. On leaving, the drawings go to `unsaved-N.json` in the same folder, or else are printed, and the exit code is 1. Rename that file to library.json to use it.
 - After a signal such as SIGTERM, the program has five seconds to save. It then ends by that signal, or with 1 if the save failed.

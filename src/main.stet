@@ -86,7 +86,7 @@ fn finish(
 fn main() -> u8 {
   // Once the screen has closed, the library is saved, or else rescued and the exit code is 1.
   claim after run_on_screen returned _ {
-    (storage.Storage.save returned _) or (storage.Storage.rescue called)
+    (storage.Storage.save_on_leaving returned _) or (storage.Storage.rescue called)
   }
 
   // It doesn't leave on the strength of an earlier save, without another look at the file.

@@ -170,6 +170,34 @@ test "however she leaves a replaced library, she's told unless her drawings are 
   })
 }
 
+test "a library that arrives before the starter's is written only troubles her if she changed it"
+    with scenarios {
+  is_changed = each(false, true)
+  on_machine(() => {
+    main_host().edit_disk(disk => disk.free_bytes = 0)
+    program = start()
+    expect read_file(library_file) is none
+    main_host().edit_disk(disk => disk.free_bytes = 1 << 20)
+    write_file(library_file, library_with(""))
+    press(program, if is_changed { " " } else { "" }, "another program")
+    expect exit_after(program, "q") == if is_changed { 1 } else { 0 }
+    expect lesson_size("characters/unsaved-1.json") == if is_changed { some(6) } else { none }
+    expect read_file(library_file) == library_with("")
+  })
+}
+
+test "undoing a saved change is rescued if another program kept that from being saved"
+    with scenarios {
+  on_machine(() => {
+    program = start()
+    program.type_text(" ")
+    _ = tasks.sleep(1s)
+    write_file(library_file, library_with(""))
+    press(program, " ", "Not saved")
+    expect exit_after(program, "q") == 1 and lesson_size("characters/unsaved-1.json") == 5
+  })
+}
+
 test "a copy that has nothing to save leaves quietly after another's change" with scenarios {
   on_machine(() => {
     idle = start()

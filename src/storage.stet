@@ -90,14 +90,24 @@ pub fn Storage.save_on_leaving(edit self, library: Library, started_with: Librar
         and after io.read failed _ { Storage.write(library: library) returned _ })
   }
 
-  @save(library)
+  // Only the starter's drawings, as she found them, may go without a save that succeeds.
+  claim if succeeds {
+    (Storage.save(library: library) returned _)
+      or (old @known is none and is_same(started_with.drawings, library.drawings))
+  }
+
+  is_changed = not is_same(started_with.drawings, library.drawings)
+  is_starter = @known is none and not is_changed
+  @save(library) catch :changed_elsewhere {
+    if not is_starter { fail Problem.changed_elsewhere }
+  }
+
   bytes = io.read(library_file(@folder)) catch _ {
     @write(library) catch io.Error(error) { fail Problem.disk(error) }
     return
   }
 
   found = decode(bytes)
-  is_changed = not is_same(started_with.drawings, library.drawings)
   if is_changed and not is_same(found, library.drawings) { fail Problem.changed_elsewhere }
 }
 
