@@ -263,16 +263,32 @@ test "a crash, a power cut or a bad disk leaves the old library or the new one" 
 
 fn library_with(part: Str) -> Text { `{"drawings":[[1,{"name":"a","parts":[` + part + `]}]]}` }
 
-test "a damaged library is refused, and left as it is" with scenarios {
+fn damaged_libraries() -> List<Text> {
   area = `"area":{"across":{"low":0,"high":9},"down":{"low":0,"high":9}}}}`
-  damaged: Text = each(
+  [
     "",
     library_with(`{"stroke":{"points":[]}}`),
     library_with(`{"stroke":{"points":[{"x":0,"y":0},{"x":2401,"y":0}]}}`),
     library_with(`{"component":{"component":1,` + area),
     library_with(`{"component":{"component":2,` + area),
     `{"drawings":[[1,{"name":"a"}],[1,{"name":"b"}]]}`,
-  )
+  ]
+}
+
+test "any library that would be refused leads to a rescue, even if she changed nothing"
+    with scenarios {
+  damaged = each(damaged_libraries())
+  on_machine(() => {
+    program = start()
+    write_file(library_file, damaged)
+    expect exit_after(program, "q") == 1 and lesson_size("characters/unsaved-1.json") == 5
+    expect program.terminal_output().contains("library.json is damaged")
+    expect read_file(library_file) == damaged
+  })
+}
+
+test "a damaged library is refused, and left as it is" with scenarios {
+  damaged = each(damaged_libraries())
   on_machine(() => {
     write_file(library_file, damaged)
     outcome = run_command("")
