@@ -33,10 +33,7 @@ pub fn open(folder: Path) -> (Storage, Library) {
     fail Problem.disk(error)
   }
 
-  library = Library.of(decode(bytes)) catch Refusal(refusal) {
-    fail Problem.damaged(refusal.message)
-  }
-
+  library = load(bytes)
   (Storage { folder, known: library.drawings }, library)
 }
 
@@ -51,6 +48,11 @@ fn encode(library: Library) -> Text {
 fn decode(bytes: [u8]) -> Map<Id, Drawing> {
   saved = json.decode_saved<Saved>(bytes) catch error { fail Problem.damaged("{error}") }
   saved.drawings
+}
+
+// A file is sound if this succeeds.
+fn load(bytes: [u8]) -> Library {
+  Library.of(decode(bytes)) catch Refusal(refusal) { fail Problem.damaged(refusal.message) }
 }
 
 // `==` ignores a Map's order, which the sheet follows.
@@ -107,8 +109,8 @@ pub fn Storage.save_on_leaving(edit self, library: Library, started_with: Librar
     return
   }
 
-  found = decode(bytes)
-  if is_changed and not is_same(found, library.drawings) { fail Problem.changed_elsewhere }
+  found = load(bytes)
+  if is_changed and not is_same(found.drawings, library.drawings) { fail Problem.changed_elsewhere }
 }
 
 fn Storage.write(edit self, library: Library) {
