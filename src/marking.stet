@@ -303,9 +303,6 @@ fn partners_by_sitting(likenesses: [List<Likeness>], drawn_count: Size) -> List<
   claim if result is some(partners) { is_paired_by_sitting(likenesses, partners, drawn_count) }
 
   partners = List.filled_by(likenesses.size, taught => sitter(likenesses, drawn_count, taught))
-  prove is_paired_by_sitting(likenesses, partners, drawn_count)
-  prove every taught, partner in partners { (partner is not none) == is_sat_on(likenesses, taught) }
-
   is_any_extra = any drawn in 0..drawn_count { not partners.has(drawn) }
   prove is_any_extra == not all_sit(likenesses, drawn_count)
   if is_any_extra and partners.has(none) { return none }
@@ -317,12 +314,11 @@ fn partners_by_sitting(likenesses: [List<Likeness>], drawn_count: Size) -> List<
 
     drawn = partner else continue
     if likenesses[taught][drawn].shape is not :different { continue }
-    if any other, row in likenesses {
+    is_like_left_out = any other, row in likenesses {
       partners[other] is none and row[drawn].shape is not :different
-    } {
-      prove is_crooked_like_left_out(likenesses, taught, drawn)
-      return none
     }
+
+    if is_like_left_out { return none }
   }
 
   partners
