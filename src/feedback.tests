@@ -163,6 +163,13 @@ test "exchanged lines are out of turn though one lands on the other's place" {
   ]
 }
 
+test "two lines that tilt into each other's places count as exchanged" {
+  model = [through([(5, 13), (19, 13)]), through([(2, 16), (22, 16)])]
+  attempt = [through([(5, 13), (19, 17)]), through([(2, 16), (22, 10)])]
+  expect mistakes(model, attempt).filter(mistake => mistake is not :inexact(_))
+    == [:out_of_turn(0, 1), :out_of_turn(1, 0)]
+}
+
 test "a small 三 that's drawn far too low is out of turn only if it was" {
   three = [2, 6, 10].map(y => through([(4, y), (20, y)]))
   low = moved_by(three, 0, 8)
@@ -191,6 +198,10 @@ test "a hook matters" {
 test "a hook that's too small for the pen doesn't" {
   expect said([Stroke { points: post().points + [Point { x: 1160, y: 2060 }] }], [post()])
     .is_empty()
+}
+
+test "a blunt hook may be left out" {
+  expect said([through([(12, 3), (12, 21), (9, 22)])], [post()]).is_empty()
 }
 
 test "a hook that points the other way isn't accepted" {
