@@ -2,7 +2,7 @@
 
 ## Open questions about the spec
 
-- **Should she leave quietly if she undid a saved change, and another program kept the undo from being saved?** She doesn't, though her drawings are as she started with them. The screen already says "Not saved", and the file may still hold the change that she took back, so rule 10 applies and they're rescued, as they were before. Leaving quietly would spare her a rescue file, but could lose a stroke that she had restored.
+- **Should she leave quietly if she undid a saved change, and another program kept the undo from being saved?** She doesn't, though her drawings are as she started with them. The screen already says "Not saved", and the file may still hold the change that she took back, so rule 10 applies and they're rescued. Leaving quietly would spare her a rescue file, but could lose a stroke that she had restored.
 
 ## Rules that must always hold
 
