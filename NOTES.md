@@ -2,7 +2,7 @@
 
 ## Open questions about the spec
 
-- **Should she leave quietly if she undid a saved change, and another program kept the undo from being saved?** She doesn't, though her drawings are as she started with them. The screen already says "Not saved", and the file may still hold the change that she took back, so rule 10 applies and they're rescued. Leaving quietly would spare her a rescue file, but could lose a stroke that she had restored.
+None.
 
 ## Rules that must always hold
 
@@ -16,6 +16,9 @@
 8. A character never loses a component that it uses, and never contains itself.
 9. The teacher's drawings are never lost or overwritten without her being told.
 10. The teacher never leaves without her changes being in library.json, or being told where they are.
+11. A pupil is told of every join that differs from hers by the rules in README.md, and of no other.
+12. A copy of her strokes gets no remark about a join, in whatever order and direction he draws them.
+13. Joins only add remarks. They never change how strokes are matched, or what's said about each.
 
 ## Other rules that a user would notice
 
@@ -36,9 +39,13 @@
 - An attempt that's in order and in place has no seven-step limit. So any one stroke for 一 is a try at it, however far off. If only other strokes are out of order, the one that's in its turn has no limit either.
 - Two lines that tilt into each other's places count as exchanged. For 5,13 19,13 / 2,16 22,16, a pupil who draws 5,13 19,17 / 2,16 22,10 is told that both are out of turn.
 - Of two strokes in the wrong order, the one that's further from its turn is reported, or both if it's a tie. Missing and extra strokes don't put others out of turn.
+- An overlap is rounded toward zero, to a hundredth of a step.
+- Remarks about joins follow all the others, sorted by the higher stroke number and then the lower. Each counts as a difference, and turns both of his strokes red.
+- `j` lists the joins when the pen is up and nothing else is under way, such as redrawing or grouping. No key changes the drawing while the list shows, and `j` or Esc goes back with the selection and undo as they were.
 - There are no accounts, so a pupil who leaves practice mode can edit the drawings. His attempts aren't saved.
 - Changes are saved within a quarter of a second, not counting time that the program is suspended by Ctrl-Z. A damaged library.json stops the program from starting, and is left as it is.
 - If library.json is gone when she leaves, it's written again. If it's damaged or can't be read by then, that counts as a failed save.
-- If library.json is sound when she leaves, but no longer holds her drawings in her order, it's left alone. That counts as a failed save if her drawings differ from those that she started with, even if a second copy of the program made the change. Otherwise she leaves quietly, but for the open question above. Writing the starter's drawings isn't a change of hers, even if another library got there first.
+- If library.json is sound when she leaves, but no longer holds her drawings in her order, it's left alone. That counts as a failed save if her drawings differ from those that she started with, even if a second copy of the program made the change. Otherwise she leaves quietly, unless an undo wasn't saved. Writing the starter's drawings isn't a change of hers, even if another library got there first.
+- If she undid a saved change, and another program kept the undo from being saved, her drawings are rescued, though they're as she started with them. The file may still hold the change that she took back.
 - If a save fails, or would overwrite another program's change to library.json, a warning stays on the screen until one works. A failed save may still have changed the file, so it's tried again even if she undoes her change. On leaving, the drawings go to `unsaved-N.json` in the same folder, or else are printed, and the exit code is 1. Rename that file to library.json to use it.
 - After a signal such as SIGTERM, the program has five seconds to save. It then ends by that signal, or with 1 if the save failed.
