@@ -11,11 +11,16 @@ pub fn turns(stroke: Stroke) -> List<Turn> {
   List.filled_by(points.size - 2, i => turn(points[i], points[i + 1], points[i + 2]))
 }
 
-fn movement(from: Point, to: Point) -> (Int, Int) { (to.x - from.x, to.y - from.y) }
+pub fn movement(from: Point, to: Point) -> (Int, Int) { (to.x - from.x, to.y - from.y) }
 
 // How far the second movement goes the first one's way, and how far to its right, on one scale.
-fn ahead(first: (Int, Int), second: (Int, Int)) -> Int { first.0 * second.0 + first.1 * second.1 }
-fn aside(first: (Int, Int), second: (Int, Int)) -> Int { first.0 * second.1 - first.1 * second.0 }
+pub fn ahead(first: (Int, Int), second: (Int, Int)) -> Int {
+  first.0 * second.0 + first.1 * second.1
+}
+
+pub fn aside(first: (Int, Int), second: (Int, Int)) -> Int {
+  first.0 * second.1 - first.1 * second.0
+}
 
 fn turn(from: Point, at: Point, to: Point) -> Turn {
   (arriving, leaving) = (movement(from, at), movement(at, to))

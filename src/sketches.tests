@@ -6,6 +6,14 @@ pub fn through(corners: [(Int, Int)]) -> Stroke {
   Stroke { points: corners.map(((x, y)) => Point { x: x * step, y: y * step }) }
 }
 
+// Reads strokes such as "3,12 21,12 / 12,3 10,13~ 3,21", which curve through a point with a ~.
+pub fn sketch(paths: Str) -> List<Stroke> {
+  paths.split('/').map(path => {
+    :stroke(stroke) = starter.draw(path) else panic("a path gives a stroke")
+    stroke
+  })
+}
+
 pub fn area(left: Int, top: Int, right: Int, bottom: Int) -> Area {
   Area {
     across: Span { low: left * step, high: right * step },

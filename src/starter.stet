@@ -74,7 +74,7 @@ fn lesson(name: Str, meaning: Str, take parts: List<Part>) -> Drawing {
 }
 
 // Takes the pen through points that are written as x,y in steps. It curves at those with a ~.
-fn draw(path: Str) -> Part {
+pub fn draw(path: Str) -> Part {
   var pen = Pen.new()
   for word in path.words() {
     [x, y] = word.trim_suffix("~").split(',').filter_map(number => number.to_int())
