@@ -272,3 +272,28 @@ spec fn written(library: Library, id: Id, part_count: Int) -> [Stroke] {
     }
   }
 }
+
+// Two strokes are of one family if they're siblings: both drawn directly in the character, or both
+// directly in the same placed copy of a component. A family is known by its first stroke's
+// position.
+pub type Family = Size
+
+// Returns the family of each of a drawing's strokes.
+pub fn Library.families(self, id: Id) -> List<Family> {
+  require @drawings.has(id)
+
+  var families = List<Family>(), own: Family? = none
+  for part in @drawings[id].parts {
+    start = families.size
+    match part {
+      :stroke(_) => {
+        family = own else start
+        families.push(family)
+        own = family
+      }
+      :component(placed) => families.append(@families(placed.component).map(inner => start + inner))
+    }
+  }
+
+  families
+}

@@ -31,6 +31,25 @@ test "a correction reaches characters that use the component through another" {
   expect library.strokes(each(2, 3)) == [through([(7, 3), (7, 21)])]
 }
 
+test "strokes are siblings only if they're directly in the same copy, however deeply nested" {
+  var library = nested([bar(), post()])
+  (own, copy_of_1, copy_of_2) = (Part.stroke(bar()), using([1]).parts[0], using([2]).parts[0])
+  library.put(2, Drawing { name: "", parts: [copy_of_1, own, copy_of_1, own] })
+  expect library.families(2) == [0, 0, 2, 3, 3, 2]
+  library.put(3, Drawing { name: "", parts: [own, copy_of_2, copy_of_2, own] })
+  expect library.families(3) == [0, 1, 1, 3, 4, 4, 3, 7, 7, 9, 10, 10, 9, 0]
+}
+
+test "an empty component doesn't part the strokes around it" {
+  var library = nested([])
+  library.put(3, Drawing {
+    name: "",
+    parts: [:stroke(bar()), using([2]).parts[0], :stroke(post())],
+  })
+
+  expect library.families(3) == [0, 0]
+}
+
 test "a drawing can't contain itself, however indirectly" {
   var library = nested([bar()])
   expect library.put(1, using([each(1..=3)])) fails :contains_itself
