@@ -1,6 +1,7 @@
 // The teacher's work on one drawing. Each change goes straight into the library, so the characters
 // that use the drawing are never out of date.
 import ./geometry { Area, Stroke, area_around, squeeze }
+import ./joins { Join }
 import ./library { Drawing, Id, Library, Part, Placement }
 import ./pen { Pen }
 
@@ -13,6 +14,8 @@ pub type Mode =
   | squeezing(Squeezing)
   // The parts from this one to the selected one are to be saved as a component.
   | grouping(Size)
+  // The joins are worked out once, since the drawing can't change while she reads them.
+  | listing_joins(Frozen<List<Join>>)
 
 // A component that isn't new replaces the selected part.
 pub data Squeezing { placed: Placement, is_new: Bool }
@@ -77,6 +80,10 @@ pub fn Editor.finish_squeezing(edit self, edit library: Library) {
   :squeezing(squeezing) = @mode else return
   part = Part.component(squeezing.placed)
   if squeezing.is_new { @append(edit library, part) } else { @replace_selected(edit library, part) }
+}
+
+pub fn Editor.list_joins(edit self, library: Library) {
+  @mode = :listing_joins(Frozen.of(joins.listed(library.strokes(@id), library.families(@id))))
 }
 
 pub fn Editor.start_group(edit self, library: Library) {

@@ -34,6 +34,15 @@ pub fn moved_by(strokes: [Stroke], right: Int, down: Int) -> List<Stroke> {
 pub fn bar() -> Stroke { through([(3, 12), (21, 12)]) }
 pub fn post() -> Stroke { through([(12, 3), (12, 21)]) }
 
+// 天, and 夫, whose third stroke goes through its first.
+pub fn sky() -> List<Stroke> {
+  sketch("5,6 19,6 / 3,12 21,12 / 12,6 12,12 4,22 / 12,12 21,22")
+}
+
+pub fn husband() -> List<Stroke> {
+  sketch("5,6 19,6 / 3,12 21,12 / 12,2 12,12 4,22 / 12,12 21,22")
+}
+
 // 学, whose first two dots are nearly alike.
 pub fn study() -> List<Stroke> {
   [

@@ -5,6 +5,7 @@ import /src/app { App, Naming }
 import /src/directions
 import /src/editor { Editor, Squeezing, strokes_of }
 import /src/geometry { Area, Span, side, step }
+import /src/joins { Join }
 import /src/library { Library, Part }
 import ./drawing
 import ./plot { Ink, Plot }
@@ -22,6 +23,7 @@ const command_help = [
   ("g", "group"),
   ("a", "add component"),
   ("e", "edit component"),
+  ("j", "joins"),
   ("u", "undo"),
   ("Esc", "back"),
 ]
@@ -33,7 +35,10 @@ pub fn show(edit app: App, edit editor: Editor) {
   } else {
     board(
       (edit square) => draw(edit square, app.library, editor),
-      () => part_list(app.library, editor),
+      () => match editor.mode {
+        :listing_joins(joins) => join_list(joins.value)
+        else => part_list(app.library, editor)
+      },
     )
   }
 
@@ -48,6 +53,7 @@ fn heading(library: Library, editor: Editor) -> Text {
     :choosing(_) => "Choose a component for {title}"
     :squeezing(_) => "Squeeze the component into {title}"
     :grouping(_) => "Select the strokes to save as a component"
+    :listing_joins(_) => "The joins of {title}"
   }
 }
 
@@ -63,7 +69,7 @@ fn draw(edit square: Plot, library: Library, editor: Editor) {
     for stroke in strokes_of(library, part) { square.stroke(stroke, selected_ink) }
   }
 
-  if editor.mode is not :grouping(_) { drawing.draw_pen(edit square, editor.pen) }
+  if editor.mode is :drawing | :redrawing { drawing.draw_pen(edit square, editor.pen) }
 }
 
 fn draw_squeezing(edit square: Plot, library: Library, editor: Editor, squeezing: Squeezing) {
@@ -97,6 +103,11 @@ fn part_list(library: Library, editor: Editor) {
   })
 }
 
+fn join_list(joins: [Join]) {
+  if joins.is_empty() { return ui.text("No strokes cross, and none have to touch.") }
+  ui.scroll_list("joins", joins.size, i => ui.text(joins[i].text()))
+}
+
 fn stroke_numbers(written: Int, count: Size) -> Text {
   match count {
     0 => "none"
@@ -118,6 +129,7 @@ fn handle_keys(edit app: App, edit editor: Editor) {
     :choosing(position) => choosing_keys(app.library, edit editor, position)
     :squeezing(squeezing) => squeezing_keys(edit app.library, edit editor, squeezing.placed.area)
     :grouping(_) => grouping_keys(edit app, edit editor)
+    :listing_joins(_) => listing_keys(edit editor)
   }
 
   if ui.is_pressed(:escape) {
@@ -141,6 +153,7 @@ fn pen_keys(edit app: App, edit editor: Editor) {
   if pressed('x') { editor.delete_selected(edit app.library) }
   if pressed('u') { editor.undo(edit app.library) }
   if pressed('g') { editor.start_group(app.library) }
+  if pressed('j') { editor.list_joins(app.library) }
   if pressed('a') { editor.browse_components(0) }
   if pressed('e') {
     match editor.selected_part(app.library) {
@@ -155,6 +168,11 @@ fn grouping_keys(edit app: App, edit editor: Editor) {
   if ui.is_pressed(:down) or ui.is_pressed(:tab) { editor.select_by(app.library, 1) }
   if ui.is_pressed(:up) or ui.is_pressed(:tab, :shift) { editor.select_by(app.library, -1) }
   if ui.is_pressed(:enter) { app.dialog = :naming(Naming { subject: :group }) }
+}
+
+fn listing_keys(edit editor: Editor) {
+  key_help([("↑↓ PgUp PgDn", "scroll"), ("j Esc", "back to drawing")])
+  if pressed('j') { editor.cancel() }
 }
 
 fn choosing_keys(library: Library, edit editor: Editor, position: Size) {

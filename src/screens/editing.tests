@@ -1,14 +1,17 @@
+import /src/geometry { Stroke }
 import /src/library { Drawing }
-import /src/sketches { area, bar, post, through }
+import /src/sketches { area, bar, post, sketch, sky, through }
 import ./user { User }
 
-// A teacher who has just drawn 十, as drawing 1.
-fn with_ten() -> User {
-  var teacher = User.new(Library.of(Map.of_pairs([(1, Drawing { name: "十" })])))
+// A teacher who has just drawn these strokes, as drawing 1.
+fn with_drawn(name: Str, strokes: [Stroke]) -> User {
+  var teacher = User.new(Library.of(Map.of_pairs([(1, Drawing { name })])))
   teacher.press("\r")
-  teacher.draw([bar(), post()])
+  teacher.draw(strokes)
   teacher
 }
+
+fn with_ten() -> User { with_drawn("十", [bar(), post()]) }
 
 test "strokes are kept in the order that they're drawn" {
   var teacher = with_ten()
@@ -98,4 +101,89 @@ test "the square keeps its size when the pen goes down or a notice appears" {
   top_edge: Text = teacher.screen.lines()[1]
   teacher.press(each(" ", "e"))
   expect teacher.screen.lines()[1] == top_edge
+}
+
+// The lines of the list, without its scroll bar.
+fn joins_shown(teacher: User) -> List<Text> {
+  teacher.screen.lines().filter_map(
+    line => line.cut_text("Stroke ").1.map(rest => "Stroke {rest.replace("┃", "").trim()}")
+  )
+}
+
+test "j shows the joins in place of the parts" {
+  var teacher = with_drawn("天", sky())
+  expect teacher.sees("j joins") and teacher.sees("Esc back") and teacher.sees("1  right")
+  teacher.press("j")
+  expect not teacher.sees("1  right")
+    and joins_shown(teacher) == [
+      "Stroke 3 touches stroke 1.",
+      "Stroke 3 crosses stroke 2.",
+      "Stroke 4 touches stroke 2.",
+      "Stroke 4 touches stroke 3.",
+    ]
+}
+
+test "j says so if there are no joins" {
+  var teacher = User.new()
+  teacher.press(each("\rj", "n空\rj"))
+  expect teacher.sees("No strokes cross, and none have to touch.")
+}
+
+test "j does nothing while the pen is down or a stroke is being redrawn" {
+  var teacher = with_ten()
+  teacher.press(each(" ", "r"))
+  before = copy teacher.screen
+  teacher.press("j")
+  expect teacher.screen == before
+}
+
+test "no key changes anything while the joins show, and j or Esc goes back" {
+  var teacher = with_drawn("天", sky())
+  teacher.press("\t\t")
+  (before, screen) = (copy teacher.app, copy teacher.screen)
+  teacher.press("j\t[]rfxugae →↓3c\r⌫\x1b[Z⇟")
+  expect teacher.app.library == before.library and joins_shown(teacher).size == 4
+  teacher.press(each("j", "⎋"))
+  expect teacher.app == before and teacher.screen == screen
+  teacher.press("u")
+  expect teacher.strokes(1) == sky()[..3]
+}
+
+test "a long list of joins can all be read, and opens at its top each time" {
+  var teacher = User.new()
+  teacher.press("↓↓↓↓↓\rj")
+  all = joins.listed(teacher.strokes(6), teacher.app.library.families(6)).map(join => join.text())
+  expect all.size == 18 and joins_shown(teacher) == all
+
+  teacher = with_drawn("米", List.filled_by(9, i => through([(4 + 2 * i, 2), (20 - 2 * i, 22)])))
+  teacher.press("j")
+  top = joins_shown(teacher)
+  var seen = Set.of(top)
+  key = each("↓", "⇟")
+  for _ in 0..20 {
+    teacher.press(key)
+    seen.extend(joins_shown(teacher))
+  }
+
+  expect top.size < 36 and seen.size == 36
+  teacher.press("jj")
+  expect joins_shown(teacher) == top
+}
+
+test "correcting a component changes the character's joins at once" {
+  var teacher = with_drawn("刀", sketch("4,7 19,7 18,21 15,19 / 11,7 10,14 4,21"))
+  teacher.press("g↑\r部\rj")
+  expect joins_shown(teacher) == ["Stroke 2 touches stroke 1."]
+  teacher.press("je\tr")
+  teacher.draw(sketch("11,3 10,14 4,21"))
+  teacher.press("⎋j")
+  expect teacher.sees("The joins of 刀") and joins_shown(teacher) == ["Stroke 2 crosses stroke 1."]
+}
+
+test "so does changing its area" {
+  var teacher = with_drawn("十", [bar(), through([(12, 12), (12, 21)])])
+  teacher.press("g\r丨\rj")
+  expect joins_shown(teacher).is_empty()
+  teacher.press("jr↑↑\rj")
+  expect joins_shown(teacher) == ["Stroke 2 crosses stroke 1."]
 }

@@ -2,8 +2,8 @@ import ./user { User }
 
 // Single keys, and a few runs of them that get somewhere.
 const moves = [
-  "\r", "⎋", "\t", "↑", "↓", "←", "⌫", " ", "c", "3", "4", "[", "]", "a", "e", "f", "g", "h", "n",
-  "p", "r", "s", "t", "u", "w", "x", "y", "n字\r", " 33\r", "a↓\r\r", "g↓\r部\r",
+  "\r", "⎋", "\t", "↑", "↓", "←", "⌫", " ", "c", "3", "4", "[", "]", "a", "e", "f", "g", "h", "j",
+  "n", "p", "r", "s", "t", "u", "w", "x", "y", "n字\r", " 33\r", "a↓\r\r", "g↓\r部\r",
 ]
 
 test "no keys crash it or leave a stale selection, on a terminal of any size" (
