@@ -1,8 +1,11 @@
 // Explains to a pupil how his attempt differs from the teacher's model.
 import ./directions { corners, legs, region, route, turns }
 import ./geometry { Stroke, step }
+import ./joins { Fault, Pair }
+import ./library { Family }
 import ./likeness { compare }
 import ./marking { Found }
+import ./overlap { overlap }
 
 // A stroke's place or length may be off by this much without a remark.
 const slack = 3 * step
@@ -16,9 +19,10 @@ pub type Mistake =
   // It has the right shape, but not the right corners, length or place.
   | inexact(Size)
   | extra(Size)
+  | misjoined(Pair, Fault)
 
-// `drawn` is the position of the pupil's stroke that it's about, if there is one.
-pub data Remark { drawn: Size?, mistake: Mistake, detail: Text = "" }
+// `drawn` has the positions of the pupil's strokes that it's about.
+pub data Remark { drawn: List<Size>, mistake: Mistake, detail: Text = "" }
 
 pub fn Remark.text(self) -> Text {
   // The words name the mistake, and count strokes from 1.
@@ -29,6 +33,8 @@ pub fn Remark.text(self) -> Text {
     :out_of_turn(taught, _) => result.starts_with("Stroke {taught + 1} is out of turn.")
     :inexact(taught) => result.starts_with("Stroke {taught + 1} ")
     :extra(drawn) => result.starts_with("Your stroke {drawn + 1} is extra.")
+    :misjoined(pair, fault) =>
+      result == "Stroke {pair.later + 1} {fault.words} stroke {pair.earlier + 1}."
   }
 
   match @mistake {
@@ -41,11 +47,14 @@ pub fn Remark.text(self) -> Text {
     }
     :inexact(taught) => "Stroke {taught + 1} {@detail}"
     :extra(drawn) => "Your stroke {drawn + 1} is extra."
+    :misjoined(pair, fault) => "Stroke {pair.later + 1} {fault.words} stroke {pair.earlier + 1}."
   }
 }
 
 // There are no remarks if the attempt is right.
-pub fn remarks(model: [Stroke], attempt: [Stroke]) -> List<Remark> {
+pub fn remarks(model: [Stroke], families: [Family], attempt: [Stroke]) -> List<Remark> {
+  require families.size == model.size
+
   // He's told of every mistake that was marked, and of no other.
   claim every taught, found in marking.mark(model, attempt) { is_reported(found, taught, result) }
   claim every drawn in 0..attempt.size {
@@ -72,11 +81,15 @@ pub fn remarks(model: [Stroke], attempt: [Stroke]) -> List<Remark> {
   // The stroke that's pointed out as backward is the teacher's shape, drawn from its other end.
   claim every remark in result {
     if remark.mistake is :backward(taught) {
-      remark.drawn is some(drawn) and compare(model[taught], attempt[drawn]).shape is :backward
+      remark.drawn is [drawn] and compare(model[taught], attempt[drawn]).shape is :backward
     }
   }
 
   marks = marking.mark(model, attempt)
+  stroke_remarks(model, attempt, marks) + join_remarks(model, families, attempt, marks)
+}
+
+fn stroke_remarks(model: [Stroke], attempt: [Stroke], marks: [Found?]) -> List<Remark> {
   var all = List<Remark>()
   for taught, stroke in model {
     invariant every done in 0..taught { is_reported(marks[done], done, all) }
@@ -85,11 +98,28 @@ pub fn remarks(model: [Stroke], attempt: [Stroke]) -> List<Remark> {
     match marks[taught] {
       some(found) => all.append(remarks_on(found, taught, stroke, attempt[found.drawn]))
       none =>
-        all.push(Remark { drawn: none, mistake: :missing(taught), detail: how_to_write(stroke) })
+        all.push(Remark { drawn: [], mistake: :missing(taught), detail: how_to_write(stroke) })
     }
   }
 
-  all + marking.extras(marks, attempt.size).map(drawn => Remark { drawn, mistake: :extra(drawn) })
+  all + marking.extras(marks, attempt.size)
+    .map(drawn => Remark { drawn: [drawn], mistake: :extra(drawn) })
+}
+
+fn join_remarks(
+  model: [Stroke],
+  families: [Family],
+  attempt: [Stroke],
+  marks: [Found?],
+) -> List<Remark> {
+  joins.pairs(model.size).filter_map(pair => {
+    (later, earlier) = (try marks[pair.later], try marks[pair.earlier])
+    if later.shape is :different or earlier.shape is :different { return none }
+    hers = overlap(model[pair.later], model[pair.earlier])
+    his = overlap(attempt[later.drawn], attempt[earlier.drawn])
+    fault = try joins.fault(hers, his, families[pair.later] == families[pair.earlier])
+    some(Remark { drawn: [later.drawn, earlier.drawn], mistake: :misjoined(pair, fault) })
+  })
 }
 
 spec fn mentions(remarks: [Remark], mistake: Mistake) -> Bool {
@@ -106,22 +136,26 @@ spec fn is_reported(mark: Found?, taught: Size, remarks: [Remark]) -> Bool {
 
 spec fn is_true(remark: Remark, marks: [Found?], drawn_count: Int) -> Bool {
   match remark.mistake {
-    :extra(drawn) => remark.drawn == drawn
+    :extra(drawn) => remark.drawn == [drawn]
       and drawn < drawn_count
       and every found in marks { found?.drawn != drawn }
-    :missing(taught) => remark.drawn is none and taught < marks.size and marks[taught] is none
+    :missing(taught) => remark.drawn.is_empty() and taught < marks.size and marks[taught] is none
     :backward(taught) | :misshapen(taught) | :out_of_turn(taught, _) | :inexact(taught) =>
       taught < marks.size and marks[taught] is some(found) and is_true_of(remark, found, taught)
+    :misjoined(pair, _) => pair.earlier < pair.later < marks.size
+      and marks[pair.later] is some(later)
+      and marks[pair.earlier] is some(earlier)
+      and remark.drawn == [later.drawn, earlier.drawn]
   }
 }
 
 spec fn is_true_of(remark: Remark, found: Found, position: Int) -> Bool {
-  remark.drawn == found.drawn and match remark.mistake {
+  remark.drawn == [found.drawn] and match remark.mistake {
     :backward(taught) => taught == position and found.shape is :backward
     :misshapen(taught) => taught == position and found.shape is :different
     :out_of_turn(taught, other) => taught == position and found.out_of_turn_with == other
     :inexact(taught) => taught == position and found.shape is not :different
-    :missing(_) | :extra(_) => false
+    :missing(_) | :extra(_) | :misjoined(_, _) => false
   }
 }
 
@@ -145,7 +179,7 @@ fn remarks_on(found: Found, position: Size, taught: Stroke, drawn: Stroke) -> Li
     faults.append(finer_faults(taught, drawn).map(detail => (Mistake.inexact(position), detail)))
   }
 
-  faults.map(((mistake, detail)) => Remark { drawn: found.drawn, mistake, detail })
+  faults.map(((mistake, detail)) => Remark { drawn: [found.drawn], mistake, detail })
 }
 
 fn finer_faults(taught: Stroke, drawn: Stroke) -> List<Text> {

@@ -1,9 +1,16 @@
 import ./geometry { Point }
-import ./sketches { area, bar, characters, moved_by, post, study, thanks, through }
+import ./sketches {
+  area, bar, characters, husband, moved_by, post, sketch, sky, study, thanks, through,
+}
 import ./starter
 
+// Her strokes are all drawn directly in the character.
+fn checked(model: [Stroke], attempt: [Stroke]) -> List<Remark> {
+  remarks(model, model.map(_ => 0), attempt)
+}
+
 fn said(model: [Stroke], attempt: [Stroke]) -> List<Text> {
-  remarks(model, attempt).map(remark => remark.text())
+  checked(model, attempt).map(remark => remark.text())
 }
 
 expect said([bar(), post()], [through([(4, 13), (19, 11)]), through([(11, 2), (12, 22)])])
@@ -15,9 +22,9 @@ test "a backward stroke is called backward, and nothing else" {
 }
 
 test "strokes out of turn are called that, and nothing else" {
-  expect remarks([bar(), post()], [post(), bar()]).map(remark => (remark.drawn, remark.text())) == [
-    (1, "Stroke 1 is out of turn. It comes before stroke 2."),
-    (0, "Stroke 2 is out of turn. It comes after stroke 1."),
+  expect checked([bar(), post()], [post(), bar()]).map(remark => (remark.drawn, remark.text())) == [
+    ([1], "Stroke 1 is out of turn. It comes before stroke 2."),
+    ([0], "Stroke 2 is out of turn. It comes after stroke 1."),
   ]
 }
 
@@ -69,7 +76,7 @@ test "exchanged strokes are reported beside a crooked one" {
 }
 
 fn mistakes(model: [Stroke], attempt: [Stroke]) -> List<Mistake> {
-  remarks(model, attempt).map(remark => remark.mistake)
+  checked(model, attempt).map(remark => remark.mistake)
 }
 
 test "a shaky 黑 that's written in order is only told which strokes are crooked" {
@@ -166,8 +173,11 @@ test "exchanged lines are out of turn though one lands on the other's place" {
 test "two lines that tilt into each other's places count as exchanged" {
   model = [through([(5, 13), (19, 13)]), through([(2, 16), (22, 16)])]
   attempt = [through([(5, 13), (19, 17)]), through([(2, 16), (22, 10)])]
-  expect mistakes(model, attempt).filter(mistake => mistake is not :inexact(_))
-    == [:out_of_turn(0, 1), :out_of_turn(1, 0)]
+  expect mistakes(model, attempt).filter(mistake => mistake is not :inexact(_)) == [
+    :out_of_turn(0, 1),
+    :out_of_turn(1, 0),
+    :misjoined(Pair { later: 1, earlier: 0 }, :should_not_cross),
+  ]
 }
 
 test "a small 三 that's drawn far too low is out of turn only if it was" {
@@ -182,7 +192,7 @@ test "a small 三 that's drawn far too low is out of turn only if it was" {
 test "a backward stroke of a 木 that's drawn in the other half isn't called missing" {
   tree = geometry.squeeze(starter.library().strokes(4), area(1, 1, 12, 23))
   attempt = moved_by(tree, 10, 0).map(stroke => stroke.reversed())
-  expect remarks(tree, attempt)
+  expect checked(tree, attempt)
       .map(remark => remark.mistake)
       .filter(mistake => mistake is not :inexact(_))
     == [:backward(0), :backward(1), :backward(2), :backward(3)]
@@ -345,4 +355,77 @@ test "any attempt can be explained" (model: List<Stroke>, attempt: List<Stroke>)
   texts = said(model, attempt)
   expect model.size - texts.count(text => text.contains("missing"))
     == attempt.size - texts.count(text => text.contains("extra"))
+}
+
+test "夫 isn't accepted for 天, nor 天 for 夫" {
+  expect checked(sky(), husband()).map(remark => (remark.drawn, remark.text()))
+    == [([2, 0], "Stroke 3 shouldn't cross stroke 1.")]
+  expect said(husband(), sky()) == ["Stroke 3 should cross stroke 1."]
+}
+
+test "八 isn't accepted for 人, nor 人 for 八" {
+  person = sketch("12,3 10,13~ 3,21 / 11,10 15,17~ 21,21")
+  eight = sketch("10,5 8,14~ 3,21 / 14,6 16,15~ 21,21")
+  expect said(person, eight) == ["Stroke 2 should touch stroke 1."]
+  expect said(eight, person) == ["Stroke 2 shouldn't touch stroke 1."]
+}
+
+test "力 isn't accepted for 刀, nor 由 for 田" {
+  hook = "4,7 19,7 18,21 15,19"
+  expect said(sketch("{hook} / 11,7 10,14 4,21"), sketch("{hook} / 11,3 10,14 4,21"))
+    == ["Stroke 2 shouldn't cross stroke 1."]
+  [field, reason] = [7, 3].map(
+    top => sketch("4,7 4,21 / 4,7 20,7 20,21 / 4,14 20,14 / 12,{top} 12,21 / 4,21 20,21")
+  ) else panic("there are two")
+  expect said(field, reason) == ["Stroke 4 shouldn't cross stroke 2."]
+}
+
+fn upright_from(top: Int) -> List<Stroke> { sketch("4,8 20,8 / 12,{top} 12,20") }
+
+test "a join may be two steps off, but not three" {
+  expect said(upright_from(8), upright_from(each(6, 10))).is_empty()
+  expect said(upright_from(8), upright_from(5)) == ["Stroke 2 shouldn't cross stroke 1."]
+  expect said(upright_from(8), upright_from(11)) == ["Stroke 2 should touch stroke 1."]
+}
+
+test "strokes that are backward or out of turn are checked for joins, by her numbers" {
+  his = husband()
+  attempt = [his[0], his[2].reversed(), his[1], his[3]]
+  expect said(sky(), attempt) == [
+    "Stroke 2 is out of turn. It comes before stroke 3.",
+    "Stroke 3 is backward. It starts at the top and goes down-left in a curve.",
+    "Stroke 3 is out of turn. It comes after stroke 2.",
+    "Stroke 3 shouldn't cross stroke 1.",
+  ]
+  expect checked(sky(), attempt)[3].drawn == [1, 0]
+}
+
+test "missing, misshapen and extra strokes take no part in joins" {
+  expect mistakes(sky(), husband()[1..]) == [:missing(0)]
+  expect mistakes(sky(), sketch("7,2 17,10") + husband()[1..]) == [:misshapen(0)]
+  expect mistakes(sky(), sky() + sketch("7,2 7,22")) == [:extra(4)]
+}
+
+test "remarks about joins come last, sorted by their numbers" {
+  attempt = husband()[..3] + sketch("15,15 22,22")
+  expect said(sky(), attempt) == [
+    "Stroke 4 is too short.",
+    "Stroke 3 shouldn't cross stroke 1.",
+    "Stroke 4 should touch stroke 2.",
+    "Stroke 4 should touch stroke 3.",
+  ]
+  expect said(sky(), husband() + sketch("1,23 1,20"))
+    == ["Your stroke 5 is extra.", "Stroke 3 shouldn't cross stroke 1."]
+}
+
+test "a copy of a character gets no remark about a join, in any order and direction" (
+  choices: [(Bool, u8); 12],
+) {
+  for model in characters() + [sky(), husband()] {
+    attempt = List
+      .filled_by(model.size, i => i)
+      .sorted_by(i => choices[i].1)
+      .map(i => if choices[i].0 { model[i].reversed() } else { model[i] })
+    expect not mistakes(model, attempt).any(mistake => mistake is :misjoined(_, _))
+  }
 }

@@ -3,7 +3,10 @@ import ./geometry { Stroke, step }
 import ./library { Family }
 import ./overlap { overlap }
 
-pub type Kind = cross | touch | apart
+// Two overlaps may differ by this much without a remark, which leaves room for a shaky hand.
+const slack = 5 * step / 2
+
+type Kind = cross | touch | apart
 
 fn kind_of(overlap: Int) -> Kind {
   if overlap > step { :cross } else if overlap < -step { :apart } else { :touch }
@@ -43,4 +46,25 @@ pub fn listed(strokes: [Stroke], families: [Family]) -> List<Join> {
       :touch | :apart => none
     }
   })
+}
+
+pub table Fault    | words: Str {
+  should_cross     | "should cross"
+  should_not_cross | "shouldn't cross"
+  should_touch     | "should touch"
+  should_not_touch | "shouldn't touch"
+}
+
+// Compares the overlap of two of her strokes with that of the two of his that stand for them.
+pub fn fault(hers: Int, his: Int, are_siblings: Bool) -> Fault? {
+  if kind_of(hers) == kind_of(his) or (hers - his).abs() <= slack { return none }
+  fault_between(kind_of(hers), kind_of(his), are_siblings)
+}
+
+table fault_between(hers: Kind, his: Kind, are_siblings: Bool) -> Fault? {
+  :cross | _      | _     => :should_cross
+  _      | :cross | _     => :should_not_cross
+  :touch | _      | true  => :should_touch
+  :apart | _      | true  => :should_not_touch
+  _      | _      | false => none
 }

@@ -36,3 +36,31 @@ test "林 has six joins in each 木, and none where their tips meet" {
 test "strokes that aren't siblings are listed only if they cross" {
   expect listed(sky(), [0, 1, 2, 3]).map(join => join.text()) == ["Stroke 3 crosses stroke 2."]
 }
+
+test "overlaps may differ by two and a half steps, and by any amount within one kind" {
+  expect fault(0, 250, true) is none and fault(0, 251, true) == :should_not_cross
+  expect fault(0, -250, true) is none and fault(0, -251, true) == :should_touch
+  expect fault(101, 900, true) is none and fault(-900, -101, true) is none
+}
+
+test "only the remarks about crossing apply to strokes that aren't siblings" {
+  (cross, touch, apart) = (400, 0, -400)
+  changes = [
+    (cross, touch),
+    (cross, apart),
+    (touch, cross),
+    (apart, cross),
+    (touch, apart),
+    (apart, touch),
+  ]
+  expect changes.map(((hers, his)) => fault(hers, his, true)) == [
+    :should_cross,
+    :should_cross,
+    :should_not_cross,
+    :should_not_cross,
+    :should_touch,
+    :should_not_touch,
+  ]
+  expect changes.map(((hers, his)) => fault(hers, his, false))
+    == [:should_cross, :should_cross, :should_not_cross, :should_not_cross, none, none]
+}

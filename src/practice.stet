@@ -32,9 +32,9 @@ pub fn Practice.undo(edit self) {
 
 pub fn Practice.check(edit self, library: Library) {
   claim @id == old @id and @attempt == old @attempt
-  claim @remarks == feedback.remarks(library.strokes(@id), @attempt)
+  claim @remarks == feedback.remarks(library.strokes(@id), library.families(@id), @attempt)
 
-  @remarks = feedback.remarks(library.strokes(@id), @attempt)
+  @remarks = feedback.remarks(library.strokes(@id), library.families(@id), @attempt)
 }
 
 pub fn Practice.restart(edit self) { self = Practice { id: @id, is_tracing: @is_tracing } }

@@ -41,7 +41,7 @@ fn draw(edit square: Plot, model: [Stroke], practice: Practice) {
 
 fn ink_for(practice: Practice, drawn: Size) -> Ink {
   remarks = practice.remarks else return widgets.plain_ink
-  if remarks.any(remark => remark.drawn == drawn) { wrong_ink } else { right_ink }
+  if remarks.any(remark => remark.drawn.has(drawn)) { wrong_ink } else { right_ink }
 }
 
 fn comments(model: [Stroke], practice: Practice) {

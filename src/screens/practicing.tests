@@ -1,4 +1,5 @@
-import /src/sketches { through }
+import /src/library { Drawing, Library, Part }
+import /src/sketches { husband, sketch, sky, through }
 import /src/starter
 import ./user { User }
 
@@ -76,4 +77,38 @@ test "every remark can be read, by scrolling if there are many" {
   }
 
   for number in 1..=12 { expect seen.contains("Stroke {number} is missing.") }
+}
+
+fn with_sky() -> User {
+  parts = sky().map(stroke => Part.stroke(stroke))
+  User.new(Library.of(Map.of_pairs([(1, Drawing { name: "天", parts })])))
+}
+
+fn try_it(edit pupil: User, attempt: [Stroke]) {
+  pupil.press("p")
+  pupil.draw(attempt)
+  pupil.press("\r")
+}
+
+test "a wrong join is a difference, and turns both of its strokes red" {
+  var pupil = with_sky()
+  try_it(edit pupil, husband())
+  expect pupil.sees("1 difference") and pupil.sees("Stroke 3 shouldn't cross stroke 1.")
+  some(:practicing(practice)) = pupil.app.screens.last() else panic("he's practicing")
+  expect [0, 1, 2, 3].map(drawn => ink_for(practice, drawn).style.color)
+    == [:red, :green, :red, :green]
+  expect pupil.text_in(:red).contains("⣤⣤⣤⣤⣤⣤") and pupil.text_in(:green).contains("⠛⠛⠛⠛⠛⠛")
+}
+
+test "strokes that she groups no longer have to touch the others, and still mustn't cross them" {
+  var user = with_sky(), attempt = sky()
+  attempt[2] = sketch("12,9 12,12 4,22")[0]
+  try_it(edit user, attempt)
+  expect user.sees("1 difference") and user.sees("Stroke 3 should touch stroke 1.")
+  user.press("⎋\r\tg↓↓\r大\r⎋")
+  try_it(edit user, attempt)
+  expect user.sees("Practicing 天") and user.sees("Every stroke is right.")
+  user.press("⎋")
+  try_it(edit user, husband())
+  expect user.sees("1 difference") and user.sees("Stroke 3 shouldn't cross stroke 1.")
 }
