@@ -2,7 +2,7 @@
 
 ## Open questions about the spec
 
-None.
+- **What if an exact copy is matched the wrong way round?** Two very long strokes of hers can be alike wherever matching looks, and differ only in a hook. If he copies them in the other order, each stands for the other, so rule 11 asks for a remark that rule 12 forbids. Rule 12 wins, since what he drew is her character.
 
 ## Rules that must always hold
 
@@ -40,6 +40,7 @@ None.
 - Two lines that tilt into each other's places count as exchanged. For 5,13 19,13 / 2,16 22,16, a pupil who draws 5,13 19,17 / 2,16 22,10 is told that both are out of turn.
 - Of two strokes in the wrong order, the one that's further from its turn is reported, or both if it's a tie. Missing and extra strokes don't put others out of turn.
 - An overlap is rounded toward zero, to a hundredth of a step.
+- The points where a shared stretch begins and ends are part of it, and count as 0. Straight pieces that stay less than two hundredths of a step apart for a whole step run along each other too, so the rounding in a squeeze doesn't make them cross.
 - Remarks about joins follow all the others, sorted by the higher stroke number and then the lower. Each counts as a difference, and turns both of his strokes red.
 - `j` lists the joins when the pen is up and nothing else is under way, such as redrawing or grouping. No key changes the drawing while the list shows, and `j` or Esc goes back with the selection and undo as they were.
 - There are no accounts, so a pupil who leaves practice mode can edit the drawings. His attempts aren't saved.

@@ -112,6 +112,9 @@ fn join_remarks(
   attempt: [Stroke],
   marks: [Found?],
 ) -> List<Remark> {
+  // If matching can't tell two of her strokes apart, each one's copy may stand for the other.
+  if is_copy(model, attempt) { return [] }
+
   joins.pairs(model.size).filter_map(pair => {
     (later, earlier) = (try marks[pair.later], try marks[pair.earlier])
     if later.shape is :different or earlier.shape is :different { return none }
@@ -120,6 +123,16 @@ fn join_remarks(
     fault = try joins.fault(hers, his, families[pair.later] == families[pair.earlier])
     some(Remark { drawn: [later.drawn, earlier.drawn], mistake: :misjoined(pair, fault) })
   })
+}
+
+// He drew just her strokes, point for point, in any order and from either end.
+fn is_copy(model: [Stroke], attempt: [Stroke]) -> Bool {
+  (model + attempt).all(stroke => copies(stroke, model) == copies(stroke, attempt))
+}
+
+fn copies(stroke: Stroke, among: [Stroke]) -> Size {
+  turned = stroke.reversed()
+  among.count(other => other == stroke or other == turned)
 }
 
 spec fn mentions(remarks: [Remark], mistake: Mistake) -> Bool {

@@ -429,3 +429,17 @@ test "a copy of a character gets no remark about a join, in any order and direct
     expect not mistakes(model, attempt).any(mistake => mistake is :misjoined(_, _))
   }
 }
+
+test "a copy gets no remark about a join, even if matching can't tell two of her strokes apart" {
+  // They're so long that their hooks fall between the places where shapes are compared.
+  zigzag = "0,0 24,0 0,2 24,4 0,6 24,8 0,10 12,12 12,22"
+  model = sketch("{zigzag} 9,22 / {zigzag} 15,22 / 3,22 9,22")
+  last = each(model[2], model[2].reversed())
+  expect not mistakes(model, [model[1], model[0], last]).any(mistake => mistake is :misjoined(_, _))
+}
+
+test "an attempt isn't a copy if it has one of her strokes too often, or too seldom" {
+  expect is_copy([bar(), bar(), post()], [post().reversed(), bar(), bar().reversed()])
+  expect not is_copy([bar(), bar(), post()], [bar(), post(), post()])
+  expect not is_copy([bar(), post()], [bar()]) and not is_copy([bar()], [bar(), post()])
+}
