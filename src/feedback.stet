@@ -85,15 +85,42 @@ pub fn remarks(model: [Stroke], families: [Family], attempt: [Stroke]) -> List<R
     }
   }
 
+  // He's told of every join that differs from hers, and of no other.
+  claim every pair: Pair {
+    every fault: Fault {
+      mentions(result, :misjoined(pair, fault))
+        == (not is_copy(model, attempt)
+          and is_misjoined(pair, fault, model, families, attempt, marking.mark(model, attempt)))
+    }
+  }
+
+  // Each is told once, in order, after all the other remarks.
+  claim every b in 0..result.size {
+    every a in 0..b { may_precede(result[a].mistake, result[b].mistake) }
+  }
+
   marks = marking.mark(model, attempt)
   stroke_remarks(model, attempt, marks) + join_remarks(model, families, attempt, marks)
 }
 
 fn stroke_remarks(model: [Stroke], attempt: [Stroke], marks: [Found?]) -> List<Remark> {
+  proved require fits(marks, model, attempt)
+
+  claim every taught, found in marks { is_reported(found, taught, result) }
+  claim every drawn in 0..attempt.size {
+    marks.any(found => found?.drawn == drawn) or mentions(result, :extra(drawn))
+  }
+
+  claim every remark in result {
+    is_true(remark, marks, attempt.size) and remark.mistake is not :misjoined(_, _)
+  }
+
   var all = List<Remark>()
   for taught, stroke in model {
     invariant every done in 0..taught { is_reported(marks[done], done, all) }
-    invariant every remark in all { is_true(remark, marks, attempt.size) }
+    invariant every remark in all {
+      is_true(remark, marks, attempt.size) and remark.mistake is not :misjoined(_, _)
+    }
 
     match marks[taught] {
       some(found) => all.append(remarks_on(found, taught, stroke, attempt[found.drawn]))
@@ -112,6 +139,24 @@ fn join_remarks(
   attempt: [Stroke],
   marks: [Found?],
 ) -> List<Remark> {
+  proved require families.size == model.size, fits(marks, model, attempt)
+
+  claim every remark in result {
+    is_true(remark, marks, attempt.size) and remark.mistake is :misjoined(_, _)
+  }
+
+  claim every pair: Pair {
+    every fault: Fault {
+      mentions(result, :misjoined(pair, fault))
+        == (not is_copy(model, attempt)
+          and is_misjoined(pair, fault, model, families, attempt, marks))
+    }
+  }
+
+  claim every b in 0..result.size {
+    every a in 0..b { may_precede(result[a].mistake, result[b].mistake) }
+  }
+
   // If matching can't tell two of her strokes apart, each one's copy may stand for the other.
   if is_copy(model, attempt) { return [] }
 
@@ -127,12 +172,100 @@ fn join_remarks(
 
 // He drew just her strokes, point for point, in any order and from either end.
 fn is_copy(model: [Stroke], attempt: [Stroke]) -> Bool {
-  (model + attempt).all(stroke => copies(stroke, model) == copies(stroke, attempt))
+  // An attempt with any stroke of his own is no copy, and nor is one that leaves out one of hers.
+  claim if result {
+    (every his in attempt { model.has(his) or model.has(his.reversed()) })
+      and every hers in model { attempt.has(hers) or attempt.has(hers.reversed()) }
+  }
+
+  attempt.all(his => copies(his, model) == copies(his, attempt))
+    and model.all(hers => copies(hers, model) == copies(hers, attempt))
 }
 
 fn copies(stroke: Stroke, among: [Stroke]) -> Size {
   turned = stroke.reversed()
   among.count(other => other == stroke or other == turned)
+}
+
+// A pupil who draws her own strokes, each from either end and in any order, isn't told about a
+// join.
+pub proof fn a_copy_is_joined_rightly(
+  model: [Stroke],
+  families: [Family],
+  shuffled: [Stroke],
+  attempt: [Stroke],
+) {
+  require families.size == model.size,
+    is_permutation(shuffled, model),
+    attempt.size == shuffled.size
+  require every i, stroke in shuffled { attempt[i] == stroke or attempt[i] == stroke.reversed() }
+
+  claim every pair: Pair {
+    every fault: Fault {
+      not mentions(remarks(model, families, attempt), :misjoined(pair, fault))
+    }
+  }
+
+  prove every stroke: Stroke { copies(stroke, model) == copies(stroke, attempt) } by {
+    has_as_many_copies(stroke, model, shuffled, attempt)
+  }
+
+  prove is_copy(model, attempt)
+}
+
+proof fn has_as_many_copies(
+  stroke: Stroke,
+  model: [Stroke],
+  shuffled: [Stroke],
+  attempt: [Stroke],
+) {
+  require is_permutation(shuffled, model), attempt.size == shuffled.size
+  require every i, own in shuffled { attempt[i] == own or attempt[i] == own.reversed() }
+
+  claim copies(stroke, model) == copies(stroke, attempt)
+
+  turned = stroke.reversed()
+  prove every i, own in shuffled {
+    (own == stroke or own == turned) == (attempt[i] == stroke or attempt[i] == turned)
+  }
+
+  prove shuffled.count(other => other == stroke or other == turned)
+    == attempt.count(other => other == stroke or other == turned)
+  prove shuffled.count(other => other == stroke or other == turned)
+    == model.count(other => other == stroke or other == turned)
+}
+
+spec fn fits(marks: [Found?], model: [Stroke], attempt: [Stroke]) -> Bool {
+  marks.size == model.size and every mark in marks {
+    if mark is some(found) { found.drawn < attempt.size }
+  }
+}
+
+// He drew both of these strokes in the right shape, and the way that they join calls for this
+// remark.
+spec fn is_misjoined(
+  pair: Pair,
+  fault: Fault,
+  model: [Stroke],
+  families: [Family],
+  attempt: [Stroke],
+  marks: [Found?],
+) -> Bool {
+  pair.earlier < pair.later < model.size
+    and marks[pair.later] is some(later)
+    and marks[pair.earlier] is some(earlier)
+    and later.shape is not :different
+    and earlier.shape is not :different
+    and joins.is_due(
+      fault,
+      overlap(model[pair.later], model[pair.earlier]),
+      overlap(attempt[later.drawn], attempt[earlier.drawn]),
+      families[pair.later] == families[pair.earlier],
+    )
+}
+
+spec fn may_precede(first: Mistake, second: Mistake) -> Bool {
+  if first is :misjoined(pair, _) { second is :misjoined(next, _) and pair.precedes(next) }
 }
 
 spec fn mentions(remarks: [Remark], mistake: Mistake) -> Bool {

@@ -15,11 +15,35 @@ fn kind_of(overlap: Int) -> Kind {
 // Two of the teacher's strokes, by their positions.
 pub data Pair { later: Size, earlier: Size }
 
-// Returns each two of this many strokes, sorted by the later and then by the earlier.
+pub spec fn Pair.precedes(self, other: Pair) -> Bool {
+  @later < other.later or (@later == other.later and @earlier < other.earlier)
+}
+
+// Returns each two of this many strokes.
 pub fn pairs(count: Size) -> List<Pair> {
+  claim every pair: Pair { result.has(pair) == (pair.earlier < pair.later < count) }
+  claim every b in 0..result.size {
+    every a in 0..b { result[a].precedes(result[b]) }
+  }
+
   var all = List<Pair>()
   for later in 0..count {
-    for earlier in 0..later { all.push(Pair { later, earlier }) }
+    invariant every pair: Pair { all.has(pair) == (pair.earlier < pair.later < later) }
+    invariant every b in 0..all.size {
+      every a in 0..b { all[a].precedes(all[b]) }
+    }
+
+    for earlier in 0..later {
+      invariant every pair: Pair {
+        all.has(pair) == (pair.earlier < pair.later and pair.precedes(Pair { later, earlier }))
+      }
+
+      invariant every b in 0..all.size {
+        every a in 0..b { all[a].precedes(all[b]) }
+      }
+
+      all.push(Pair { later, earlier })
+    }
   }
 
   all
@@ -38,6 +62,12 @@ pub fn Join.text(self) -> Text {
 pub fn listed(strokes: [Stroke], families: [Family]) -> List<Join> {
   require families.size == strokes.size
 
+  // It has each two strokes that cross and each two siblings that touch, once and in order.
+  claim every join: Join { result.has(join) == belongs_in_list(join, strokes, families) }
+  claim every b in 0..result.size {
+    every a in 0..b { result[a].pair.precedes(result[b].pair) }
+  }
+
   pairs(strokes.size).filter_map(pair => {
     are_siblings = families[pair.later] == families[pair.earlier]
     match kind_of(overlap(strokes[pair.later], strokes[pair.earlier])) {
@@ -46,6 +76,17 @@ pub fn listed(strokes: [Stroke], families: [Family]) -> List<Join> {
       :touch | :apart => none
     }
   })
+}
+
+spec fn belongs_in_list(join: Join, strokes: [Stroke], families: [Family]) -> Bool {
+  (later, earlier) = (join.pair.later, join.pair.earlier)
+  earlier < later < strokes.size
+    and if join.is_crossing {
+      overlap(strokes[later], strokes[earlier]) > 100
+    } else {
+      -100 <= overlap(strokes[later], strokes[earlier]) <= 100
+        and families[later] == families[earlier]
+    }
 }
 
 pub table Fault    | words: Str {
@@ -57,8 +98,25 @@ pub table Fault    | words: Str {
 
 // Compares the overlap of two of her strokes with that of the two of his that stand for them.
 pub fn fault(hers: Int, his: Int, are_siblings: Bool) -> Fault? {
+  claim every fault: Fault { (result == fault) == is_due(fault, hers, his, are_siblings) }
+
+  // A hand that's within two and a half steps of hers is never faulted, and strokes that clearly
+  // cross never pass for ones that don't reach past each other, or the other way round.
+  claim if (hers - his).abs() <= 250 { result is none }
+  claim if max(hers, his) > 250 and min(hers, his) <= 0 { result is not none }
+
   if kind_of(hers) == kind_of(his) or (hers - his).abs() <= slack { return none }
   fault_between(kind_of(hers), kind_of(his), are_siblings)
+}
+
+// Whether a pupil should be told this, given the two overlaps in hundredths of a step.
+pub spec fn is_due(fault: Fault, hers: Int, his: Int, are_siblings: Bool) -> Bool {
+  (hers - his).abs() > 250 and match fault {
+    :should_cross => hers > 100 and his <= 100
+    :should_not_cross => hers <= 100 and his > 100
+    :should_touch => are_siblings and -100 <= hers <= 100 and his < -100
+    :should_not_touch => are_siblings and hers < -100 and -100 <= his <= 100
+  }
 }
 
 table fault_between(hers: Kind, his: Kind, are_siblings: Bool) -> Fault? {

@@ -239,6 +239,7 @@ pub fn Library.strokes(self, id: Id) -> List<Stroke> {
   require @drawings.has(id)
 
   claim result == written(self, id, @drawings[id].parts.size)
+  claim result.size == homes(self, id, @drawings[id].parts.size).size
   claim terminates
   decreases level(@levels, id)
 
@@ -246,6 +247,7 @@ pub fn Library.strokes(self, id: Id) -> List<Stroke> {
   for at, part in @drawings[id].parts {
     // Each part adds what one more step of `written` does.
     invariant strokes == written(self, id, at)
+    invariant strokes.size == homes(self, id, at).size
 
     match part {
       :stroke(stroke) => strokes.push(stroke)
@@ -282,8 +284,17 @@ pub type Family = Size
 pub fn Library.families(self, id: Id) -> List<Family> {
   require @drawings.has(id)
 
+  claim result.size == @strokes(id).size
+  claim are_families_of(result, homes(self, id, @drawings[id].parts.size))
+  claim terminates
+  decreases level(@levels, id)
+
   var families = List<Family>(), own: Family? = none
-  for part in @drawings[id].parts {
+  for at, part in @drawings[id].parts {
+    invariant are_families_of(families, homes(self, id, at))
+    invariant every i, home in homes(self, id, at) { home.is_empty() == (own == families[i]) }
+    invariant if own is some(family) { family < families.size }
+
     start = families.size
     match part {
       :stroke(_) => {
@@ -296,4 +307,30 @@ pub fn Library.families(self, id: Id) -> List<Family> {
   }
 
   families
+}
+
+// Two strokes are of one family exactly when they have the same home.
+spec fn are_families_of(families: [Family], homes: [[Int]]) -> Bool {
+  families.size == homes.size and every a in 0..families.size {
+    families[a] <= a
+      and every b in 0..families.size { (families[a] == families[b]) == (homes[a] == homes[b]) }
+  }
+}
+
+// The home of each stroke of a drawing's first parts. That's the way to the copy that it's directly
+// in, as the position of a part in each drawing, starting with this one. It's empty for its own.
+spec fn homes(library: Library, id: Id, part_count: Int) -> [[Int]] {
+  claim every home in result { home.is_empty() or home[0] < part_count }
+  decreases (level(library.levels, id), max(part_count, 0))
+
+  drawing = library.drawings.get(id) else return []
+  last = drawing.parts.get(part_count - 1) else return []
+  earlier = homes(library, id, part_count - 1)
+  match last {
+    :stroke(_) => earlier + [[]]
+    :component(placed) => {
+      inner = homes(library, placed.component, library.drawings[placed.component].parts.size)
+      earlier + inner.map(home => [part_count - 1] + home)
+    }
+  }
 }
