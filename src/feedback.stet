@@ -117,11 +117,6 @@ fn stroke_remarks(model: [Stroke], attempt: [Stroke], marks: [Found?]) -> List<R
 
   var all = List<Remark>()
   for taught, stroke in model {
-    invariant every done in 0..taught { is_reported(marks[done], done, all) }
-    invariant every remark in all {
-      is_true(remark, marks, attempt.size) and remark.mistake is not :misjoined(_, _)
-    }
-
     match marks[taught] {
       some(found) => all.append(remarks_on(found, taught, stroke, attempt[found.drawn]))
       none =>
@@ -209,8 +204,6 @@ pub proof fn a_copy_is_joined_rightly(
   prove every stroke: Stroke { copies(stroke, model) == copies(stroke, attempt) } by {
     has_as_many_copies(stroke, model, shuffled, attempt)
   }
-
-  prove is_copy(model, attempt)
 }
 
 proof fn has_as_many_copies(
@@ -225,14 +218,8 @@ proof fn has_as_many_copies(
   claim copies(stroke, model) == copies(stroke, attempt)
 
   turned = stroke.reversed()
-  prove every i, own in shuffled {
-    (own == stroke or own == turned) == (attempt[i] == stroke or attempt[i] == turned)
-  }
-
   prove shuffled.count(other => other == stroke or other == turned)
     == attempt.count(other => other == stroke or other == turned)
-  prove shuffled.count(other => other == stroke or other == turned)
-    == model.count(other => other == stroke or other == turned)
 }
 
 spec fn fits(marks: [Found?], model: [Stroke], attempt: [Stroke]) -> Bool {

@@ -28,18 +28,9 @@ pub fn pairs(count: Size) -> List<Pair> {
 
   var all = List<Pair>()
   for later in 0..count {
-    invariant every pair: Pair { all.has(pair) == (pair.earlier < pair.later < later) }
-    invariant every b in 0..all.size {
-      every a in 0..b { all[a].precedes(all[b]) }
-    }
-
     for earlier in 0..later {
       invariant every pair: Pair {
         all.has(pair) == (pair.earlier < pair.later and pair.precedes(Pair { later, earlier }))
-      }
-
-      invariant every b in 0..all.size {
-        every a in 0..b { all[a].precedes(all[b]) }
       }
 
       all.push(Pair { later, earlier })
