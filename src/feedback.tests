@@ -380,6 +380,11 @@ test "力 isn't accepted for 刀, nor 由 for 田" {
   expect said(field, reason) == ["Stroke 4 shouldn't cross stroke 2."]
 }
 
+test "a tiny 夫 passes for a tiny 天" {
+  tiny = area(0, 0, 10, 10)
+  expect said(geometry.squeeze(sky(), tiny), geometry.squeeze(husband(), tiny)).is_empty()
+}
+
 fn upright_from(top: Int) -> List<Stroke> { sketch("4,8 20,8 / 12,{top} 12,20") }
 
 test "a join may be two steps off, but not three" {

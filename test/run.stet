@@ -17,6 +17,8 @@ const tour: List<(Text, Text)> = [
   ("nshi\r", "Drawing shi"),
   ("{left.repeat(2)} {right.repeat(4)}\r", "1  right"),
   ("{left.repeat(2)}{up.repeat(2)} {down.repeat(4)}\r", "2  down"),
+  ("j", "Stroke 2 crosses stroke 1."),
+  ("j", "2  down"),
   ("\x1bngu\ra\x1b[F\r8\r", "1-2  shi"),
   ("a\x1b[B\x1b[B\r2\r", "3-5  口"),
   ("\x1bsp", "Saved characters/sheet.html."),
