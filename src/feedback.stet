@@ -6,12 +6,14 @@ import ./library { Family }
 import ./likeness { compare }
 import ./marking { Found }
 import ./overlap { overlap }
+import ./sizing
 
 // A stroke's place or length may be off by this much without a remark.
 const slack = 3 * step
 
 // An extra stroke is given by its position in the attempt, and the others by theirs in the model.
 pub type Mistake =
+  | too_small
   | missing(Size)
   | backward(Size)
   | misshapen(Size)
@@ -27,6 +29,7 @@ pub data Remark { drawn: List<Size>, mistake: Mistake, detail: Text = "" }
 pub fn Remark.text(self) -> Text {
   // The words name the mistake, and count strokes from 1.
   claim match @mistake {
+    :too_small => result == "Your character is too small."
     :missing(taught) => result.starts_with("Stroke {taught + 1} is missing.")
     :backward(taught) => result.starts_with("Stroke {taught + 1} is backward.")
     :misshapen(taught) => result.starts_with("Stroke {taught + 1} has the wrong shape.")
@@ -38,6 +41,7 @@ pub fn Remark.text(self) -> Text {
   }
 
   match @mistake {
+    :too_small => "Your character is too small."
     :missing(taught) => "Stroke {taught + 1} is missing. {@detail}"
     :backward(taught) => "Stroke {taught + 1} is backward. {@detail}"
     :misshapen(taught) => "Stroke {taught + 1} has the wrong shape. {@detail}"
@@ -53,6 +57,16 @@ pub fn Remark.text(self) -> Text {
 
 // There are no remarks if the attempt is right.
 pub fn remarks(model: [Stroke], families: [Family], attempt: [Stroke]) -> List<Remark> {
+  require families.size == model.size
+
+  if not sizing.is_too_small(model, attempt) { return differences(model, families, attempt) }
+
+  too_small: List<Remark> = [Remark { drawn: [], mistake: :too_small }]
+  too_small + differences(model, families, sizing.enlarged(model, attempt))
+}
+
+// Judges the strokes at the size and in the place that they're given.
+fn differences(model: [Stroke], families: [Family], attempt: [Stroke]) -> List<Remark> {
   require families.size == model.size
 
   // He's told of every mistake that was marked, and of no other.
@@ -269,6 +283,7 @@ spec fn is_reported(mark: Found?, taught: Size, remarks: [Remark]) -> Bool {
 
 spec fn is_true(remark: Remark, marks: [Found?], drawn_count: Int) -> Bool {
   match remark.mistake {
+    :too_small => false
     :extra(drawn) => remark.drawn == [drawn]
       and drawn < drawn_count
       and every found in marks { found?.drawn != drawn }
@@ -288,7 +303,7 @@ spec fn is_true_of(remark: Remark, found: Found, position: Int) -> Bool {
     :misshapen(taught) => taught == position and found.shape is :different
     :out_of_turn(taught, other) => taught == position and found.out_of_turn_with == other
     :inexact(taught) => taught == position and found.shape is not :different
-    :missing(_) | :extra(_) | :misjoined(_, _) => false
+    :too_small | :missing(_) | :extra(_) | :misjoined(_, _) => false
   }
 }
 

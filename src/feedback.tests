@@ -1,6 +1,7 @@
 import ./geometry { Point }
 import ./sketches {
-  area, bar, characters, husband, moved_by, post, sketch, sky, study, thanks, through,
+  area, bar, characters, husband, large_sky, moved_by, post, sketch, sky, small_sky, study, thanks,
+  through,
 }
 import ./starter
 
@@ -282,8 +283,13 @@ test "a stroke may be three steps out of place, and no more" {
   expect said([dot], [through([(13, 6), (15, 8)])]) == ["Stroke 1 is too high."]
 }
 
+// A lone stroke that's too short is also a character that's too small. This leaves its size alone.
+fn said_as_drawn(model: [Stroke], attempt: [Stroke]) -> List<Text> {
+  differences(model, model.map(_ => 0), attempt).map(remark => remark.text())
+}
+
 test "a stroke may be three steps out of place though hers touches the edge" {
-  expect said([through([(0, 5), (20, 5)])], [through([(1, 5), (13, 5)])])
+  expect said_as_drawn([through([(0, 5), (20, 5)])], [through([(1, 5), (13, 5)])])
     == ["Stroke 1 is too short."]
 }
 
@@ -292,7 +298,7 @@ test "the edges of the square make no difference to what he's told" {
   for length in 1..=20 {
     for start in 0..=8 {
       told = [0, 1].map(
-        inset => said(
+        inset => said_as_drawn(
           [rotated([(inset, 12), (inset + length, 12)], quarters)],
           [rotated([(inset + start, 12), (inset + start + 12, 12)], quarters)],
         )
@@ -312,7 +318,7 @@ test "its length may be off by three steps or a third, and no more" {
   )
   expect said([short], [long]).is_empty() and said([long], [short]).is_empty()
   expect said([short], [too_long]) == ["Stroke 1 is too long."]
-  expect said([too_long], [short]) == ["Stroke 1 is too short."]
+  expect said_as_drawn([too_long], [short]) == ["Stroke 1 is too short."]
 }
 
 fn on_grid(point: Point) -> Point {
@@ -447,4 +453,65 @@ test "an attempt isn't a copy if it has one of her strokes too often, or too sel
   expect is_copy([bar(), bar(), post()], [post().reversed(), bar(), bar().reversed()])
   expect not is_copy([bar(), bar(), post()], [bar(), post(), post()])
   expect not is_copy([bar(), post()], [bar()]) and not is_copy([bar()], [bar(), post()])
+}
+
+const too_small = "Your character is too small."
+
+fn ten() -> List<Stroke> { sketch("4,12 20,12 / 12,4 12,20") }
+
+test "a small 天 is only too small, wherever it is" {
+  attempt = moved_by(small_sky(), each(-1..=13), each(-3, 0, 5, 12, 13))
+  expect checked(large_sky(), attempt).map(remark => (remark.drawn, remark.text()))
+    == [([], too_small)]
+}
+
+test "a small 士 isn't accepted for 土" {
+  earth = sketch("6,10 18,10 / 12,4 12,20 / 2,20 22,20")
+  scholar = sketch("1,5 11,5 / 6,2 6,10 / 3,10 9,10")
+  expect checked(earth, scholar).map(remark => (remark.drawn, remark.text()))
+    == [([], too_small), ([0], "Stroke 1 is too long."), ([2], "Stroke 3 is too short.")]
+}
+
+test "a small 夫 has its joins measured at her size" {
+  var attempt = small_sky()
+  attempt[2] = through([(6, 1), (6, 6), (2, 11)])
+  expect said(large_sky(), attempt) == [too_small, "Stroke 3 shouldn't cross stroke 1."]
+}
+
+test "a backward stroke of a small 天 is called backward" {
+  attempt = small_sky()[..3] + sketch("11,11 6,6")
+  expect said(large_sky(), attempt)
+    == [too_small, "Stroke 4 is backward. It starts at the middle and goes down-right."]
+}
+
+test "a small 天 can have strokes that are out of turn, missing or extra" {
+  his = small_sky()
+  expect mistakes(large_sky(), [his[1], his[0], his[2], his[3]])
+    == [:too_small, :out_of_turn(0, 1), :out_of_turn(1, 0)]
+  expect mistakes(large_sky(), his[..3]) == [:too_small, :missing(3)]
+  expect mistakes(large_sky(), his + sketch("1,3 1,5")) == [:too_small, :extra(4)]
+}
+
+test "three quarters of her size is large enough, and less isn't" {
+  expect said(ten(), sketch("6,12 18,12 / 12,6 12,18")).is_empty()
+  expect said(ten(), sketch("7,12 18,12 / 12,7 12,18")) == [too_small]
+}
+
+test "a flat character that has her size isn't too small" {
+  expect said(ten(), sketch("4,12 20,12 / 12,9 12,15")) == ["Stroke 2 is too short."]
+}
+
+test "a dot of half her size is right, since it's only two steps short" {
+  expect said(sketch("10,10 14,14"), sketch("11,11 13,13")).is_empty()
+}
+
+test "a small stroke is judged inside the square, though hers is near the edge" {
+  expect said(sketch("4,2 20,2"), sketch("12,8 12,16"))
+    == [too_small, "Stroke 1 has the wrong shape. It goes right. Yours goes down."]
+}
+
+test "nothing is said of the size of an attempt that's empty or too large" {
+  expect mistakes(ten(), []) == [:missing(0), :missing(1)]
+  expect said(sketch("8,12 16,12 / 12,8 12,16"), ten())
+    == ["Stroke 1 is too long.", "Stroke 2 is too long."]
 }

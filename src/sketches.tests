@@ -43,6 +43,13 @@ pub fn husband() -> List<Stroke> {
   sketch("5,6 19,6 / 3,12 21,12 / 12,2 12,12 4,22 / 12,12 21,22")
 }
 
+// A wider 天, and a copy of it at half its size, in the top left.
+pub fn large_sky() -> List<Stroke> {
+  sketch("4,6 20,6 / 2,12 22,12 / 12,6 12,12 4,22 / 12,12 22,22")
+}
+
+pub fn small_sky() -> List<Stroke> { sketch("2,3 10,3 / 1,6 11,6 / 6,3 6,6 2,11 / 6,6 11,11") }
+
 // 学, whose first two dots are nearly alike.
 pub fn study() -> List<Stroke> {
   [

@@ -1,5 +1,6 @@
+import extra/tui { Color }
 import /src/library { Drawing, Library, Part }
-import /src/sketches { husband, sketch, sky, through }
+import /src/sketches { husband, large_sky, sketch, sky, small_sky, through }
 import /src/starter
 import ./user { User }
 
@@ -30,7 +31,7 @@ test "remarks go when the attempt changes" {
   pupil.press("p")
   pupil.draw([top(), middle()])
   pupil.press("\r")
-  expect pupil.sees("Stroke 3 is missing.")
+  expect pupil.sees("Your character is too small.") and pupil.sees("Stroke 2 is missing.")
   (keys, count) = each((" →\r", 3), ("u", 1), ("r", 0))
   pupil.press(keys)
   expect pupil.sees("Strokes so far: {count}")
@@ -79,9 +80,16 @@ test "every remark can be read, by scrolling if there are many" {
   for number in 1..=12 { expect seen.contains("Stroke {number} is missing.") }
 }
 
-fn with_sky() -> User {
-  parts = sky().map(stroke => Part.stroke(stroke))
-  User.new(Library.of(Map.of_pairs([(1, Drawing { name: "天", parts })])))
+fn with_character(name: Str, strokes: [Stroke]) -> User {
+  parts = strokes.map(stroke => Part.stroke(stroke))
+  User.new(Library.of(Map.of_pairs([(1, Drawing { name, parts })])))
+}
+
+fn with_sky() -> User { with_character("天", sky()) }
+
+fn colors(pupil: User) -> List<Color> {
+  some(:practicing(practice)) = pupil.app.screens.last() else panic("he's practicing")
+  List.filled_by(practice.attempt.size, drawn => ink_for(practice, drawn).style.color)
 }
 
 fn try_it(edit pupil: User, attempt: [Stroke]) {
@@ -94,9 +102,7 @@ test "a wrong join is a difference, and turns both of its strokes red" {
   var pupil = with_sky()
   try_it(edit pupil, husband())
   expect pupil.sees("1 difference") and pupil.sees("Stroke 3 shouldn't cross stroke 1.")
-  some(:practicing(practice)) = pupil.app.screens.last() else panic("he's practicing")
-  expect [0, 1, 2, 3].map(drawn => ink_for(practice, drawn).style.color)
-    == [:red, :green, :red, :green]
+  expect colors(pupil) == [:red, :green, :red, :green]
   expect pupil.text_in(:red).contains("⣤⣤⣤⣤⣤⣤") and pupil.text_in(:green).contains("⠛⠛⠛⠛⠛⠛")
 }
 
@@ -111,4 +117,35 @@ test "strokes that she groups no longer have to touch the others, and still must
   user.press("⎋")
   try_it(edit user, husband())
   expect user.sees("1 difference") and user.sees("Stroke 3 shouldn't cross stroke 1.")
+}
+
+test "a small character is one difference, and stays green where he drew it" {
+  var pupil = with_character("天", large_sky())
+  try_it(edit pupil, small_sky())
+  expect pupil.sees("1 difference") and pupil.sees("Your character is too small.")
+  expect colors(pupil) == [:green, :green, :green, :green]
+
+  // The same cells are green as for a teacher who drew it that small.
+  var other = with_character("天", small_sky())
+  try_it(edit other, small_sky())
+  expect other.sees("Every stroke is right.")
+  expect pupil.dotted_in(:green).size > 20 and pupil.dotted_in(:green) == other.dotted_in(:green)
+}
+
+test "a small character's wrong strokes turn red" {
+  var pupil = with_character("土", sketch("6,10 18,10 / 12,4 12,20 / 2,20 22,20"))
+  try_it(edit pupil, sketch("1,5 11,5 / 6,2 6,10 / 3,10 9,10"))
+  expect pupil.sees("3 differences") and colors(pupil) == [:red, :green, :red]
+}
+
+test "he can undo a stroke of a small character, add one and check again" {
+  var pupil = with_character("天", large_sky())
+  try_it(edit pupil, small_sky()[..3] + [small_sky()[3].reversed()])
+  expect pupil.sees("2 differences") and pupil.sees("Stroke 4 is backward.")
+  pupil.press("u")
+  pupil.draw(small_sky()[3..])
+  pupil.press("\r")
+  expect pupil.sees("1 difference") and pupil.sees("Your character is too small.")
+  some(:practicing(practice)) = pupil.app.screens.last() else panic("he's practicing")
+  expect practice.attempt == small_sky()
 }

@@ -7,7 +7,12 @@ import /src/library { Id, Library }
 import /src/starter
 import ./view
 
-pub type User { pub app: App, pub screen: Text = "", runs: List<Run> = [], session: ui.Session }
+pub type User {
+  pub app: App,
+  pub screen: Text = "",
+  rows: List<List<Run>> = [],
+  session: ui.Session,
+}
 
 pub fn User.new(take library: Library = starter.library(), size: (Int, Int) = (80, 24)) -> User {
   var user = User { app: App { library }, session: ui.Session.new(size) }
@@ -34,12 +39,25 @@ pub fn User.press(edit self, keys: Str) {
   })
 
   @screen = frame.text().replace("\u{a0}", " ")
-  @runs = frame.runs().flat_map(row => row)
+  @rows = frame.runs()
 }
 
 // Returns all that's on the screen in this color.
 pub fn User.text_in(self, color: Color) -> Text {
-  @runs.filter(run => run.style.color == color).map(run => run.text).join("")
+  @rows.flat_map(row => row).filter(run => run.style.color == color).map(run => run.text).join("")
+}
+
+// Returns the column and row of each cell that has braille dots in this color.
+pub fn User.dotted_in(self, color: Color) -> List<(Int, Int)> {
+  var cells = List<(Int, Int)>()
+  for row, runs in @rows {
+    shown = runs.flat_map(run => run.text.char_list().map(cell => (cell, run.style.color)))
+    for column, (cell, its_color) in shown {
+      if its_color == color and cell is '\u{2801}'..='\u{28ff}' { cells.push((column, row)) }
+    }
+  }
+
+  cells
 }
 
 pub fn User.sees(self, text: Str) -> Bool { @screen.contains(text) }
