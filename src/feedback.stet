@@ -62,6 +62,9 @@ pub fn remarks(model: [Stroke], families: [Family], attempt: [Stroke]) -> List<R
   if not sizing.is_too_small(model, attempt) { return differences(model, families, attempt) }
 
   too_small: List<Remark> = [Remark { drawn: [], mistake: :too_small }]
+
+  // Rounding alone can make a corner of a curve, or a crossing of a touch.
+  if sizing.is_copy_to_scale(model, attempt) { return too_small }
   too_small + differences(model, families, sizing.enlarged(model, attempt))
 }
 

@@ -515,3 +515,39 @@ test "nothing is said of the size of an attempt that's empty or too large" {
   expect said(sketch("8,12 16,12 / 12,8 12,16"), ten())
     == ["Stroke 1 is too long.", "Stroke 2 is too long."]
 }
+
+test "a small copy of a curve is only too small, though the pen rounds it differently" {
+  (hers, his) = each(
+    ("10,6 14,8~ 2,2", "6,4 8,5~ 2,2"),
+    ("12,4 12,10~ 14,4 / 12,4 10,14~ 2,20", "7,3 7,6~ 8,3 / 7,3 6,8~ 2,11"),
+    ("20,8 8,8~ 20,20 / 8,11 17,17~ 17,11", "8,4 4,4~ 8,8 / 4,5 7,7~ 7,5"),
+  )
+  expect said(sketch(hers), sketch(his)) == [too_small]
+}
+
+type Cell = Int where 0 <= it <= 4
+data Pin { x: Cell, y: Cell, is_curved: Bool }
+
+// Draws with the pen. Each stroke starts beyond the pins' cells, so that it can't be a point.
+fn penned(paths: [[Pin; 3]], scale: Int, left: Int, top: Int) -> List<Stroke> {
+  paths.flat_map(path => {
+    words = path.map(pin => {
+      bend = if pin.is_curved { "~" } else { "" }
+      "{left + pin.x * scale},{top + pin.y * scale}{bend}"
+    })
+
+    sketch("{left + 5 * scale},{top} {words.join(" ")}")
+  })
+}
+
+test "any small copy that's drawn with the pen is only too small, wherever it is" (
+  first: [Pin; 3],
+  rest: List<[Pin; 3]>,
+  left: Cell,
+  top: Cell,
+) {
+  // The first stroke sets the size, and the margins keep the edges from flattening a curve.
+  paths = [[Pin { x: 0, y: 4, is_curved: false }; 3], first][..] + rest
+  expect said(penned(paths, 3, 4, 6), penned(paths, each(1, 2), 3 + 2 * left, 3 + 2 * top))
+    == [too_small]
+}

@@ -4,6 +4,9 @@ import ./geometry { Coordinate, Point, Stroke, side, step }
 // A character may be this much smaller than hers without a remark, however small hers is.
 const slack = 3 * step
 
+// The pen rounds a curve differently at each size, by a few hundredths of a step.
+const rounding = step / 20
+
 // How far strokes reach along one axis. Unlike a Span, it may have no length.
 data Extent { low: Coordinate, high: Coordinate } where low <= high
 
@@ -44,6 +47,21 @@ pub fn enlarged(model: [Stroke], attempt: [Stroke]) -> List<Stroke> {
       y: top + scaled(point.y - his.down.low, his.size(), hers.size()),
     }),
   })
+}
+
+// He drew just her strokes, in her order, at another size and place.
+pub fn is_copy_to_scale(model: [Stroke], attempt: [Stroke]) -> Bool {
+  // Enlarging makes his pen's rounding larger too.
+  allowed = scaled(rounding, frame_of(attempt).size(), frame_of(model).size())
+  attempt.size == model.size
+    and every i, stroke in enlarged(model, attempt) { is_within(allowed, stroke, model[i]) }
+}
+
+fn is_within(allowed: Int, one: Stroke, other: Stroke) -> Bool {
+  one.points.size == other.points.size and every i, point in one.points {
+    (point.x - other.points[i].x).abs() <= allowed
+      and (point.y - other.points[i].y).abs() <= allowed
+  }
 }
 
 // Takes a length in a character of one size to the same character at another. One that's a single

@@ -1,4 +1,4 @@
-import ./sketches { moved_by, sketch }
+import ./sketches { large_sky, moved_by, sketch, small_sky }
 
 fn line(length: Int) -> List<Stroke> {
   [Stroke { points: [Point { x: 0, y: 0 }, Point { x: length, y: 0 }] }]
@@ -51,4 +51,23 @@ test "any character that's too small can be enlarged to her size" (
   if is_too_small(model, attempt) and frame_of(attempt).size() > 0 {
     expect frame_of(enlarged(model, attempt)).size() == frame_of(model).size()
   }
+}
+
+test "a copy to scale may be off by a twentieth of a step, at his size" {
+  (off, is_copy) = each((5, true), (6, false))
+  attempt = [Stroke { points: [0, 200 + off, 400].map(x => Point { x, y: 700 }) }]
+  expect is_copy_to_scale(sketch("2,2 12,2 22,2"), attempt) == is_copy
+}
+
+test "a copy to scale has all of her strokes and no more, in her order and direction" {
+  his = small_sky()
+  expect is_copy_to_scale(large_sky(), his)
+  attempt = each(
+    his[..3] + [his[3].reversed()],
+    [his[1], his[0], his[2], his[3]],
+    copy his[..3],
+    his + his[3..],
+    his[..3] + sketch("6,6 11,11 10,11"),
+  )
+  expect not is_copy_to_scale(large_sky(), attempt)
 }
