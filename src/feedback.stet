@@ -65,7 +65,25 @@ pub fn remarks(model: [Stroke], families: [Family], attempt: [Stroke]) -> List<R
 
   // Rounding alone can make a corner of a curve, or a crossing of a touch.
   if sizing.is_copy_to_scale(model, attempt) { return too_small }
-  too_small + differences(model, families, sizing.enlarged(model, attempt))
+
+  enlarged = sizing.enlarged(model, attempt)
+  judged = if enlarging_misleads(model, attempt, enlarged) { attempt } else { enlarged[..] }
+  too_small + differences(model, families, judged)
+}
+
+// An unfinished character is small too, and enlarging it can take his strokes off the ones of hers
+// that they sit on. That mustn't change which are called backward or out of turn.
+fn enlarging_misleads(model: [Stroke], attempt: [Stroke], enlarged: [Stroke]) -> Bool {
+  marking.is_settled_by_place(model, attempt)
+    and misordered(marking.mark(model, attempt)) != misordered(marking.mark(model, enlarged))
+}
+
+// Keeps just the marks of strokes that are backward or out of turn.
+fn misordered(marks: [Found?]) -> List<Found?> {
+  marks.map(mark => {
+    found = try mark
+    if found.shape is :backward or found.out_of_turn_with is not none { some(found) } else { none }
+  })
 }
 
 // Judges the strokes at the size and in the place that they're given.

@@ -1,7 +1,7 @@
 import ./geometry { Point }
 import ./sketches {
-  area, bar, characters, husband, large_sky, moved_by, post, sketch, sky, small_sky, study, thanks,
-  through,
+  area, bar, characters, husband, large_sky, me, moved_by, post, sketch, sky, small_sky, study,
+  thanks, through,
 }
 import ./starter
 
@@ -550,4 +550,37 @@ test "any small copy that's drawn with the pen is only too small, wherever it is
   paths = [[Pin { x: 0, y: 4, is_curved: false }; 3], first][..] + rest
   expect said(penned(paths, 3, 4, 6), penned(paths, each(1, 2), 3 + 2 * left, 3 + 2 * top))
     == [too_small]
+}
+
+test "an unfinished character that's too small is enlarged like any other" {
+  three = sketch("6,5 18,5 / 7,12 17,12 / 3,20 21,20")
+  expect mistakes(three, three[..2]) == [:too_small, :inexact(0), :missing(1)]
+}
+
+test "but not if a stroke that sits on hers would then be called backward" {
+  expect mistakes(me(), me()[..1])
+    == [:too_small, :missing(1), :missing(2), :missing(3), :missing(4), :missing(5), :missing(6)]
+}
+
+fn about_order(model: [Stroke], attempt: [Stroke]) -> List<Mistake> {
+  mistakes(model, attempt).filter(mistake => mistake is :backward(_) | :out_of_turn(_, _))
+}
+
+test "no run of her own strokes is called backward or out of turn, however small it is" {
+  for model in characters() {
+    for start in 0..model.size {
+      for end in start..=model.size { expect about_order(model, model[start..end]) == [] }
+    }
+  }
+}
+
+test "a backward or exchanged stroke of an unfinished character is reported as that" {
+  for model in characters() {
+    for count in 1..=model.size {
+      expect about_order(model, [model[0].reversed()][..] + model[1..count]) == [:backward(0)]
+      if count == 1 { continue }
+      expect about_order(model, [model[1], model[0]][..] + model[2..count])
+        == [:out_of_turn(0, 1), :out_of_turn(1, 0)]
+    }
+  }
 }

@@ -139,6 +139,14 @@ proof fn shift_is_turns_off(partners: List<Size?>, marks: [Found?], taught: Size
   claim shift(partners, taught) == turns_off(marks, taught)
 }
 
+// The attempt is within the limit that README.md gives, so where his strokes lie settles which of
+// hers each stands for.
+pub fn is_settled_by_place(model: [Stroke], attempt: [Stroke]) -> Bool {
+  likenesses = compare_all(model, attempt)
+  partners_by_sitting(likenesses, attempt.size) is not none
+    or partners_by_place(likenesses, attempt.size) is not none
+}
+
 // Returns a row for each of the teacher's strokes, with an item for each of the pupil's.
 pub fn compare_all(model: [Stroke], attempt: [Stroke]) -> List<List<Likeness>> {
   model.map(taught => attempt.map(drawn => compare(taught, drawn)))
