@@ -59,6 +59,49 @@ pub fn Remark.text(self) -> Text {
 pub fn remarks(model: [Stroke], families: [Family], attempt: [Stroke]) -> List<Remark> {
   require families.size == model.size
 
+  // An attempt that isn't too small is judged as he drew it.
+  claim if not sizing.is_too_small(model, attempt) {
+    result == differences(model, families, attempt) and not mentions(result, :too_small)
+  }
+
+  // One that is hears so first and once, with no stroke blamed. The rest is about his strokes at
+  // her size, but for the two exceptions below.
+  claim if sizing.is_too_small(model, attempt) {
+    result is [first, ..]
+      and first.mistake is :too_small
+      and first.drawn.is_empty()
+      and not mentions(result[1..], :too_small)
+      and if sizing.is_copy_to_scale(model, attempt) {
+        result.size == 1
+      } else if enlarging_misleads(model, attempt, sizing.enlarged(model, attempt)) {
+        result[1..] == differences(model, families, attempt)
+      } else {
+        result[1..] == differences(model, families, sizing.enlarged(model, attempt))
+      }
+  }
+
+  // Whatever its size, if the places of his strokes settle which they are, he isn't told that one
+  // is backward or out of turn when it wasn't. Unless it's a small copy, he's told if one was.
+  claim if marking.is_settled_by_place(model, attempt) {
+    every remark in result {
+      if remark.mistake is :backward(_) | :out_of_turn(_, _) {
+        is_true(remark, marking.mark(model, attempt), attempt.size)
+      }
+    }
+  }
+
+  claim if marking.is_settled_by_place(model, attempt)
+      and not sizing.is_copy_to_scale(model, attempt) {
+    every taught, mark in marking.mark(model, attempt) {
+      if mark is some(found) {
+        (found.shape is not :backward or mentions(result, :backward(taught)))
+          and if found.out_of_turn_with is some(other) {
+            mentions(result, :out_of_turn(taught, other))
+          }
+      }
+    }
+  }
+
   if not sizing.is_too_small(model, attempt) { return differences(model, families, attempt) }
 
   too_small: List<Remark> = [Remark { drawn: [], mistake: :too_small }]
@@ -74,6 +117,18 @@ pub fn remarks(model: [Stroke], families: [Family], attempt: [Stroke]) -> List<R
 // An unfinished character is small too, and enlarging it can take his strokes off the ones of hers
 // that they sit on. That mustn't change which are called backward or out of turn.
 fn enlarging_misleads(model: [Stroke], attempt: [Stroke], enlarged: [Stroke]) -> Bool {
+  // It's only so if a stroke is marked backward or out of turn in one of them.
+  claim if result {
+    marking.is_settled_by_place(model, attempt) and any taught in 0..model.size {
+      (here, there) = (marking.mark(model, attempt)[taught], marking.mark(model, enlarged)[taught])
+      here != there
+        and (here?.shape == :backward
+          or here?.out_of_turn_with is not none
+          or there?.shape == :backward
+          or there?.out_of_turn_with is not none)
+    }
+  }
+
   marking.is_settled_by_place(model, attempt)
     and misordered(marking.mark(model, attempt)) != misordered(marking.mark(model, enlarged))
 }
@@ -84,6 +139,24 @@ fn misordered(marks: [Found?]) -> List<Found?> {
     found = try mark
     if found.shape is :backward or found.out_of_turn_with is not none { some(found) } else { none }
   })
+}
+
+// A pupil who copies her character to scale, but too small, is told that and nothing else, wherever
+// he wrote it.
+pub proof fn a_small_copy_is_only_too_small(
+  model: [Stroke],
+  families: [Family],
+  attempt: [Stroke],
+  way: sizing.Shrinking,
+) {
+  require families.size == model.size
+  require sizing.is_shrunk_copy(model, attempt, way), sizing.is_too_small(model, attempt)
+
+  claim if remarks(model, families, attempt) returns told {
+    told is [only] and only.mistake is :too_small
+  }
+
+  sizing.enlarging_undoes_shrinking(model, attempt, way)
 }
 
 // Judges the strokes at the size and in the place that they're given.
@@ -239,6 +312,10 @@ pub proof fn a_copy_is_joined_rightly(
   prove every stroke: Stroke { copies(stroke, model) == copies(stroke, attempt) } by {
     has_as_many_copies(stroke, model, shuffled, attempt)
   }
+
+  prove is_copy(model, attempt)
+
+  sizing.a_copy_is_large_enough(model, attempt)
 }
 
 proof fn has_as_many_copies(

@@ -122,7 +122,7 @@ spec fn has_margin(span: Span, value: Int) -> Bool {
   span.low <= max(value - step, 0) and min(value + step, side) <= span.high
 }
 
-spec fn any_point(strokes: [Stroke], test: fn(Point) -> Bool) -> Bool {
+pub spec fn any_point(strokes: [Stroke], test: fn(Point) -> Bool) -> Bool {
   any stroke in strokes {
     any point in stroke.points { test(point) }
   }

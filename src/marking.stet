@@ -142,6 +142,10 @@ proof fn shift_is_turns_off(partners: List<Size?>, marks: [Found?], taught: Size
 // The attempt is within the limit that README.md gives, so where his strokes lie settles which of
 // hers each stands for.
 pub fn is_settled_by_place(model: [Stroke], attempt: [Stroke]) -> Bool {
+  claim if goes_by_sitting(compare_all(model, attempt), attempt.size) { result }
+  claim if is_in_order_and_place(compare_all(model, attempt), attempt.size) { result }
+  claim if is_in_place(compare_all(model, attempt), attempt.size) { result }
+
   likenesses = compare_all(model, attempt)
   partners_by_sitting(likenesses, attempt.size) is not none
     or partners_by_place(likenesses, attempt.size) is not none
