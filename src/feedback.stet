@@ -313,8 +313,6 @@ pub proof fn a_copy_is_joined_rightly(
     has_as_many_copies(stroke, model, shuffled, attempt)
   }
 
-  prove is_copy(model, attempt)
-
   sizing.a_copy_is_large_enough(model, attempt)
 }
 

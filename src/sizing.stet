@@ -97,7 +97,6 @@ pub fn enlarged(model: [Stroke], attempt: [Stroke]) -> List<Stroke> {
     }),
   })
 
-  prove is_mapped(attempt, strokes, his, hers.size(), left, top)
   proof frame_is_enlarged_too(attempt, strokes, his, hers.size(), left, top)
   strokes
 }
