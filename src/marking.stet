@@ -142,9 +142,10 @@ proof fn shift_is_turns_off(partners: List<Size?>, marks: [Found?], taught: Size
 // The attempt is within the limit that README.md gives, so where his strokes lie settles which of
 // hers each stands for.
 pub fn is_settled_by_place(model: [Stroke], attempt: [Stroke]) -> Bool {
-  claim if goes_by_sitting(compare_all(model, attempt), attempt.size) { result }
+  claim result
+    == (goes_by_sitting(compare_all(model, attempt), attempt.size)
+      or is_in_place(compare_all(model, attempt), attempt.size))
   claim if is_in_order_and_place(compare_all(model, attempt), attempt.size) { result }
-  claim if is_in_place(compare_all(model, attempt), attempt.size) { result }
 
   likenesses = compare_all(model, attempt)
   partners_by_sitting(likenesses, attempt.size) is not none
@@ -401,6 +402,7 @@ fn partners_by_place(likenesses: [List<Likeness>], drawn_count: Size) -> List<Si
   proved require every row in likenesses { row.size == drawn_count }
 
   claim if result is some(partners) { is_sound_pairing(likenesses, partners, drawn_count) }
+  claim if result is not none { is_in_place(likenesses, drawn_count) }
   claim if is_in_order_and_place(likenesses, drawn_count) {
     result is some(partners) and every turn in 0..drawn_count { partners[turn] == turn }
   }
@@ -434,6 +436,9 @@ fn partners_by_place(likenesses: [List<Likeness>], drawn_count: Size) -> List<Si
     }
 
     invariant if crooked is some(done) { done < taught }
+    invariant if crooked is some(done) {
+      partners[done] is some(own) and (own == done or likenesses[done][own].distance <= 7 * step)
+    }
 
     drawn = try partners[taught]
     if row[drawn].shape is not :different { continue }
