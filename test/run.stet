@@ -24,6 +24,7 @@ const tour: List<(Text, Text)> = [
   ("\x1bsp", "Saved characters/sheet.html."),
   ("\x1b", "Stroke Order Sheets"),
   ("\x1b[Ap{right.repeat(2)} {left.repeat(4)}\r\r", "Stroke 1 is backward."),
+  ("r{left} {right.repeat(2)}\r{left}{up} {down.repeat(2)}\r\r", "Your character is too small."),
   ("\x1b", "Stroke Order Sheets"),
 ]
 
