@@ -584,3 +584,34 @@ test "a backward or exchanged stroke of an unfinished character is reported as t
     }
   }
 }
+
+// Returns the first sentence of each remark.
+fn told(hers: Str, his: Str) -> List<Text> {
+  said(sketch(hers), sketch(his)).map(text => "{text.cut('.').0}.")
+}
+
+fn missing(first: Int, last: Int) -> List<Text> {
+  List.filled_by(last - first + 1, i => "Stroke {first + i} is missing.")
+}
+
+test "a pupil who traces the first stroke of 亻 is only told that the second is missing" {
+  expect told("8,2 6,8~ 2,13 / 6,8 6,22", "8,2 6,8~ 2,13") == missing(2, 2)
+}
+
+test "the first dots of 汉 are judged where he drew them" {
+  hers = "3,3 6,6 / 2,9 5,12 / 2,21 7,14 / 9,5 20,5 16,15~ 8,22 / 11,7 15,16~ 22,22"
+  expect told(hers, "3,3 6,6 / 2,9 5,12") == missing(3, 5)
+  backward: List<Text> = ["Stroke 2 is backward."]
+  expect told(hers, "3,3 6,6 / 5,12 2,9") == backward + missing(3, 5)
+}
+
+test "a first stroke of 我 that's two steps low is still the first" {
+  expect mistakes(me(), sketch("11,4 3,7"))
+    == [:missing(1), :missing(2), :missing(3), :missing(4), :missing(5), :missing(6)]
+}
+
+test "a small 十 is only too small once it has both of its strokes" {
+  hers = "4,12 20,12 / 12,4 12,20"
+  expect told(hers, "8,12 16,12") == ["Stroke 1 is too short.", "Stroke 2 is missing."]
+  expect told(hers, "8,12 16,12 / 12,8 12,16") == [too_small]
+}
