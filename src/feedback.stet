@@ -80,6 +80,13 @@ pub fn remarks(model: [Stroke], families: [Family], attempt: [Stroke]) -> List<R
       }
   }
 
+  // If he hasn't finished, a stroke is only called missing if it is where he drew his.
+  claim if attempt.size < model.size {
+    every taught, mark in marking.mark(model, attempt) {
+      mentions(result, :missing(taught)) == (mark is none)
+    }
+  }
+
   // Whatever its size, if the places of his strokes settle which they are, he isn't told that one
   // is backward or out of turn when it wasn't. Unless it's a small copy, he's told if one was.
   claim if marking.is_settled_by_place(model, attempt) {
@@ -157,6 +164,23 @@ pub proof fn a_small_copy_is_only_too_small(
   }
 
   sizing.enlarging_undoes_shrinking(model, attempt, way)
+}
+
+// A pupil who traces some of her strokes, in any order, is told that just the others are missing.
+pub proof fn a_traced_stroke_is_not_missing(
+  model: [Stroke],
+  families: [Family],
+  attempt: [Stroke],
+  traced: [Size],
+) {
+  require families.size == model.size, attempt.size < model.size
+  require marking.is_tracing(model, attempt, traced)
+
+  claim every taught in 0..model.size {
+    mentions(remarks(model, families, attempt), :missing(taught)) == not traced.has(taught)
+  }
+
+  marking.traced_strokes_are_matched(model, attempt, traced)
 }
 
 // Judges the strokes at the size and in the place that they're given.

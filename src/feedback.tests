@@ -615,3 +615,22 @@ test "a small 十 is only too small once it has both of its strokes" {
   expect told(hers, "8,12 16,12") == ["Stroke 1 is too short.", "Stroke 2 is missing."]
   expect told(hers, "8,12 16,12 / 12,8 12,16") == [too_small]
 }
+
+test "a pupil who traces some of her strokes, from either end, is told just which he left out" (
+  choices: [(Bool, Bool); 12],
+) {
+  for model in characters() {
+    var attempt = List<Stroke>(), due = List<Mistake>()
+    for taught, stroke in model {
+      (is_left_out, is_reversed) = choices[taught]
+      if is_left_out {
+        due.push(:missing(taught))
+      } else {
+        attempt.push(if is_reversed { stroke.reversed() } else { stroke })
+        if is_reversed { due.push(:backward(taught)) }
+      }
+    }
+
+    expect mistakes(model, attempt) == due
+  }
+}

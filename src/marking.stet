@@ -139,6 +139,38 @@ proof fn shift_is_turns_off(partners: List<Size?>, marks: [Found?], taught: Size
   claim shift(partners, taught) == turns_off(marks, taught)
 }
 
+// Each of his strokes is an exact copy of the one of hers that `traced` gives, and he traced none
+// twice. No two of hers lie on top of each other.
+pub spec fn is_tracing(model: [Stroke], attempt: [Stroke], traced: [Size]) -> Bool {
+  traced.size == attempt.size
+    and (every drawn, taught in traced {
+      taught < model.size and attempt[drawn] == model[taught] and not traced[..drawn].has(taught)
+    })
+    and every a, one in model {
+      every b, other in model { a == b or compare(one, other).distance > 0 }
+    }
+}
+
+pub proof fn traced_strokes_are_matched(model: [Stroke], attempt: [Stroke], traced: [Size]) {
+  require is_tracing(model, attempt, traced)
+
+  claim every taught, found in mark(model, attempt) { (found is not none) == traced.has(taught) }
+
+  if compare_all(model, attempt) returns likenesses {
+    prove every drawn, taught in traced { likenesses[taught][drawn].distance == 0 } by {
+      likeness.a_moved_copy_is_near(model[taught], model[taught], 0, 0)
+    }
+
+    prove every taught in 0..model.size {
+      every drawn in 0..attempt.size {
+        sits_on(likenesses, taught, drawn) == (traced[drawn] == taught)
+      }
+    }
+
+    prove goes_by_sitting(likenesses, attempt.size)
+  }
+}
+
 // The attempt is within the limit that README.md gives, so where his strokes lie settles which of
 // hers each stands for.
 pub fn is_settled_by_place(model: [Stroke], attempt: [Stroke]) -> Bool {
