@@ -2,7 +2,7 @@
 
 ## Open questions about the spec
 
-- **Should an unfinished character be called too small?** By the rule for size it is, even if each stroke so far is traced exactly. So a pupil who checks the first two lines of 三 may be told that it's too small and, once they're enlarged, that stroke 2 is missing and not stroke 3. The program follows that rule, except where rules 3 to 6 forbid it (rule 16). It might be better not to call an attempt too small if all of its strokes sit on hers and some of hers are left over.
+None.
 
 ## Rules that must always hold
 
@@ -22,6 +22,7 @@
 14. A pupil whose character is a copy of hers to scale, but too small, is told that and nothing else, wherever in the square he wrote it.
 15. An attempt that isn't too small is judged just as he drew it.
 16. Enlarging never overrides rules 3 to 6. If an attempt, as drawn, is within README.md's limit for them, and enlarging it would change what's called backward or out of turn, he's told that it's too small and it's judged as drawn.
+17. A stroke that a pupil traced exactly is never called missing because he hasn't finished.
 
 ## Other rules that a user would notice
 

@@ -80,7 +80,7 @@ pub fn remarks(model: [Stroke], families: [Family], attempt: [Stroke]) -> List<R
       }
   }
 
-  // If he hasn't finished, a stroke is only called missing if it is where he drew his.
+  // If he hasn't finished, what's called missing goes by his strokes as he drew them.
   claim if attempt.size < model.size {
     every taught, mark in marking.mark(model, attempt) {
       mentions(result, :missing(taught)) == (mark is none)
@@ -121,8 +121,8 @@ pub fn remarks(model: [Stroke], families: [Family], attempt: [Stroke]) -> List<R
   too_small + differences(model, families, judged)
 }
 
-// An unfinished character is small too, and enlarging it can take his strokes off the ones of hers
-// that they sit on. That mustn't change which are called backward or out of turn.
+// Enlarging can take his strokes off the ones of hers that they sit on. That mustn't change which
+// are called backward or out of turn.
 fn enlarging_misleads(model: [Stroke], attempt: [Stroke], enlarged: [Stroke]) -> Bool {
   // It's only so if a stroke is marked backward or out of turn in one of them.
   claim if result {
@@ -176,8 +176,9 @@ pub proof fn a_traced_stroke_is_not_missing(
   require families.size == model.size, attempt.size < model.size
   require marking.is_tracing(model, attempt, traced)
 
-  claim every taught in 0..model.size {
-    mentions(remarks(model, families, attempt), :missing(taught)) == not traced.has(taught)
+  claim if remarks(model, families, attempt) returns told
+      and marking.mark(model, attempt) returns _ {
+    every taught in 0..model.size { mentions(told, :missing(taught)) == not traced.has(taught) }
   }
 
   marking.traced_strokes_are_matched(model, attempt, traced)

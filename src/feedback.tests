@@ -484,12 +484,17 @@ test "a backward stroke of a small 天 is called backward" {
     == [too_small, "Stroke 4 is backward. It starts at the middle and goes down-right."]
 }
 
-test "a small 天 can have strokes that are out of turn, missing or extra" {
+test "a small 天 can have strokes that are out of turn or extra" {
   his = small_sky()
   expect mistakes(large_sky(), [his[1], his[0], his[2], his[3]])
     == [:too_small, :out_of_turn(0, 1), :out_of_turn(1, 0)]
-  expect mistakes(large_sky(), his[..3]) == [:too_small, :missing(3)]
   expect mistakes(large_sky(), his + sketch("1,3 1,5")) == [:too_small, :extra(4)]
+}
+
+test "a small 天 that lacks a stroke gets remarks on length and place" {
+  expect mistakes(large_sky(), small_sky()[..3]).filter(mistake => mistake is not :inexact(_))
+    == [:missing(3)]
+  expect said(large_sky(), small_sky()[..3]).has("Stroke 1 is too short.")
 }
 
 test "three quarters of her size is large enough, and less isn't" {
@@ -552,14 +557,20 @@ test "any small copy that's drawn with the pen is only too small, wherever it is
     == [too_small]
 }
 
-test "an unfinished character that's too small is enlarged like any other" {
+test "an unfinished character isn't too small" {
   three = sketch("6,5 18,5 / 7,12 17,12 / 3,20 21,20")
-  expect mistakes(three, three[..2]) == [:too_small, :inexact(0), :missing(1)]
+  expect mistakes(three, three[..2]) == [:missing(2)]
 }
 
-test "but not if a stroke that sits on hers would then be called backward" {
+test "a first stroke that's like another one turned round isn't called backward" {
   expect mistakes(me(), me()[..1])
-    == [:too_small, :missing(1), :missing(2), :missing(3), :missing(4), :missing(5), :missing(6)]
+    == [:missing(1), :missing(2), :missing(3), :missing(4), :missing(5), :missing(6)]
+}
+
+test "a small character isn't enlarged if a stroke that's in its place would then be backward" {
+  hers = sketch("21,17 22,5 / 12,12 13,17 / 15,21 15,5")
+  expect mistakes(hers, sketch("21,13 22,9 / 12,14 13,15 / 15,16 15,10"))
+    == [:too_small, :inexact(0), :misshapen(1), :inexact(2)]
 }
 
 fn about_order(model: [Stroke], attempt: [Stroke]) -> List<Mistake> {

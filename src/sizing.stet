@@ -58,14 +58,16 @@ spec fn size_of(strokes: [Stroke]) -> Int {
   max(frame.across.high - frame.across.low, frame.down.high - frame.down.low)
 }
 
+// Nobody can tell small from unfinished, so an attempt with fewer strokes than hers is never too
+// small.
 pub fn is_too_small(model: [Stroke], attempt: [Stroke]) -> Bool {
   claim result
-    == (attempt.size > 0
+    == (attempt.size >= model.size
       and size_of(attempt) * 100 < size_of(model) * 75
       and size_of(attempt) + 300 < size_of(model))
 
   (hers, his) = (frame_of(model).size(), frame_of(attempt).size())
-  not attempt.is_empty() and 4 * his < 3 * hers and hers - his > slack
+  attempt.size >= model.size and 4 * his < 3 * hers and hers - his > slack
 }
 
 // Returns his strokes at her size, with the middle of his box on the middle of hers, or as near to

@@ -14,12 +14,17 @@ test "too small is more than three steps short" {
 
 test "a size is the longer side of the box round all of the strokes" {
   expect not is_too_small(line(1600), sketch(each("3,2 3,18", "3,2 4,2 / 5,17 5,18")))
-  expect is_too_small(sketch("3,2 4,2 / 5,17 5,18"), sketch("0,0 11,11"))
+  expect is_too_small(sketch("3,2 4,2 / 5,17 5,18"), sketch("0,0 11,11 / 0,0 1,0"))
 }
 
 test "nothing that's empty or larger is too small" {
   expect not is_too_small(line(2400), []) and not is_too_small([], line(100))
   expect not is_too_small(line(100), line(2400))
+}
+
+test "an attempt with fewer strokes than hers isn't too small" {
+  expect not is_too_small(large_sky(), small_sky()[..3])
+  expect is_too_small(large_sky(), small_sky()) and is_too_small(large_sky()[..3], small_sky())
 }
 
 test "a character is enlarged evenly, and its middle goes on hers" {

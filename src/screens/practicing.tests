@@ -31,7 +31,7 @@ test "remarks go when the attempt changes" {
   pupil.press("p")
   pupil.draw([top(), middle()])
   pupil.press("\r")
-  expect pupil.sees("Your character is too small.") and pupil.sees("Stroke 2 is missing.")
+  expect pupil.sees("1 difference") and pupil.sees("Stroke 3 is missing.")
   (keys, count) = each((" →\r", 3), ("u", 1), ("r", 0))
   pupil.press(keys)
   expect pupil.sees("Strokes so far: {count}")
