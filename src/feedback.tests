@@ -1,7 +1,7 @@
 import ./geometry { Point }
 import ./sketches {
-  area, bar, characters, husband, large_sky, me, moved_by, post, sketch, sky, small_sky, study,
-  thanks, through,
+  area, bar, black, characters, husband, large_sky, me, moved_by, post, sketch, sky, small_sky,
+  study, thanks, through,
 }
 import ./starter
 
@@ -644,4 +644,9 @@ test "a pupil who traces some of her strokes, from either end, is told just whic
 
     expect mistakes(model, attempt) == due
   }
+}
+
+test "a traced stroke of an unfinished character isn't missing, though the others are crooked" {
+  expect not mistakes(study(), sketch("5,1 5,3 / 11,1 13,5 / 21,3 17,5")).has(:missing(1))
+  expect not mistakes(black(), sketch("5,2 6,10 / 3,3 16,3 17,10 / 7,5 12,4")).has(:missing(0))
 }
