@@ -323,6 +323,32 @@ test "a shaky hand that sits on her strokes is told just what it shuffled, left 
   }
 }
 
+test "a traced stroke of an unfinished character isn't missing, however untidy the others are" {
+  model = each(study(), thanks(), black(), me(), han())
+  var rng = random.new(1)
+  for _ in 0..600 {
+    count = 2 + rng.below(3)
+    traced = rng.below(count)
+    attempt = List.filled_by(count, taught => {
+      var stroke = copy model[taught]
+      if taught != traced {
+        for _ in 0..4 { stroke = shaky(stroke, edit rng) }
+      }
+
+      stroke
+    })
+
+    expect mark(model, attempt)[traced] is not none
+  }
+}
+
+test "a moved character that's unfinished is told apart, though a stroke lands on one of hers" {
+  order = [0, 1, 2, 3, 5]
+  attempt = moved_by(order.map(taught => thanks()[taught]), 0, 3)
+  expect attempt[4] == thanks()[6]
+  expect_order(mark(thanks(), attempt), order)
+}
+
 // Draws a stroke straight from its start to within two steps of its end.
 fn crooked(stroke: Stroke, edit rng: random.Rng) -> Stroke {
   (right, down) = ((rng.below(5) - 2) * step, (rng.below(5) - 2) * step)
