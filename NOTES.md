@@ -22,7 +22,7 @@ None.
 14. A pupil whose character is a copy of hers to scale, but too small, is told that and nothing else, wherever in the square he wrote it.
 15. An attempt that isn't too small is judged just as he drew it.
 16. Enlarging never overrides rules 3 to 6. If an attempt, as drawn, is within README.md's limit for them, and enlarging it would change what's called backward or out of turn, he's told that it's too small and it's judged as drawn.
-17. A stroke that a pupil traced exactly is never called missing because he hasn't finished.
+17. A stroke that a pupil traced exactly is never called missing because he hasn't finished. But one that only lands on hers because all of his strokes are moved alike isn't a tracing. README.md gives that limit.
 
 ## Other rules that a user would notice
 

@@ -241,7 +241,30 @@ fn find_partners(likenesses: [List<Likeness>], drawn_count: Size) -> List<Size?>
   if partners_by_sitting(likenesses, drawn_count) is some(by_sitting) { return by_sitting }
   if partners_by_place(likenesses, drawn_count) is some(by_place) { return by_place }
 
-  alike = distances_if_alike(likenesses, find_drift(likenesses, drawn_count))
+  drift = find_drift(likenesses, drawn_count)
+  partners = partners_by_shape(likenesses, drawn_count, drift)
+
+  // A few crooked strokes can match ones that he hasn't reached, and make his character seem moved.
+  if drawn_count < likenesses.size
+      and loses_a_traced_stroke(likenesses, partners)
+      and not is_all_moved(likenesses, partners, drift) {
+    return partners_by_shape(likenesses, drawn_count, Offset {})
+  }
+
+  partners
+}
+
+// Of several alike strokes, it chooses by where his would be if they were moved back by `drift`.
+fn partners_by_shape(
+  likenesses: [List<Likeness>],
+  drawn_count: Size,
+  drift: Offset,
+) -> List<Size?> {
+  proved require every row in likenesses { row.size == drawn_count }
+
+  claim is_sound_pairing(likenesses, result, drawn_count)
+
+  alike = distances_if_alike(likenesses, drift)
   var partners = List<Size?>.filled(likenesses.size, none)
   pairing.pair_up(edit partners, alike, drawn_count)
   prove every taught, partner in partners {
@@ -251,6 +274,19 @@ fn find_partners(likenesses: [List<Likeness>], drawn_count: Size) -> List<Size?>
   prove is_sound_pairing(likenesses, partners, drawn_count)
   pairing.pair_up(edit partners, likenesses.map(row => row.map(distance_if_close)), drawn_count)
   partners
+}
+
+fn loses_a_traced_stroke(likenesses: [List<Likeness>], partners: [Size?]) -> Bool {
+  any taught, row in likenesses {
+    partners[taught] is none and row.any(likeness => likeness.distance == 0)
+  }
+}
+
+// Each of his strokes would be near enough to sit on its partner, if it were moved back by `drift`.
+fn is_all_moved(likenesses: [List<Likeness>], partners: [Size?], drift: Offset) -> Bool {
+  not any taught, partner in partners {
+    partner is some(drawn) and likenesses[taught][drawn].distance_without(drift) >= sitting_limit
+  }
 }
 
 // No stroke is counted twice, and none of hers goes without one of its shape that's to spare.
