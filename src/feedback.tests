@@ -650,3 +650,28 @@ test "a traced stroke of an unfinished character isn't missing, though the other
   expect not mistakes(study(), sketch("5,1 5,3 / 11,1 13,5 / 21,3 17,5")).has(:missing(1))
   expect not mistakes(black(), sketch("5,2 6,10 / 3,3 16,3 17,10 / 7,5 12,4")).has(:missing(0))
 }
+
+const needs_hook = "Stroke 1 needs a corner or a hook."
+const extra_hook = "Stroke 1 has a corner too many."
+const wrong_hook = "Stroke 1 turns the wrong way."
+
+test "the hook of 儿 is asked for though he rounds its corner" {
+  hers = "14,3 14,21 22,21 22,17"
+  expect told(hers, "14,3 14,20 15,21 22,21") == [needs_hook]
+  expect told(hers, "14,3 14,19 16,21 22,21 22,24") == [wrong_hook]
+  expect told(hers, "14,3 14,20 15,21 22,21 22,17") == []
+}
+
+test "a hook is asked for though her own stroke bends elsewhere" {
+  hers = "14,3 14,19 16,21 22,21 22,17"
+  expect told(hers, "14,3 14,19 16,21 22,21") == [needs_hook]
+  expect told(hers, "14,3 14,21 22,21 22,17") == []
+  expect told("11,9 13,11 13,22 9,20", "11,9 13,11 13,22") == [needs_hook]
+}
+
+test "the bend in 天's third stroke doesn't excuse a hook on it" {
+  expect told(
+    "4,6 20,6 / 2,12 22,12 / 12,6 12,12 2,22 / 12,12 22,22",
+    "4,6 20,6 / 2,12 22,12 / 12,6 12,12 2,22 2,19 / 12,12 22,22",
+  ) == ["Stroke 3 has a corner too many."]
+}
