@@ -675,3 +675,70 @@ test "the bend in 天's third stroke doesn't excuse a hook on it" {
     "4,6 20,6 / 2,12 22,12 / 12,6 12,12 2,22 2,19 / 12,12 22,22",
   ) == ["Stroke 3 has a corner too many."]
 }
+
+// Each of these runs right into 20,20. In a group, the others are the first with a bend in it.
+const rounded_corners = ["10,3 10,20", "10,3 10,19 11,20", "10,3 10,16 14,20"]
+const bent_corners = ["10,3 10,20", "8,1 10,3 10,20", "12,1 10,3 10,19 13,19 14,20"]
+const bent_lines = ["3,20", "1,18 3,20", "1,22 3,20", "3,19 14,19 15,20", "5,23 8,20"]
+
+// How far a hook goes on, and down, from there. The first is no hook.
+const hooks = [(0, 0), (0, -3), (-2, -2), (2, -2), (0, 3), (-1, 2), (2, 2)]
+
+// What a pupil is told about his hook if the strokes have no other bend.
+fn due_for_hook(hers: (Int, Int), his: (Int, Int)) -> List<Text> {
+  if his == (0, 0) {
+    return if hers != (0, 0) and hers.0 <= 0 { [needs_hook] } else { [] }
+  }
+
+  if hers == (0, 0) {
+    return if his.0 <= 0 { [extra_hook] } else { [] }
+  }
+
+  if hers.1 * his.1 < 0 or hers.0 * his.0 + hers.1 * his.1 < 0 { [wrong_hook] } else { [] }
+}
+
+fn with_hook(lead: Str, hook: (Int, Int), is_at_start: Bool) -> Stroke {
+  stroke = sketch("{lead} 20,20 {20 + hook.0},{20 + hook.1}")[0]
+  if is_at_start { stroke.reversed() } else { stroke }
+}
+
+fn about_corners(hers: Stroke, his: Stroke) -> List<Text> {
+  said([hers], [his])
+    .map(text => "{text.cut('.').0}.")
+    .filter(text => text.contains("corner") or text.contains("wrong way"))
+}
+
+test "he's told the same about a hook, wherever else either stroke bends" {
+  (group, is_at_start, is_backward) = (each(0..3), each(false, true), each(false, true))
+  leads = [rounded_corners[..], bent_corners[..], bent_lines[..]][group]
+  for her_hook in hooks {
+    for his_hook in hooks {
+      due = due_for_hook(her_hook, his_hook)
+
+      // A bend that doesn't round a corner can be a mistake of its own.
+      if due.is_empty() and group != 0 { continue }
+      for hers in leads.map(lead => with_hook(lead, her_hook, is_at_start)) {
+        for his in leads.map(lead => with_hook(lead, his_hook, is_at_start != is_backward)) {
+          expect compare(hers, his).shape is :different or about_corners(hers, his) == due
+        }
+      }
+    }
+  }
+}
+
+test "a hook may be rounded with a diagonal key, by him or by her" {
+  (tip, lead, other_lead) = (each("20,16", "18,17"), each(rounded_corners), each(rounded_corners))
+  square = sketch("{lead} 20,20 {tip}")
+  rounded = sketch("{other_lead} 19,20 20,19 {tip}")
+  expect said(square, rounded) == [] and said(rounded, square) == []
+}
+
+test "a hook at the other end turns the wrong way, though the stroke bends between" {
+  expect told("12,3 12,21 11,20", each("13,4 12,3 12,21", "13,4 12,3 12,11 11,12 11,21"))
+    == [wrong_hook]
+}
+
+test "a hook that runs the same way as an earlier part of the stroke is still told from it" {
+  (hooked, plain) = ("3,3 5,5 18,5 18,18 22,18", "3,3 5,5 18,5 18,18")
+  expect told(hooked, plain) == [needs_hook] and told(plain, hooked) == [extra_hook]
+}
