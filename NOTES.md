@@ -23,6 +23,7 @@ None.
 15. An attempt that isn't too small is judged just as he drew it.
 16. Enlarging never overrides rules 3 to 6. If an attempt, as drawn, is within README.md's limit for them, and enlarging it would change what's called backward or out of turn, he's told that it's too small and it's judged as drawn.
 17. A stroke that a pupil traced exactly is never called missing because he hasn't finished. But one that only lands on hers because all of his strokes are moved alike isn't a tracing. README.md gives that limit.
+18. A bend elsewhere in a stroke never hides a missing, extra or wrong hook.
 
 ## Other rules that a user would notice
 
@@ -38,8 +39,9 @@ None.
 - Each of the pupil's strokes stands for just one of the teacher's. When strokes are matched by shape, and several are alike, it's chosen by where it is within his character, wherever in the square he drew that. If he draws two lines of 三, the other is missing.
 - Nearness is the root mean square of the distance between two pens that go along the strokes together, to a hundredth of a step. A stroke that's equally near to two of the teacher's is in the place of neither.
 - A stroke has the right shape if its heading is within about 30 degrees of the teacher's on average, or 45 for a dot, wherever it is and whatever its size. Place, length and hooks are separate remarks.
-- A hook that's left out gets a remark only if it turns by a right angle or more. So a plain upright is accepted for 12,3 12,21 9,22.
-- A stroke turns the wrong way if it has a corner or a hook in place of one of hers, but to the other side, at the other end, or pointing more than a right angle away. One that was squeezed to less than a step doesn't count.
+- A hook is a stroke's first or last leg, if that's at most two fifths of the stroke. One that's left out or added gets a remark only if it turns by a right angle or more at one corner, and not in two blunt turns. So a plain upright is accepted for 12,3 12,21 9,22.
+- A stroke gets one remark about corners, and a hook's comes before any other. A turn of less than a right angle can stand for a hook if it hangs from the same leg, and is in the last third of the stroke or within three steps of the hook's place. Otherwise it's a bend elsewhere.
+- A stroke turns the wrong way if it has a corner or a hook in place of one of hers, but to the other side, at the other end, or pointing more than a right angle away, or about 60 degrees at the stroke's start. At the other end, both have to turn by a right angle or more, or both by less. One that was squeezed to less than a step doesn't count.
 - A stroke may be three steps out of place, and its length may be off by three steps or a third of the shorter one's, without a remark.
 - When strokes are matched by shape, one of the wrong shape within seven steps of an unmatched one of the teacher's is a try at it. Further off, it's extra.
 - An attempt that's in order and in place has no seven-step limit. So any one stroke for 一 is a try at it, however far off. If only other strokes are out of order, the one that's in its turn has no limit either.

@@ -34,7 +34,7 @@ fn turn(from: Point, at: Point, to: Point) -> Turn {
 }
 
 // A blunt or a sharp turn, by the way that the pen moves before and after it.
-pub type Corner { arriving: (Int, Int), leaving: (Int, Int), pub readonly shorter_leg: Int }
+pub data Corner { arriving: (Int, Int), leaving: (Int, Int), shorter_leg: Int }
 
 pub fn corners(stroke: Stroke) -> List<Corner> {
   all = legs(stroke)
@@ -48,13 +48,21 @@ pub fn corners(stroke: Stroke) -> List<Corner> {
   })
 }
 
-// The pens arrive within about 60 degrees of each other, don't turn to opposite sides, and leave
-// within a right angle.
+pub fn Corner.is_sharp(self) -> Bool { ahead(@arriving, @leaving) <= 0 }
+
+// The pens arrive within about 60 degrees of each other, and turn alike.
 pub fn Corner.is_like(self, other: Corner) -> Bool {
   claim if self == other { result }
 
   aside(@arriving, other.arriving).abs() <= 2 * ahead(@arriving, other.arriving)
-    and aside(@arriving, @leaving).sign() * aside(other.arriving, other.leaving).sign() >= 0
+    and @turns_like(other)
+}
+
+// The pens don't turn to opposite sides, and leave within a right angle.
+pub fn Corner.turns_like(self, other: Corner) -> Bool {
+  claim if self == other { result }
+
+  aside(@arriving, @leaving).sign() * aside(other.arriving, other.leaving).sign() >= 0
     and ahead(@leaving, other.leaving) >= 0
 }
 

@@ -1,6 +1,7 @@
 // Explains to a pupil how his attempt differs from the teacher's model.
 import ./directions { corners, legs, region, route, turns }
 import ./geometry { Stroke, step }
+import ./hooks
 import ./joins { Fault, Pair }
 import ./library { Family }
 import ./likeness { compare }
@@ -471,22 +472,43 @@ fn contrast(taught: Stroke, drawn: Stroke) -> Text {
 
 // A hook is too short to change a stroke's shape much, but it can make another character.
 fn corner_fault(taught: Stroke, drawn: Stroke) -> Text? {
-  if has_more_corners(taught, drawn) { return "needs a corner or a hook. It goes {route(taught)}." }
-  if has_more_corners(drawn, taught) { return "has a corner too many. It goes {route(taught)}." }
-  if turns_wrongly(taught, drawn) { return "turns the wrong way. It goes {route(taught)}." }
-  none
+  words = match try (hook_fault(taught, drawn) else other_corner_fault(taught, drawn)) {
+    :missing => "needs a corner or a hook"
+    :extra => "has a corner too many"
+    :wrong_way => "turns the wrong way"
+  }
+
+  "{words}. It goes {route(taught)}."
 }
 
-// Each has a corner that the other lacks, when his is followed her way. If it goes out and straight
-// back, that may be from either end.
+// Returns his stroke as it is when it's followed her way. If it goes out and straight back, that
+// may be from either end.
+fn followed_her_way(taught: Stroke, drawn: Stroke) -> List<Stroke> {
+  claim if drawn == taught or drawn.reversed() == taught { result.has(taught) }
+
+  ways: List<Stroke> = [drawn, drawn.reversed()]
+  ways.filter(his => compare(taught, his).shape is not :backward)
+}
+
+fn hook_fault(taught: Stroke, drawn: Stroke) -> hooks.Fault? {
+  claim if drawn == taught or drawn.reversed() == taught { result is none }
+
+  faults = followed_her_way(taught, drawn).map(his => hooks.fault(taught, his))
+  if faults.has(none) { none } else { faults[0] }
+}
+
+fn other_corner_fault(taught: Stroke, drawn: Stroke) -> hooks.Fault? {
+  if has_more_corners(taught, drawn) { return :missing }
+  if has_more_corners(drawn, taught) { return :extra }
+  if turns_wrongly(taught, drawn) { :wrong_way } else { none }
+}
+
+// Each has a corner that the other lacks.
 fn turns_wrongly(taught: Stroke, drawn: Stroke) -> Bool {
   claim if drawn == taught or drawn.reversed() == taught { not result }
 
-  ways: List<Stroke> = [drawn, drawn.reversed()]
-  ways.all(
-    his => compare(taught, his).shape is :backward
-      or (has_own_corner(taught, his) and has_own_corner(his, taught))
-  )
+  followed_her_way(taught, drawn)
+    .all(his => has_own_corner(taught, his) and has_own_corner(his, taught))
 }
 
 fn has_own_corner(one: Stroke, other: Stroke) -> Bool {

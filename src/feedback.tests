@@ -682,7 +682,7 @@ const bent_corners = ["10,3 10,20", "8,1 10,3 10,20", "12,1 10,3 10,19 13,19 14,
 const bent_lines = ["3,20", "1,18 3,20", "1,22 3,20", "3,19 14,19 15,20", "5,23 8,20"]
 
 // How far a hook goes on, and down, from there. The first is no hook.
-const hooks = [(0, 0), (0, -3), (-2, -2), (2, -2), (0, 3), (-1, 2), (2, 2)]
+const endings = [(0, 0), (0, -3), (-2, -2), (2, -2), (0, 3), (-1, 2), (2, 2)]
 
 // What a pupil is told about his hook if the strokes have no other bend.
 fn due_for_hook(hers: (Int, Int), his: (Int, Int)) -> List<Text> {
@@ -711,12 +711,16 @@ fn about_corners(hers: Stroke, his: Stroke) -> List<Text> {
 test "he's told the same about a hook, wherever else either stroke bends" {
   (group, is_at_start, is_backward) = (each(0..3), each(false, true), each(false, true))
   leads = [rounded_corners[..], bent_corners[..], bent_lines[..]][group]
-  for her_hook in hooks {
-    for his_hook in hooks {
+  for her_hook in endings {
+    for his_hook in endings {
       due = due_for_hook(her_hook, his_hook)
 
       // A bend that doesn't round a corner can be a mistake of its own.
       if due.is_empty() and group != 0 { continue }
+
+      // Two hooks at the start have to be within about 60 degrees, and not a right angle.
+      are_both_hooked = her_hook != (0, 0) and his_hook != (0, 0)
+      if due.is_empty() and is_at_start and are_both_hooked and her_hook != his_hook { continue }
       for hers in leads.map(lead => with_hook(lead, her_hook, is_at_start)) {
         for his in leads.map(lead => with_hook(lead, his_hook, is_at_start != is_backward)) {
           expect compare(hers, his).shape is :different or about_corners(hers, his) == due
@@ -736,6 +740,20 @@ test "a hook may be rounded with a diagonal key, by him or by her" {
 test "a hook at the other end turns the wrong way, though the stroke bends between" {
   expect told("12,3 12,21 11,20", each("13,4 12,3 12,21", "13,4 12,3 12,11 11,12 11,21"))
     == [wrong_hook]
+}
+
+test "a hook on a curve is asked for though the stroke bends before it" {
+  (hooked, plain) = ("4,2 5,4 17,4 6,17~ 20,20 19,17", "4,2 5,4 17,4 6,17~ 20,20")
+  expect told(hooked, plain) == [needs_hook] and told(plain, hooked) == [extra_hook]
+}
+
+test "a hook that turns sharply and then bluntly is asked for though the stroke bends before it" {
+  (hooked, plain) = ("11,3 13,5 13,22 11,22 10,21", "11,3 13,5 13,22")
+  expect told(hooked, plain) == [needs_hook] and told(plain, hooked) == [extra_hook]
+}
+
+test "a bend halfway along a stroke isn't its hook" {
+  expect told("12,3 12,21 9,21", "14,3 15,13 8,21") == [needs_hook]
 }
 
 test "a hook that runs the same way as an earlier part of the stroke is still told from it" {

@@ -105,6 +105,9 @@ fn shape_gap(taught: [Sample], drawn: [Sample]) -> Size {
   total / sample_count
 }
 
+// How unlike two strokes' shapes are, when both are followed from the start.
+pub fn difference(one: Stroke, other: Stroke) -> Size { shape_gap(samples(one), samples(other)) }
+
 spec fn heading_gap(one: Sample, other: Sample) -> Int {
   hypotenuse(one.heading.0 - other.heading.0, one.heading.1 - other.heading.1)
 }

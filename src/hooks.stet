@@ -1,0 +1,133 @@
+// Compares the hooks at the ends of two strokes. Each is judged by the corner that it hangs from,
+// so a bend in another part of either stroke can't stand in for it.
+import ./directions { Corner, ahead, aside, corners, legs, movement }
+import ./geometry { Stroke, step }
+import ./likeness { difference }
+
+pub type Fault = missing | extra | wrong_way
+
+// Both strokes have to run the same way.
+pub fn fault(hers: Stroke, his: Stroke) -> Fault? {
+  claim if his == hers { result is none }
+
+  either(fault_at_end(hers.reversed(), his.reversed()), fault_at_end(hers, his))
+}
+
+// A hook that's missing at one end and extra at the other is at the wrong end.
+table either(at_start: Fault?, at_end: Fault?) -> Fault? {
+  some(:missing)   | some(:extra)   => :wrong_way
+  some(:extra)     | some(:missing) => :wrong_way
+  none             | _              => at_end
+  some(:wrong_way) | some(_)        => at_end
+  some(_)          | _              => at_start
+}
+
+// A stroke's last corner, and the leg that follows it.
+type Tail {
+  corner: Corner,
+  length: Int,
+  // The way from the corner to the end, and the way that the pen is going when it gets there.
+  way: (Int, Int),
+  last_way: (Int, Int),
+  whole: Stroke,
+  // The stroke as far as that corner.
+  stem: Stroke,
+}
+
+fn tail_of(stroke: Stroke) -> Tail? {
+  corner = try corners(stroke).last()
+  leg = try legs(stroke).last()
+  stem = Stroke { points: stroke.points[..=stroke.points.size - leg.points.size] }
+  Tail {
+    corner,
+    length: leg.length(),
+    way: movement(leg.start(), leg.end()),
+    last_way: movement(leg.points[leg.points.size - 2], leg.end()),
+    whole: stroke,
+    stem,
+  }
+}
+
+// The pen can't copy one that was squeezed to less than a step, and a leg of more than two fifths
+// of the stroke is part of its shape.
+fn Tail.is_hook(self) -> Bool {
+  @corner.shorter_leg >= step and 5 * @length <= 2 * @whole.length()
+}
+
+// A blunt turn may be meant as a hook or not.
+fn Tail.is_needed(self) -> Bool { @is_hook() and @corner.is_sharp() }
+
+fn fault_at_end(hers: Stroke, his: Stroke) -> Fault? {
+  claim if his == hers { result is none }
+
+  match (tail_of(hers), tail_of(his)) {
+    (none, none) => none
+    (some(taught), none) => if taught.is_needed() { :missing } else { none }
+    (none, some(drawn)) => if drawn.is_needed() { :extra } else { none }
+    (some(taught), some(drawn)) => fault_between(taught, drawn)
+  }
+}
+
+fn fault_between(hers: Tail, his: Tail) -> Fault? {
+  claim if his == hers { result is none }
+
+  if his.lacks_hook_of(hers) { return :missing }
+  if hers.lacks_hook_of(his) { return :extra }
+  if his.turns_from(hers) { :wrong_way } else { none }
+}
+
+fn Tail.lacks_hook_of(self, other: Tail) -> Bool {
+  if not @stops_before(other) { return false }
+
+  // In a zigzag, either stroke could be the other with one more leg.
+  if other.stops_before(self) and difference(@whole, other.stem) >= difference(@stem, other.whole) {
+    return false
+  }
+
+  if other.is_needed() { return true }
+
+  // A hook that's rounded may turn sharply first, and then bluntly.
+  other.is_hook()
+    and tail_of(other.stem) is some(first)
+    and first.is_needed()
+    and @stops_before(first)
+}
+
+// This stroke ends on the leg that the other's hook hangs from, so its own last corner is a bend in
+// another part. If the leg curves, either the whole of it or its last piece may show that.
+fn Tail.stops_before(self, other: Tail) -> Bool {
+  stem_way = other.corner.arriving
+  is_far_back = not @is_needed() and @starts_well_before(other)
+  [(@way, other.way), (@last_way, other.last_way)].any(((own_way, hook_way)) => {
+    is_nearer(own_way, stem_way, hook_way)
+      and (is_far_back or is_nearer(stem_way, own_way, @corner.arriving))
+  })
+}
+
+// This leg is over a third of its stroke, and would be over three steps longer than the other if
+// the strokes were equally long.
+fn Tail.starts_well_before(self, other: Tail) -> Bool {
+  3 * @length > @whole.length()
+    and @length * other.whole.length() > (other.length + 3 * step) * @whole.length()
+}
+
+// Both have a hook that hangs from the same leg, and they don't turn alike.
+fn Tail.turns_from(self, other: Tail) -> Bool {
+  (own, hook) = (@corner, other.corner)
+  @is_hook()
+    and other.is_hook()
+    and is_nearer(hook.arriving, own.arriving, own.leaving)
+    and is_nearer(own.arriving, hook.arriving, hook.leaving)
+    and not own.turns_like(hook)
+}
+
+// The first way makes a smaller angle with `way` than the second does.
+fn is_nearer(way: (Int, Int), first: (Int, Int), second: (Int, Int)) -> Bool {
+  (one, other) = (angle(way, first), angle(way, second))
+  aside(one, other) > 0 or one.0 > 0 > other.0
+}
+
+// Returns a movement that makes the same angle with the x axis.
+fn angle(one: (Int, Int), other: (Int, Int)) -> (Int, Int) {
+  (ahead(one, other), aside(one, other).abs())
+}
