@@ -341,3 +341,38 @@ test "the last change is saved if the terminal's input ends" with scenarios {
     expect program.wait_for_exit(10s) == 130 and lesson_size() == 6
   })
 }
+
+// She adds a character, library.json is replaced with this, and her terminal is closed.
+fn lose_terminal_after(replacement: Str) {
+  program = start()
+  press(program, "nshi\r", "Drawing shi")
+  _ = tasks.sleep(1s)
+  write_file(library_file, replacement)
+  expect leave(program, :hup) == 1
+}
+
+test "she's told about a rescue at every start, until she renames the file" with scenarios {
+  on_machine(() => {
+    lose_terminal_after(library_with(""))
+    for _ in 0..2 {
+      program = start()
+      expect screen(program).contains("unsaved-1.json") and not screen(program).contains("shi")
+      expect exit_after(program, "q") == 0
+    }
+
+    rescued = read_file("characters/unsaved-1.json") else panic("it's left alone")
+    main_host().edit_disk(disk => { _ = disk.files.swap_remove("characters/unsaved-1.json") })
+    write_file(library_file, rescued)
+    program = start()
+    expect screen(program).contains("shi") and not screen(program).contains("unsaved")
+  })
+}
+
+test "a refusal to start names the rescued file" with scenarios {
+  on_machine(() => {
+    lose_terminal_after(`{"drawings":[`)
+    outcome = run_command("")
+    expect outcome.exit_code == 1 and outcome.stderr.contains("library.json is damaged")
+    expect outcome.stderr.contains("unsaved-1.json")
+  })
+}
