@@ -376,3 +376,56 @@ test "a refusal to start names the rescued file" with scenarios {
     expect outcome.stderr.contains("unsaved-1.json")
   })
 }
+
+const other_names = [
+  "unsaved-.json", "unsaved--1.json", "unsaved-1a.json", "unsaved-1.json.bak", "my-unsaved-1.json",
+  "unsaved-0.json/in-a-folder",
+]
+
+// Returns the words on the screen or in the refusal, however they're wrapped.
+fn words_at_start(is_refused: Bool) -> Text {
+  shown = if is_refused { run_command("week").stderr } else { screen(start("week")) }
+  shown.words().list().join(" ")
+}
+
+test "whatever her folder holds, a start names the lowest rescue and counts them, and leaves them be"
+    with scenarios {
+  numbers: List<Text> = each([], ["1"], ["7"], ["2", "10"], ["9", "10", "123456789012345678901"])
+  library = each<Text?>(none, library_with(""), "cut short")
+  on_machine(() => {
+    names = numbers.map(number => "unsaved-{number}.json") + other_names.map(name => copy name)
+    for name in names { write_file("week/{name}", name) }
+    if library is some(contents) { write_file("week/library.json", contents) }
+
+    words = words_at_start(is_refused: library == "cut short")
+    expect words.count("unsaved") == min(numbers.size, 1)
+    if numbers.first() is some(lowest) {
+      expect words.contains("unsaved-{lowest}.json")
+      expect words.contains("Renaming it to library.json brings those drawings back")
+      expect words.contains("of {numbers.size} files") == (numbers.size > 1)
+    }
+
+    for name in names { expect read_file("week/{name}") == name }
+  })
+}
+
+test "the news of a rescue stays until her first key, with the rest of the screen" with scenarios {
+  on_machine(() => {
+    write_file("characters/unsaved-1.json", "")
+    program = start()
+    _ = tasks.sleep(1m)
+    for text in ["unsaved-1.json", "Stroke Order Sheets", "好", "quit"] {
+      expect screen(program).contains(text)
+    }
+
+    program.type_text(each("\x1b[B", "z", "n"))
+    expect becomes_true(2s, () => not screen(program).contains("unsaved"))
+  })
+}
+
+test "a start with no terminal names the rescued file too" with scenarios {
+  on_machine(() => {
+    write_file("characters/unsaved-1.json", "")
+    expect run_command("").stderr.contains("unsaved-1.json")
+  })
+}
