@@ -24,6 +24,7 @@ None.
 16. Enlarging never overrides rules 3 to 6. If an attempt, as drawn, is within README.md's limit for them, and enlarging it would change what's called backward or out of turn, he's told that it's too small and it's judged as drawn.
 17. A stroke that a pupil traced exactly is never called missing because he hasn't finished. But one that only lands on hers because all of his strokes are moved alike isn't a tracing. README.md gives that limit.
 18. A bend elsewhere in a stroke never hides a missing, extra or wrong hook.
+19. While rescued drawings lie in her folder, the teacher is told so at every start.
 
 ## Other rules that a user would notice
 
@@ -57,4 +58,5 @@ None.
 - If library.json is sound when she leaves, but no longer holds her drawings in her order, it's left alone. That counts as a failed save if her drawings differ from those that she started with, even if a second copy of the program made the change. Otherwise she leaves quietly, unless an undo wasn't saved. Writing the starter's drawings isn't a change of hers, even if another library got there first.
 - If she undid a saved change, and another program kept the undo from being saved, her drawings are rescued, though they're as she started with them. The file may still hold the change that she took back.
 - If a save fails, or would overwrite another program's change to library.json, a warning stays on the screen until one works. A failed save may still have changed the file, so it's tried again even if she undoes her change. On leaving, the drawings go to `unsaved-N.json` in the same folder, or else are printed, and the exit code is 1. Rename that file to library.json to use it.
+- Any file that's named `unsaved-`, digits and `.json` counts as a rescue, whatever it holds. If the folder can't be listed, she's told that, and the program still starts. Any refusal to start names a rescue, even for want of a terminal.
 - After a signal such as SIGTERM, the program has five seconds to save. It then ends by that signal, or with 1 if the save failed.

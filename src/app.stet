@@ -17,7 +17,7 @@ pub data App {
   // The screens that are open on top of the shelf. The last is the one that shows.
   screens: List<Screen> = [],
   dialog: Dialog? = none,
-  // What came of the last key.
+  // What came of the last key, or before the first, any news of rescued drawings.
   notice: Text = "",
 }
 

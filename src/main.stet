@@ -54,9 +54,15 @@ fn run_on_screen(edit state: State) -> (ui.Ending, unix.SignalKind?) {
 
 fn report(message: Str) -> u8 { io.report(1, "strokes: {system.unquoted_line(message)}") }
 
-fn run(edit state: State, started_with: Library) -> u8 {
+// With no first screen to show it on, the news of any rescues follows the reason.
+fn refuse_to_start(reason: Str, news: Text?) -> u8 {
+  code = report(reason)
+  if news is some(message) { report(message) } else { code }
+}
+
+fn run(edit state: State, started_with: Library, news: Text?) -> u8 {
   (ending, received) = run_on_screen(edit state) catch e {
-    return report("can't use the terminal: {e}")
+    return refuse_to_start("can't use the terminal: {e}", news)
   }
 
   // A signal cancels this task, which would stop it from saving.
@@ -99,9 +105,13 @@ fn main() -> u8 {
 
   options = cli.read<Options>("strokes") catch e { return cli.report(e) }
   folder: Path = options.folder?.path() else "characters"
-  (opened, started_with) = storage.open(folder) catch problem { return report(problem.message()) }
-  var state = State { app: App { library: started_with }, storage: opened }
+  news = storage.news_of_rescues(folder)
+  (opened, started_with) = storage.open(folder) catch problem {
+    return refuse_to_start(problem.message(), news)
+  }
+
+  var state = State { app: App { library: started_with, notice: news else "" }, storage: opened }
 
   // The screen has its own limit, but this one also ends a last save that hangs.
-  sockets.until_signal(stop_signals, time_to_stop, () => run(edit state, started_with)).0
+  sockets.until_signal(stop_signals, time_to_stop, () => run(edit state, started_with, news)).0
 }

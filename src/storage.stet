@@ -174,6 +174,32 @@ pub fn Storage.rescue(self, library: Library) -> Text {
   "printed above"
 }
 
+// She may not have seen where a rescue went, so this returns what to tell her at each start, if
+// anything.
+pub fn news_of_rescues(folder: Path) -> Text? {
+  // Nothing is loaded, renamed or removed for her.
+  claim never uses files except [io.list]
+
+  entries = io.list(folder) catch error {
+    if error.reason is :missing | :not_folder { return none }
+    return "Couldn't look for rescued drawings: {error.unquoted()}"
+  }
+
+  rescues = entries.filter(entry => entry.stat.kind is not :folder and is_rescue(entry.name))
+
+  // A number with fewer digits is lower.
+  lowest = try rescues.min_by(entry => (entry.name.size, entry.name[..]))
+  what = if rescues.size == 1 { "holds" } else { "is the first of {rescues.size} files that hold" }
+  "{lowest.name}, in your folder, {what} rescued drawings. "
+    + "Renaming it to library.json brings those drawings back, in place of any there."
+}
+
+fn is_rescue(name: Str) -> Bool {
+  name.strip_prefix("unsaved-")?.strip_suffix(".json") is some(number)
+    and not number.is_empty()
+    and number.bytes.all(byte => byte.is_digit())
+}
+
 // Returns what to tell the teacher.
 pub fn Storage.save_sheet(self, page: Html) -> Text {
   path: Path = "{@folder}/sheet.html"

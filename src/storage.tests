@@ -92,3 +92,10 @@ test "she can leave just when the file holds her drawings in her order, or she c
 
   expect io.read_text(library_file(folder)) == encode(libraries[put_there])
 }
+
+test "a folder that can't be listed isn't taken for one with no rescues" {
+  expect news_of_rescues(folder) is none
+  io.make_folders(folder)
+  Fs.denied = ["characters"]
+  expect news_of_rescues(folder)?.starts_with("Couldn't look for rescued drawings") == true
+}
