@@ -760,3 +760,9 @@ test "a hook that runs the same way as an earlier part of the stroke is still to
   (hooked, plain) = ("3,3 5,5 18,5 18,18 22,18", "3,3 5,5 18,5 18,18")
   expect told(hooked, plain) == [needs_hook] and told(plain, hooked) == [extra_hook]
 }
+
+test "the narrow fold of 累 is backward just when it's drawn from its other end" {
+  hers = "12,10 7,13 13,12"
+  expect told(hers, each("13,11 8,14 12,10", "13,11 8,14 11,10")) == ["Stroke 1 is backward."]
+  expect told(hers, each("12,10 8,14 13,11", "11,10 8,14 13,11")) == []
+}
