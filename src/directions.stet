@@ -33,6 +33,28 @@ fn turn(from: Point, at: Point, to: Point) -> Turn {
   }
 }
 
+// The pen turns by 45 degrees or more at this point of the stroke.
+spec fn is_corner(stroke: Stroke, at: Int) -> Bool {
+  if not 0 < at < stroke.points.size - 1 { return false }
+  (from, here, to) = (stroke.points[at - 1], stroke.points[at], stroke.points[at + 1])
+  from != here
+    and here != to
+    and swerve(stroke, at).abs() >= ahead(movement(from, here), movement(here, to))
+}
+
+pub spec fn is_only_corner(stroke: Stroke, at: Int) -> Bool {
+  is_corner(stroke, at) and every other in 0..stroke.points.size {
+    other == at or not is_corner(stroke, other)
+  }
+}
+
+// It's positive if the pen turns to its right at this point, and negative if it turns to its left.
+pub spec fn swerve(stroke: Stroke, at: Int) -> Int {
+  if not 0 < at < stroke.points.size - 1 { return 0 }
+  (from, here, to) = (stroke.points[at - 1], stroke.points[at], stroke.points[at + 1])
+  (here.x - from.x) * (to.y - here.y) - (here.y - from.y) * (to.x - here.x)
+}
+
 // A blunt or a sharp turn, by the way that the pen moves before and after it.
 pub data Corner { arriving: (Int, Int), leaving: (Int, Int), shorter_leg: Int }
 

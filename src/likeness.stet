@@ -1,4 +1,5 @@
 // How one stroke of a pupil's compares with one of the teacher's.
+import ./directions { is_only_corner, swerve }
 import ./geometry { Point, Stroke, hypotenuse, is_root, length_to, side, step }
 
 part proofs/likeness
@@ -224,6 +225,29 @@ pub proof fn direction_is_told_truly(taught: Stroke, drawn: Stroke, way: Way) {
   if runs(drawn, way) { opposed_strokes_differ(taught, drawn.reversed(), way) }
   if runs(drawn.reversed(), way) { opposed_strokes_differ(taught, drawn, way) }
   opposed_strokes_differ(taught, taught.reversed(), way)
+}
+
+// It's positive if the straight lines from their starts to their ends are less than a right angle
+// apart, and negative if they're more.
+spec fn agreement(one: Stroke, other: Stroke) -> Int {
+  (one.end().x - one.start().x) * (other.end().x - other.start().x)
+    + (one.end().y - one.start().y) * (other.end().y - other.start().y)
+}
+
+// If each stroke has one corner, his isn't backward when it turns to her side and ends up her way,
+// and isn't forward when it does neither, however narrow the fold.
+pub proof fn a_fold_is_told_truly(taught: Stroke, hers: Int, drawn: Stroke, his: Int) {
+  require is_only_corner(taught, hers), is_only_corner(drawn, his)
+
+  claim if swerve(taught, hers).sign() * swerve(drawn, his).sign() > 0
+      and agreement(taught, drawn) > 0 {
+    compare(taught, drawn).shape is not :backward
+  }
+
+  claim if swerve(taught, hers).sign() * swerve(drawn, his).sign() < 0
+      and agreement(taught, drawn) < 0 {
+    compare(taught, drawn).shape is not :forward
+  }
 }
 
 pub spec fn is_moved_copy(taught: Stroke, drawn: Stroke, right: Int, down: Int) -> Bool {

@@ -62,6 +62,32 @@ test "a stroke with a hook is backward when it's turned round, whichever way bot
   }
 }
 
+test "a fold that's within a key of hers at each point is backward just from its other end" {
+  fold = each([(12, 10), (7, 13), (13, 12)], [(10, 4), (11, 12), (12, 5)])
+  for keys in 0..729 {
+    his = List.filled_by(
+      3,
+      i => (fold[i].0 + keys / 9.pow(i) % 3 - 1, fold[i].1 + keys / 9.pow(i) / 3 % 3 - 1),
+    )
+    (hers, drawn) = (through(fold), through(his))
+
+    // A step can move his end past his start, and then it's a different fold.
+    is_like_hers = swerve_of(fold) * swerve_of(his) > 0
+      and (fold[2].0 - fold[0].0) * (his[2].0 - his[0].0)
+          + (fold[2].1 - fold[0].1) * (his[2].1 - his[0].1)
+        > 0
+    if is_like_hers and compare(hers, drawn).shape is not :different {
+      expect compare(hers, drawn).shape is :forward
+      expect compare(hers, drawn.reversed()).shape is :backward
+    }
+  }
+}
+
+fn swerve_of(points: [(Int, Int)]) -> Int {
+  [a, b, c] = points else panic("a fold has three points")
+  (b.0 - a.0) * (c.1 - b.1) - (b.1 - a.1) * (c.0 - b.0)
+}
+
 test "the distance without a drift is that of a stroke which is moved back by it" {
   likeness = compare(through([(2, 2), (14, 2)]), through([(20, 10), (8, 10)]))
   expect likeness.distance_without(Offset {}) == 1000
