@@ -10,7 +10,7 @@ None.
 2. Correcting a component corrects every character that uses it.
 3. A stroke of the right shape drawn backward or out of turn is reported as that mistake, and is never called missing. But where the marking goes by which strokes sit on the teacher's, each of his is judged only against the one that it sits on, and any other is extra.
 4. A pupil isn't told that a stroke is backward or out of turn when it wasn't.
-5. A pupil who writes in the teacher's order, each stroke in its place, isn't told that anything is out of turn because one stroke is crooked. README.md gives the limit of this rule and the one before.
+5. A pupil who writes in the teacher's order, each stroke in its place, isn't told that anything is out of turn because one stroke is crooked. README.md gives the limits of this rule and the two before.
 6. A pupil whose strokes all sit on the teacher's, in her order, isn't told that any is out of turn, but for the one exception in README.md.
 7. A stroke is never called missing while he drew one of its shape that isn't counted as the right shape for another.
 8. A character never loses a component that it uses, and never contains itself.

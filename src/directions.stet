@@ -33,6 +33,37 @@ fn turn(from: Point, at: Point, to: Point) -> Turn {
   }
 }
 
+// Returns 1 if the stroke has just one corner and turns to its right there, -1 if it turns to its
+// left, and otherwise 0.
+pub fn side_of_only_corner(stroke: Stroke) -> Int {
+  claim every at in 0..stroke.points.size {
+    if is_only_corner(stroke, at) { result == swerve(stroke, at).sign() }
+  }
+
+  claim result == 0 or any at in 0..stroke.points.size { is_only_corner(stroke, at) }
+
+  all = turns(stroke)
+  first = all.find_where(turn => turn is not :slight) else return 0
+  if all[first + 1..].any(turn => turn is not :slight) { return 0 }
+  (from, at, to) = (stroke.points[first], stroke.points[first + 1], stroke.points[first + 2])
+  aside(movement(from, at), movement(at, to)).sign()
+}
+
+// From its other end, a stroke turns to the other side.
+pub proof fn reversing_changes_side(stroke: Stroke) {
+  claim side_of_only_corner(stroke.reversed()) == -side_of_only_corner(stroke)
+
+  (turned, last) = (stroke.reversed(), stroke.points.size - 1)
+  prove every at in 0..=last {
+    swerve(turned, last - at) == -swerve(stroke, at)
+      and is_corner(turned, last - at) == is_corner(stroke, at)
+  }
+
+  prove every at in 0..=last {
+    is_only_corner(turned, last - at) == is_only_corner(stroke, at)
+  }
+}
+
 // The pen turns by 45 degrees or more at this point of the stroke.
 spec fn is_corner(stroke: Stroke, at: Int) -> Bool {
   if not 0 < at < stroke.points.size - 1 { return false }
@@ -43,9 +74,8 @@ spec fn is_corner(stroke: Stroke, at: Int) -> Bool {
 }
 
 pub spec fn is_only_corner(stroke: Stroke, at: Int) -> Bool {
-  is_corner(stroke, at) and every other in 0..stroke.points.size {
-    other == at or not is_corner(stroke, other)
-  }
+  is_corner(stroke, at)
+    and every other in 0..stroke.points.size { other == at or not is_corner(stroke, other) }
 }
 
 // It's positive if the pen turns to its right at this point, and negative if it turns to its left.

@@ -245,8 +245,14 @@ test "a hook is accepted only on its own side and at its own end, whichever way 
 }
 
 test "a stroke that goes out and straight back is right from either end" {
-  there_and_back = Stroke { points: [(0, 0), (101, 0), (0, 1)].map(((x, y)) => Point { x, y }) }
+  points = each<List<(Int, Int)>>([(0, 0), (101, 0), (0, 0)], [(0, 0), (101, 0), (101, 1), (0, 1)])
+  there_and_back = Stroke { points: points.map(((x, y)) => Point { x, y }) }
   expect said([there_and_back], [there_and_back.reversed()]).is_empty()
+}
+
+test "the narrowest fold is only backward from its other end" {
+  fold = Stroke { points: [(0, 0), (101, 0), (0, 1)].map(((x, y)) => Point { x, y }) }
+  expect mistakes([fold], [fold.reversed()]) == [:backward(0)]
 }
 
 test "a corner that's too small for the pen may turn either way" {

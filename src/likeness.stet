@@ -1,5 +1,5 @@
 // How one stroke of a pupil's compares with one of the teacher's.
-import ./directions { is_only_corner, swerve }
+import ./directions { ahead, is_only_corner, movement, side_of_only_corner, swerve }
 import ./geometry { Point, Stroke, hypotenuse, is_root, length_to, side, step }
 
 part proofs/likeness
@@ -172,6 +172,8 @@ pub fn compare(taught: Stroke, drawn: Stroke) -> Likeness {
   (forward_gap, backward_gap) = (shape_gap(model, as_drawn), shape_gap(model, turned))
   shape: Shape = if min(forward_gap, backward_gap) > tolerance(taught) {
     :different
+  } else if fold_direction(taught, drawn) is some(direction) {
+    direction
   } else if backward_gap < forward_gap {
     :backward
   } else {
@@ -180,6 +182,16 @@ pub fn compare(taught: Stroke, drawn: Stroke) -> Likeness {
 
   nearer = if place_gap(model, turned) < place_gap(model, as_drawn) { turned } else { as_drawn }
   Likeness { shape, distance: place_gap(model, nearer), offset: average_offset(model, nearer) }
+}
+
+// A narrow fold has much the same headings from either end. But if each stroke has one corner, the
+// side that it turns to and the line from its start to its end settle its direction when they
+// agree.
+fn fold_direction(taught: Stroke, drawn: Stroke) -> Shape? {
+  sides = side_of_only_corner(taught) * side_of_only_corner(drawn)
+  lines = ahead(movement(taught.start(), taught.end()), movement(drawn.start(), drawn.end()))
+  if sides > 0 and lines > 0 { return :forward }
+  if sides < 0 and lines < 0 { :backward } else { none }
 }
 
 // Neither a stroke's nearness nor whether it has the right shape depends on which end the pupil
@@ -191,6 +203,8 @@ pub proof fn shape_ignores_direction(taught: Stroke, drawn: Stroke) {
   claim if compare(taught, drawn).shape is :backward {
     compare(taught, drawn.reversed()).shape is :forward
   }
+
+  directions.reversing_changes_side(drawn)
 }
 
 // One of the four diagonals.
@@ -222,8 +236,16 @@ pub proof fn direction_is_told_truly(taught: Stroke, drawn: Stroke, way: Way) {
   claim if runs(drawn.reversed(), way) { compare(taught, drawn).shape is not :forward }
   claim compare(taught, taught.reversed()).shape is :backward
 
-  if runs(drawn, way) { opposed_strokes_differ(taught, drawn.reversed(), way) }
-  if runs(drawn.reversed(), way) { opposed_strokes_differ(taught, drawn, way) }
+  if runs(drawn, way) {
+    opposed_strokes_differ(taught, drawn.reversed(), way)
+    strokes_of_one_way_agree(taught, drawn, way)
+  }
+
+  if runs(drawn.reversed(), way) {
+    opposed_strokes_differ(taught, drawn, way)
+    strokes_of_one_way_agree(taught, drawn.reversed(), way)
+  }
+
   opposed_strokes_differ(taught, taught.reversed(), way)
 }
 
@@ -263,6 +285,8 @@ pub proof fn a_moved_copy_is_near(taught: Stroke, drawn: Stroke, right: Int, dow
   claim compare(taught, drawn).shape is :forward
   claim compare(taught, drawn).distance * compare(taught, drawn).distance
     <= right * right + down * down
+
+  prove agreement(taught, drawn) >= 0
 
   samples_move_with_it(taught, drawn, right, down)
   moved_samples_are_near(samples(taught), samples(drawn), right, down)
