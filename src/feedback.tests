@@ -772,3 +772,10 @@ test "the narrow fold of 累 is backward just when it's drawn from its other end
   expect told(hers, each("13,11 8,14 12,10", "13,11 8,14 11,10")) == ["Stroke 1 is backward."]
   expect told(hers, each("12,10 8,14 13,11", "11,10 8,14 13,11")) == []
 }
+
+test "a small 天 isn't said to cross where its third stroke turns on the second" {
+  hers = "4,6 20,6 / 2,12 22,12 / 12,6 12,12 2,22 / 12,12 22,22"
+  expect told(hers, "8,6 16,6 / 6,9 17,9 / 12,6 12,9 6,15 / 12,9 17,14") == [too_small]
+  expect told(hers, "8,6 16,6 / 6,9 17,9 / 12,4 12,9 6,15 / 12,9 17,14")
+    == [too_small, "Stroke 3 shouldn't cross stroke 1."]
+}
