@@ -779,3 +779,36 @@ test "a small 天 isn't said to cross where its third stroke turns on the second
   expect told(hers, "8,6 16,6 / 6,9 17,9 / 12,4 12,9 6,15 / 12,9 17,14")
     == [too_small, "Stroke 3 shouldn't cross stroke 1."]
 }
+
+// Leaves out the remarks about size, length and place.
+fn about_form(hers: Str, his: Str) -> List<Text> {
+  told(hers, his).filter(text => not text.contains("is too"))
+}
+
+test "a small copy of any turn, made on a line, has her corner and her join at any size" {
+  // The line sets the sizes, so that enlarging has to round.
+  (her_size, his_size) = each((20, 11), (22, 13), (19, 12))
+  legs_of_turn = List.filled_by(49, i => (i / 7 - 3, i % 7 - 3)).filter(leg => leg != (0, 0))
+  for (x, y) in legs_of_turn {
+    for (next_x, next_y) in legs_of_turn {
+      hers =
+        "0,10 {her_size},10 / {10 + 2 * x},{10 + 2 * y} 10,10 {10 + 2 * next_x},{10 + 2 * next_y}"
+      his = "0,5 {his_size},5 / {5 + x},{5 + y} 5,5 {5 + next_x},{5 + next_y}"
+      expect about_form(hers, his) == []
+    }
+  }
+}
+
+test "a small stroke's hooks and direction are judged as they are at just twice the size" {
+  (her_size, hers, his_size, his) = each(
+    (22, "10,14 9,18 1,13", 13, [(6, 7), (4, 8), (1, 7)]),
+    (21, "10,14 3,6 3,4", 9, [(5, 7), (1, 3), (2, 2)]),
+    (22, "7,17 11,9 13,9", 14, [(3, 8), (6, 5), (6, 4)]),
+    (19, "9,11 18,9 10,10", 12, [(5, 6), (8, 4), (4, 5)]),
+  )
+  [small, doubled] = [1, 2].map(scale => his.map(((x, y)) => "{scale * x},{scale * y}").join(" "))
+    else panic("there are two")
+  model = "0,0 {her_size},0 / {hers}"
+  expect about_form(model, "0,0 {his_size},0 / {small}")
+    == about_form(model, "0,0 {her_size},0 / {doubled}")
+}
