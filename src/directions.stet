@@ -5,9 +5,44 @@ import ./geometry { Point, Stroke, side }
 // is part of a curve.
 pub type Turn = slight | blunt | sharp
 
+// A stroke as it's judged, which may have been enlarged. That rounds each point, which can make or
+// unmake a corner, so its turns are read from `original`, and its lengths and places from `stroke`.
+pub data Figure { stroke: Stroke, original: Stroke }
+  where stroke.points.size == original.points.size
+
+// It's judged just as it was drawn.
+pub fn Figure.new(stroke: Stroke) -> Figure { Figure { stroke, original: stroke } }
+
+pub fn as_drawn(strokes: [Stroke]) -> List<Figure> { strokes.map(stroke => Figure(stroke)) }
+
+pub fn Figure.reversed(self) -> Figure {
+  Figure { stroke: @stroke.reversed(), original: @original.reversed() }
+}
+
+// Returns the part between two of its points.
+pub fn Figure.between(self, first: Int, last: Int) -> Figure {
+  Figure {
+    stroke: Stroke { points: @stroke.points[first..=last] },
+    original: Stroke { points: @original.points[first..=last] },
+  }
+}
+
+pub fn Figure.last_point(self) -> Int { @stroke.points.size - 1 }
+
+pub fn Figure.length(self) -> Int { @stroke.length() }
+
+// The way from its start straight to its end, and the ways that the pen sets off and finishes.
+pub fn Figure.way(self) -> (Int, Int) { movement(@original.start(), @original.end()) }
+
+fn Figure.first_way(self) -> (Int, Int) { movement(@original.start(), @original.points[1]) }
+
+pub fn Figure.last_way(self) -> (Int, Int) {
+  movement(@original.points[@last_point() - 1], @original.end())
+}
+
 // Returns the turn at each point between the stroke's ends.
-pub fn turns(stroke: Stroke) -> List<Turn> {
-  points = stroke.points
+pub fn turns(figure: Figure) -> List<Turn> {
+  points = figure.original.points
   List.filled_by(points.size - 2, i => turn(points[i], points[i + 1], points[i + 2]))
 }
 
@@ -35,24 +70,26 @@ fn turn(from: Point, at: Point, to: Point) -> Turn {
 
 // Returns 1 if the stroke has just one corner and turns to its right there, -1 if it turns to its
 // left, and otherwise 0.
-pub fn side_of_only_corner(stroke: Stroke) -> Int {
-  claim every at in 0..stroke.points.size {
-    if is_only_corner(stroke, at) { result == swerve(stroke, at).sign() }
+pub fn side_of_only_corner(figure: Figure) -> Int {
+  claim every at in 0..figure.original.points.size {
+    if is_only_corner(figure.original, at) { result == swerve(figure.original, at).sign() }
   }
 
-  claim result == 0 or any at in 0..stroke.points.size { is_only_corner(stroke, at) }
+  claim result == 0
+    or any at in 0..figure.original.points.size { is_only_corner(figure.original, at) }
 
-  all = turns(stroke)
+  (all, points) = (turns(figure), figure.original.points)
   first = all.find_where(turn => turn is not :slight) else return 0
   if all[first + 1..].any(turn => turn is not :slight) { return 0 }
-  (from, at, to) = (stroke.points[first], stroke.points[first + 1], stroke.points[first + 2])
+  (from, at, to) = (points[first], points[first + 1], points[first + 2])
   aside(movement(from, at), movement(at, to)).sign()
 }
 
 // From its other end, a stroke turns to the other side.
-pub proof fn reversing_changes_side(stroke: Stroke) {
-  claim side_of_only_corner(stroke.reversed()) == -side_of_only_corner(stroke)
+pub proof fn reversing_changes_side(figure: Figure) {
+  claim side_of_only_corner(figure.reversed()) == -side_of_only_corner(figure)
 
+  stroke = figure.original
   (turned, last) = (stroke.reversed(), stroke.points.size - 1)
   prove every at in 0..=last {
     swerve(turned, last - at) == -swerve(stroke, at)
@@ -88,13 +125,13 @@ pub spec fn swerve(stroke: Stroke, at: Int) -> Int {
 // A blunt or a sharp turn, by the way that the pen moves before and after it.
 pub data Corner { arriving: (Int, Int), leaving: (Int, Int), shorter_leg: Int }
 
-pub fn corners(stroke: Stroke) -> List<Corner> {
-  all = legs(stroke)
+pub fn corners(figure: Figure) -> List<Corner> {
+  all = legs(figure)
   List.filled_by(all.size - 1, i => {
     (into, out) = (all[i], all[i + 1])
     Corner {
-      arriving: movement(into.points[into.points.size - 2], into.end()),
-      leaving: movement(out.start(), out.points[1]),
+      arriving: into.last_way(),
+      leaving: out.first_way(),
       shorter_leg: min(into.length(), out.length()),
     }
   })
@@ -119,19 +156,21 @@ pub fn Corner.turns_like(self, other: Corner) -> Bool {
 }
 
 // Cuts a stroke at its corners.
-pub fn legs(stroke: Stroke) -> List<Stroke> {
-  var legs = List<Stroke>(), start = 0
-  for i, bend in turns(stroke) {
+pub fn legs(figure: Figure) -> List<Figure> {
+  var legs = List<Figure>(), start = 0
+  for i, bend in turns(figure) {
     if bend is :slight { continue }
-    legs.push(Stroke { points: stroke.points[start..i + 2] })
+    legs.push(figure.between(start, i + 1))
     start = i + 1
   }
 
-  legs + [Stroke { points: stroke.points[start..] }]
+  legs + [figure.between(start, figure.last_point())]
 }
 
 // Returns words such as "right, then down".
-pub fn route(stroke: Stroke) -> Text { legs(stroke).map(describe_leg).join(", then ") }
+pub fn route(figure: Figure) -> Text {
+  legs(figure).map(leg => describe_leg(leg.stroke)).join(", then ")
+}
 
 fn describe_leg(leg: Stroke) -> Text {
   (across, down) = (leg.end().x - leg.start().x, leg.end().y - leg.start().y)

@@ -1,5 +1,5 @@
 // Explains to a pupil how his attempt differs from the teacher's model.
-import ./directions { corners, legs, region, route, turns }
+import ./directions { Figure, as_drawn, corners, legs, region, route, turns }
 import ./geometry { Stroke, step }
 import ./hooks
 import ./joins { Fault, Pair }
@@ -62,7 +62,7 @@ pub fn remarks(model: [Stroke], families: [Family], attempt: [Stroke]) -> List<R
 
   // An attempt that isn't too small is judged as he drew it.
   claim if not sizing.is_too_small(model, attempt) {
-    result == differences(model, families, attempt) and not mentions(result, :too_small)
+    result == differences(model, families, as_drawn(attempt)) and not mentions(result, :too_small)
   }
 
   // One that is hears so first and once, with no stroke blamed. The rest is about his strokes at
@@ -74,33 +74,33 @@ pub fn remarks(model: [Stroke], families: [Family], attempt: [Stroke]) -> List<R
       and not mentions(result[1..], :too_small)
       and if sizing.is_copy_to_scale(model, attempt) {
         result.size == 1
-      } else if enlarging_misleads(model, attempt, sizing.enlarged(model, attempt)) {
-        result[1..] == differences(model, families, attempt)
+      } else if enlarging_misleads(model, as_drawn(attempt), at_her_size(model, attempt)) {
+        result[1..] == differences(model, families, as_drawn(attempt))
       } else {
-        result[1..] == differences(model, families, sizing.enlarged(model, attempt))
+        result[1..] == differences(model, families, at_her_size(model, attempt))
       }
   }
 
   // If he hasn't finished, what's called missing goes by his strokes as he drew them.
   claim if attempt.size < model.size {
-    every taught, mark in marking.mark(model, attempt) {
+    every taught, mark in marking.mark(model, as_drawn(attempt)) {
       mentions(result, :missing(taught)) == (mark is none)
     }
   }
 
   // Whatever its size, if the places of his strokes settle which they are, he isn't told that one
   // is backward or out of turn when it wasn't. Unless it's a small copy, he's told if one was.
-  claim if marking.is_settled_by_place(model, attempt) {
+  claim if marking.is_settled_by_place(model, as_drawn(attempt)) {
     every remark in result {
       if remark.mistake is :backward(_) | :out_of_turn(_, _) {
-        is_true(remark, marking.mark(model, attempt), attempt.size)
+        is_true(remark, marking.mark(model, as_drawn(attempt)), attempt.size)
       }
     }
   }
 
-  claim if marking.is_settled_by_place(model, attempt)
+  claim if marking.is_settled_by_place(model, as_drawn(attempt))
       and not sizing.is_copy_to_scale(model, attempt) {
-    every taught, mark in marking.mark(model, attempt) {
+    every taught, mark in marking.mark(model, as_drawn(attempt)) {
       if mark is some(found) {
         (found.shape is not :backward or mentions(result, :backward(taught)))
           and if found.out_of_turn_with is some(other) {
@@ -110,21 +110,27 @@ pub fn remarks(model: [Stroke], families: [Family], attempt: [Stroke]) -> List<R
     }
   }
 
-  if not sizing.is_too_small(model, attempt) { return differences(model, families, attempt) }
+  if not sizing.is_too_small(model, attempt) {
+    return differences(model, families, as_drawn(attempt))
+  }
 
   too_small: List<Remark> = [Remark { drawn: [], mistake: :too_small }]
 
   // Rounding alone can make a corner of a curve, or a crossing of a touch.
   if sizing.is_copy_to_scale(model, attempt) { return too_small }
 
-  enlarged = sizing.enlarged(model, attempt)
-  judged = if enlarging_misleads(model, attempt, enlarged) { attempt } else { enlarged[..] }
+  (drawn, enlarged) = (as_drawn(attempt), at_her_size(model, attempt))
+  judged = if enlarging_misleads(model, drawn, enlarged) { drawn } else { enlarged }
   too_small + differences(model, families, judged)
+}
+
+fn at_her_size(model: [Stroke], attempt: [Stroke]) -> List<Figure> {
+  as_drawn(sizing.enlarged(model, attempt))
 }
 
 // Enlarging can take his strokes off the ones of hers that they sit on. That mustn't change which
 // are called backward or out of turn.
-fn enlarging_misleads(model: [Stroke], attempt: [Stroke], enlarged: [Stroke]) -> Bool {
+fn enlarging_misleads(model: [Stroke], attempt: [Figure], enlarged: [Figure]) -> Bool {
   // It's only so if a stroke is marked backward or out of turn in one of them.
   claim if result {
     marking.is_settled_by_place(model, attempt) and any taught in 0..model.size {
@@ -175,18 +181,18 @@ pub proof fn a_traced_stroke_is_not_missing(
   traced: [Size],
 ) {
   require families.size == model.size, attempt.size < model.size
-  require marking.is_tracing(model, attempt, traced)
+  require marking.is_tracing(model, as_drawn(attempt), traced)
 
   claim if remarks(model, families, attempt) returns told
-      and marking.mark(model, attempt) returns _ {
+      and marking.mark(model, as_drawn(attempt)) returns _ {
     every taught in 0..model.size { mentions(told, :missing(taught)) == not traced.has(taught) }
   }
 
-  marking.traced_strokes_are_matched(model, attempt, traced)
+  marking.traced_strokes_are_matched(model, as_drawn(attempt), traced)
 }
 
 // Judges the strokes at the size and in the place that they're given.
-fn differences(model: [Stroke], families: [Family], attempt: [Stroke]) -> List<Remark> {
+fn differences(model: [Stroke], families: [Family], attempt: [Figure]) -> List<Remark> {
   require families.size == model.size
 
   // He's told of every mistake that was marked, and of no other.
@@ -223,7 +229,7 @@ fn differences(model: [Stroke], families: [Family], attempt: [Stroke]) -> List<R
   claim every pair: Pair {
     every fault: Fault {
       mentions(result, :misjoined(pair, fault))
-        == (not is_copy(model, attempt)
+        == (not is_copy(model, strokes_of(attempt))
           and is_misjoined(pair, fault, model, families, attempt, marking.mark(model, attempt)))
     }
   }
@@ -237,7 +243,7 @@ fn differences(model: [Stroke], families: [Family], attempt: [Stroke]) -> List<R
   stroke_remarks(model, attempt, marks) + join_remarks(model, families, attempt, marks)
 }
 
-fn stroke_remarks(model: [Stroke], attempt: [Stroke], marks: [Found?]) -> List<Remark> {
+fn stroke_remarks(model: [Stroke], attempt: [Figure], marks: [Found?]) -> List<Remark> {
   proved require fits(marks, model, attempt)
 
   claim every taught, found in marks { is_reported(found, taught, result) }
@@ -265,7 +271,7 @@ fn stroke_remarks(model: [Stroke], attempt: [Stroke], marks: [Found?]) -> List<R
 fn join_remarks(
   model: [Stroke],
   families: [Family],
-  attempt: [Stroke],
+  attempt: [Figure],
   marks: [Found?],
 ) -> List<Remark> {
   proved require families.size == model.size, fits(marks, model, attempt)
@@ -277,7 +283,7 @@ fn join_remarks(
   claim every pair: Pair {
     every fault: Fault {
       mentions(result, :misjoined(pair, fault))
-        == (not is_copy(model, attempt)
+        == (not is_copy(model, strokes_of(attempt))
           and is_misjoined(pair, fault, model, families, attempt, marks))
     }
   }
@@ -287,17 +293,19 @@ fn join_remarks(
   }
 
   // If matching can't tell two of her strokes apart, each one's copy may stand for the other.
-  if is_copy(model, attempt) { return [] }
+  if is_copy(model, strokes_of(attempt)) { return [] }
 
   joins.pairs(model.size).filter_map(pair => {
     (later, earlier) = (try marks[pair.later], try marks[pair.earlier])
     if later.shape is :different or earlier.shape is :different { return none }
-    hers = overlap(model[pair.later], model[pair.earlier])
+    hers = overlap(Figure(model[pair.later]), Figure(model[pair.earlier]))
     his = overlap(attempt[later.drawn], attempt[earlier.drawn])
     fault = try joins.fault(hers, his, families[pair.later] == families[pair.earlier])
     some(Remark { drawn: [later.drawn, earlier.drawn], mistake: :misjoined(pair, fault) })
   })
 }
+
+fn strokes_of(attempt: [Figure]) -> List<Stroke> { attempt.map(figure => figure.stroke) }
 
 // He drew just her strokes, point for point, in any order and from either end.
 fn is_copy(model: [Stroke], attempt: [Stroke]) -> Bool {
@@ -358,7 +366,7 @@ proof fn has_as_many_copies(
     == attempt.count(other => other == stroke or other == turned)
 }
 
-spec fn fits(marks: [Found?], model: [Stroke], attempt: [Stroke]) -> Bool {
+spec fn fits(marks: [Found?], model: [Stroke], attempt: [Figure]) -> Bool {
   marks.size == model.size and every mark in marks {
     if mark is some(found) { found.drawn < attempt.size }
   }
@@ -371,7 +379,7 @@ spec fn is_misjoined(
   fault: Fault,
   model: [Stroke],
   families: [Family],
-  attempt: [Stroke],
+  attempt: [Figure],
   marks: [Found?],
 ) -> Bool {
   pair.earlier < pair.later < model.size
@@ -381,7 +389,7 @@ spec fn is_misjoined(
     and earlier.shape is not :different
     and joins.is_due(
       fault,
-      overlap(model[pair.later], model[pair.earlier]),
+      overlap(Figure(model[pair.later]), Figure(model[pair.earlier])),
       overlap(attempt[later.drawn], attempt[earlier.drawn]),
       families[pair.later] == families[pair.earlier],
     )
@@ -430,10 +438,10 @@ spec fn is_true_of(remark: Remark, found: Found, position: Int) -> Bool {
 }
 
 fn how_to_write(stroke: Stroke) -> Text {
-  "It starts at the {region(stroke.start())} and goes {route(stroke)}."
+  "It starts at the {region(stroke.start())} and goes {route(Figure(stroke))}."
 }
 
-fn remarks_on(found: Found, position: Size, taught: Stroke, drawn: Stroke) -> List<Remark> {
+fn remarks_on(found: Found, position: Size, taught: Stroke, drawn: Figure) -> List<Remark> {
   claim is_reported(found, position, result)
   claim every remark in result { is_true_of(remark, found, position) }
 
@@ -452,17 +460,17 @@ fn remarks_on(found: Found, position: Size, taught: Stroke, drawn: Stroke) -> Li
   faults.map(((mistake, detail)) => Remark { drawn: [found.drawn], mistake, detail })
 }
 
-fn finer_faults(taught: Stroke, drawn: Stroke) -> List<Text> {
+fn finer_faults(taught: Stroke, drawn: Figure) -> List<Text> {
   // Her own stroke has none.
-  claim if drawn == taught { result.is_empty() }
+  claim if drawn == Figure(taught) { result.is_empty() }
 
   [corner_fault(taught, drawn), length_fault(taught, drawn), place_fault(taught, drawn)].filter_map(
     fault => fault
   )
 }
 
-fn contrast(taught: Stroke, drawn: Stroke) -> Text {
-  (hers, his) = (route(taught), route(drawn))
+fn contrast(taught: Stroke, drawn: Figure) -> Text {
+  (hers, his) = (route(Figure(taught)), route(drawn))
   if hers == his {
     "Look again at its slope and its proportions."
   } else {
@@ -471,47 +479,51 @@ fn contrast(taught: Stroke, drawn: Stroke) -> Text {
 }
 
 // A hook is too short to change a stroke's shape much, but it can make another character.
-fn corner_fault(taught: Stroke, drawn: Stroke) -> Text? {
+fn corner_fault(taught: Stroke, drawn: Figure) -> Text? {
   words = match try (hook_fault(taught, drawn) else other_corner_fault(taught, drawn)) {
     :missing => "needs a corner or a hook"
     :extra => "has a corner too many"
     :wrong_way => "turns the wrong way"
   }
 
-  "{words}. It goes {route(taught)}."
+  "{words}. It goes {route(Figure(taught))}."
 }
 
 // Returns his stroke as it is when it's followed her way. If it goes out and straight back, that
 // may be from either end.
-fn followed_her_way(taught: Stroke, drawn: Stroke) -> List<Stroke> {
-  claim if drawn == taught or drawn.reversed() == taught { result.has(taught) }
+fn followed_her_way(taught: Stroke, drawn: Figure) -> List<Figure> {
+  claim if drawn == Figure(taught) or drawn.reversed() == Figure(taught) {
+    result.has(Figure(taught))
+  }
 
-  ways: List<Stroke> = [drawn, drawn.reversed()]
+  ways: List<Figure> = [drawn, drawn.reversed()]
   ways.filter(his => compare(taught, his).shape is not :backward)
 }
 
-fn hook_fault(taught: Stroke, drawn: Stroke) -> hooks.Fault? {
-  claim if drawn == taught or drawn.reversed() == taught { result is none }
+fn hook_fault(taught: Stroke, drawn: Figure) -> hooks.Fault? {
+  claim if drawn == Figure(taught) or drawn.reversed() == Figure(taught) { result is none }
 
-  faults = followed_her_way(taught, drawn).map(his => hooks.fault(taught, his))
+  faults = followed_her_way(taught, drawn).map(his => hooks.fault(Figure(taught), his))
   if faults.has(none) { none } else { faults[0] }
 }
 
-fn other_corner_fault(taught: Stroke, drawn: Stroke) -> hooks.Fault? {
-  if has_more_corners(taught, drawn) { return :missing }
-  if has_more_corners(drawn, taught) { return :extra }
+fn other_corner_fault(taught: Stroke, drawn: Figure) -> hooks.Fault? {
+  hers = Figure(taught)
+  if has_more_corners(hers, drawn) { return :missing }
+  if has_more_corners(drawn, hers) { return :extra }
   if turns_wrongly(taught, drawn) { :wrong_way } else { none }
 }
 
 // Each has a corner that the other lacks.
-fn turns_wrongly(taught: Stroke, drawn: Stroke) -> Bool {
-  claim if drawn == taught or drawn.reversed() == taught { not result }
+fn turns_wrongly(taught: Stroke, drawn: Figure) -> Bool {
+  claim if drawn == Figure(taught) or drawn.reversed() == Figure(taught) { not result }
 
+  hers = Figure(taught)
   followed_her_way(taught, drawn)
-    .all(his => has_own_corner(taught, his) and has_own_corner(his, taught))
+    .all(his => has_own_corner(hers, his) and has_own_corner(his, hers))
 }
 
-fn has_own_corner(one: Stroke, other: Stroke) -> Bool {
+fn has_own_corner(one: Figure, other: Figure) -> Bool {
   claim if one == other { not result }
 
   others = corners(other)
@@ -521,13 +533,13 @@ fn has_own_corner(one: Stroke, other: Stroke) -> Bool {
 
 // A blunt turn may be meant as a corner or not, and a leg that was squeezed to less than a step
 // can't be copied with the pen, so neither counts against the pupil.
-fn has_more_corners(one: Stroke, other: Stroke) -> Bool {
+fn has_more_corners(one: Figure, other: Figure) -> Bool {
   sharp = turns(one).count(turn => turn is :sharp)
   too_small = legs(one).count(leg => leg.length() < step)
   sharp - too_small > turns(other).count(turn => turn is not :slight)
 }
 
-fn length_fault(taught: Stroke, drawn: Stroke) -> Text? {
+fn length_fault(taught: Stroke, drawn: Figure) -> Text? {
   if is_much_longer(drawn.length(), taught.length()) { return "is too long." }
   if is_much_longer(taught.length(), drawn.length()) { return "is too short." }
   none
@@ -535,8 +547,8 @@ fn length_fault(taught: Stroke, drawn: Stroke) -> Text? {
 
 fn is_much_longer(length: Int, other: Int) -> Bool { length - other > max(slack, other / 3) }
 
-fn place_fault(taught: Stroke, drawn: Stroke) -> Text? {
-  (hers, his) = (taught.middle(), drawn.middle())
+fn place_fault(taught: Stroke, drawn: Figure) -> Text? {
+  (hers, his) = (taught.middle(), drawn.stroke.middle())
   (right, down) = (his.x - hers.x, his.y - hers.y)
   var ways = List<Str>()
   if down.abs() > slack {

@@ -291,7 +291,7 @@ test "a stroke may be three steps out of place, and no more" {
 
 // A lone stroke that's too short is also a character that's too small. This leaves its size alone.
 fn said_as_drawn(model: [Stroke], attempt: [Stroke]) -> List<Text> {
-  differences(model, model.map(_ => 0), attempt).map(remark => remark.text())
+  differences(model, model.map(_ => 0), as_drawn(attempt)).map(remark => remark.text())
 }
 
 test "a stroke may be three steps out of place though hers touches the edge" {
@@ -332,7 +332,9 @@ fn on_grid(point: Point) -> Point {
 }
 
 fn grid_copy(stroke: Stroke) -> Stroke {
-  Stroke { points: (legs(stroke).map(leg => leg.start()) + [stroke.end()]).map(on_grid) }
+  Stroke {
+    points: (legs(Figure(stroke)).map(leg => leg.stroke.start()) + [stroke.end()]).map(on_grid),
+  }
 }
 
 test "squeezed and curved characters can be got right with straight lines on the pen's grid" {
@@ -729,7 +731,7 @@ test "he's told the same about a hook, wherever else either stroke bends" {
       if due.is_empty() and is_at_start and are_both_hooked and her_hook != his_hook { continue }
       for hers in leads.map(lead => with_hook(lead, her_hook, is_at_start)) {
         for his in leads.map(lead => with_hook(lead, his_hook, is_at_start != is_backward)) {
-          expect compare(hers, his).shape is :different or about_corners(hers, his) == due
+          expect compare(hers, Figure(his)).shape is :different or about_corners(hers, his) == due
         }
       }
     }

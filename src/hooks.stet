@@ -1,13 +1,13 @@
 // Compares the hooks at the ends of two strokes. Each is judged by the corner that it hangs from,
 // so a bend in another part of either stroke can't stand in for it.
-import ./directions { Corner, ahead, aside, corners, legs, movement }
-import ./geometry { Stroke, step }
+import ./directions { Corner, Figure, ahead, aside, corners, legs }
+import ./geometry { step }
 import ./likeness { difference }
 
 pub type Fault = missing | extra | wrong_way
 
 // Both strokes have to run the same way.
-pub fn fault(hers: Stroke, his: Stroke) -> Fault? {
+pub fn fault(hers: Figure, his: Figure) -> Fault? {
   claim if his == hers { result is none }
 
   either(fault_at_end(hers.reversed(), his.reversed()), fault_at_end(hers, his))
@@ -22,42 +22,25 @@ table either(at_start: Fault?, at_end: Fault?) -> Fault? {
   some(_)          | _              => at_start
 }
 
-// A stroke's last corner, and the leg that follows it.
-type Tail {
-  corner: Corner,
-  length: Int,
-  // The way from the corner to the end, and the way that the pen is going when it gets there.
-  way: (Int, Int),
-  last_way: (Int, Int),
-  whole: Stroke,
-  // The stroke as far as that corner.
-  stem: Stroke,
-}
+// A stroke's last corner, with the part that leads up to it and the leg that follows it.
+type Tail { whole: Figure, stem: Figure, corner: Corner, leg: Figure }
 
-fn tail_of(stroke: Stroke) -> Tail? {
-  corner = try corners(stroke).last()
-  leg = try legs(stroke).last()
-  stem = Stroke { points: stroke.points[..=stroke.points.size - leg.points.size] }
-  Tail {
-    corner,
-    length: leg.length(),
-    way: movement(leg.start(), leg.end()),
-    last_way: movement(leg.points[leg.points.size - 2], leg.end()),
-    whole: stroke,
-    stem,
-  }
+fn tail_of(whole: Figure) -> Tail? {
+  corner = try corners(whole).last()
+  leg = try legs(whole).last()
+  Tail { whole, stem: whole.between(0, whole.last_point() - leg.last_point()), corner, leg }
 }
 
 // The pen can't copy one that was squeezed to less than a step, and a leg of more than two fifths
 // of the stroke is part of its shape.
 fn Tail.is_hook(self) -> Bool {
-  @corner.shorter_leg >= step and 5 * @length <= 2 * @whole.length()
+  @corner.shorter_leg >= step and 5 * @leg.length() <= 2 * @whole.length()
 }
 
 // A blunt turn may be meant as a hook or not.
 fn Tail.is_needed(self) -> Bool { @is_hook() and @corner.is_sharp() }
 
-fn fault_at_end(hers: Stroke, his: Stroke) -> Fault? {
+fn fault_at_end(hers: Figure, his: Figure) -> Fault? {
   claim if his == hers { result is none }
 
   match (tail_of(hers), tail_of(his)) {
@@ -98,17 +81,19 @@ fn Tail.lacks_hook_of(self, other: Tail) -> Bool {
 fn Tail.stops_before(self, other: Tail) -> Bool {
   stem_way = other.corner.arriving
   is_far_back = not @is_needed() and @starts_well_before(other)
-  [(@way, other.way), (@last_way, other.last_way)].any(((own_way, hook_way)) => {
-    is_nearer(own_way, stem_way, hook_way)
-      and (is_far_back or is_nearer(stem_way, own_way, @corner.arriving))
-  })
+  [(@leg.way(), other.leg.way()), (@leg.last_way(), other.leg.last_way())].any(
+    ((own_way, hook_way)) => {
+      is_nearer(own_way, stem_way, hook_way)
+        and (is_far_back or is_nearer(stem_way, own_way, @corner.arriving))
+    }
+  )
 }
 
 // This leg is over a third of its stroke, and would be over three steps longer than the other if
 // the strokes were equally long.
 fn Tail.starts_well_before(self, other: Tail) -> Bool {
-  3 * @length > @whole.length()
-    and @length * other.whole.length() > (other.length + 3 * step) * @whole.length()
+  3 * @leg.length() > @whole.length()
+    and @leg.length() * other.whole.length() > (other.leg.length() + 3 * step) * @whole.length()
 }
 
 // Both have a hook that hangs from the same leg, and they don't turn alike.

@@ -1,4 +1,5 @@
 // Whether two strokes cross, touch or stay apart, and which of those joins practice asks for.
+import ./directions { Figure }
 import ./geometry { Stroke, step }
 import ./library { Family }
 import ./overlap { overlap }
@@ -61,7 +62,7 @@ pub fn listed(strokes: [Stroke], families: [Family]) -> List<Join> {
 
   pairs(strokes.size).filter_map(pair => {
     are_siblings = families[pair.later] == families[pair.earlier]
-    match kind_of(overlap(strokes[pair.later], strokes[pair.earlier])) {
+    match kind_of(overlap(Figure(strokes[pair.later]), Figure(strokes[pair.earlier]))) {
       :cross => some(Join { pair, is_crossing: true })
       :touch if are_siblings => some(Join { pair, is_crossing: false })
       :touch | :apart => none
@@ -73,9 +74,9 @@ spec fn belongs_in_list(join: Join, strokes: [Stroke], families: [Family]) -> Bo
   (later, earlier) = (join.pair.later, join.pair.earlier)
   earlier < later < strokes.size
     and if join.is_crossing {
-      overlap(strokes[later], strokes[earlier]) > 100
+      overlap(Figure(strokes[later]), Figure(strokes[earlier])) > 100
     } else {
-      -100 <= overlap(strokes[later], strokes[earlier]) <= 100
+      -100 <= overlap(Figure(strokes[later]), Figure(strokes[earlier])) <= 100
         and families[later] == families[earlier]
     }
 }

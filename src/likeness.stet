@@ -1,5 +1,5 @@
 // How one stroke of a pupil's compares with one of the teacher's.
-import ./directions { ahead, is_only_corner, movement, side_of_only_corner, swerve }
+import ./directions { Figure, ahead, is_only_corner, side_of_only_corner, swerve }
 import ./geometry { Point, Stroke, hypotenuse, is_root, length_to, side, step }
 
 part proofs/likeness
@@ -107,7 +107,9 @@ fn shape_gap(taught: [Sample], drawn: [Sample]) -> Size {
 }
 
 // How unlike two strokes' shapes are, when both are followed from the start.
-pub fn difference(one: Stroke, other: Stroke) -> Size { shape_gap(samples(one), samples(other)) }
+pub fn difference(one: Figure, other: Figure) -> Size {
+  shape_gap(samples(one.stroke), samples(other.stroke))
+}
 
 spec fn heading_gap(one: Sample, other: Sample) -> Int {
   hypotenuse(one.heading.0 - other.heading.0, one.heading.1 - other.heading.1)
@@ -158,17 +160,18 @@ pub fn Likeness.distance_without(self, drift: Offset) -> Size {
   max(square, 0).isqrt()  // The distance was rounded down, which can take a copy's below 0.
 }
 
-pub fn compare(taught: Stroke, drawn: Stroke) -> Likeness {
+pub fn compare(taught: Stroke, drawn: Figure) -> Likeness {
   // The teacher's own stroke is never a mistake, and turning it round doesn't hide its shape.
-  claim if drawn == taught { result.shape is :forward }
-  claim if drawn.reversed() == taught { result.shape is not :different }
+  claim if drawn == Figure(taught) { result.shape is :forward }
+  claim if drawn.stroke.reversed() == taught { result.shape is not :different }
 
   claim result.distance == min(
-    place_gap(samples(taught), samples(drawn)),
-    place_gap(samples(taught), samples(drawn.reversed())),
+    place_gap(samples(taught), samples(drawn.stroke)),
+    place_gap(samples(taught), samples(drawn.stroke.reversed())),
   )
 
-  (model, as_drawn, turned) = (samples(taught), samples(drawn), samples(drawn.reversed()))
+  (model, as_drawn, turned) =
+    (samples(taught), samples(drawn.stroke), samples(drawn.stroke.reversed()))
   (forward_gap, backward_gap) = (shape_gap(model, as_drawn), shape_gap(model, turned))
   shape: Shape = if min(forward_gap, backward_gap) > tolerance(taught) {
     :different
@@ -187,16 +190,17 @@ pub fn compare(taught: Stroke, drawn: Stroke) -> Likeness {
 // A narrow fold has much the same headings from either end. But if each stroke has one corner, the
 // side that it turns to and the line from its start to its end settle its direction when they
 // agree.
-fn fold_direction(taught: Stroke, drawn: Stroke) -> Shape? {
-  sides = side_of_only_corner(taught) * side_of_only_corner(drawn)
-  lines = ahead(movement(taught.start(), taught.end()), movement(drawn.start(), drawn.end()))
+fn fold_direction(taught: Stroke, drawn: Figure) -> Shape? {
+  hers = Figure(taught)
+  sides = side_of_only_corner(hers) * side_of_only_corner(drawn)
+  lines = ahead(hers.way(), drawn.way())
   if sides > 0 and lines > 0 { return :forward }
   if sides < 0 and lines < 0 { :backward } else { none }
 }
 
 // Neither a stroke's nearness nor whether it has the right shape depends on which end the pupil
 // started from.
-pub proof fn shape_ignores_direction(taught: Stroke, drawn: Stroke) {
+pub proof fn shape_ignores_direction(taught: Stroke, drawn: Figure) {
   claim compare(taught, drawn).distance == compare(taught, drawn.reversed()).distance
   claim (compare(taught, drawn).shape is :different)
     == (compare(taught, drawn.reversed()).shape is :different)
@@ -222,6 +226,11 @@ pub spec fn runs(stroke: Stroke, way: Way) -> Bool {
   }
 }
 
+// Enlarging doesn't change which way a stroke runs.
+pub spec fn runs_at_both_sizes(figure: Figure, way: Way) -> Bool {
+  runs(figure.stroke, way) and runs(figure.original, way)
+}
+
 spec fn follows(across: Int, down: Int, way: Way) -> Bool {
   (if way.is_rightward { across >= 0 } else { across <= 0 })
     and if way.is_downward { down >= 0 } else { down <= 0 }
@@ -229,21 +238,24 @@ spec fn follows(across: Int, down: Int, way: Way) -> Bool {
 
 // A stroke that runs the teacher's way is never called backward, and one that runs the opposite way
 // is never called forward, whatever its size and place.
-pub proof fn direction_is_told_truly(taught: Stroke, drawn: Stroke, way: Way) {
+pub proof fn direction_is_told_truly(taught: Stroke, drawn: Figure, way: Way) {
   require runs(taught, way)
 
-  claim if runs(drawn, way) { compare(taught, drawn).shape is not :backward }
-  claim if runs(drawn.reversed(), way) { compare(taught, drawn).shape is not :forward }
-  claim compare(taught, taught.reversed()).shape is :backward
-
-  if runs(drawn, way) {
-    opposed_strokes_differ(taught, drawn.reversed(), way)
-    strokes_of_one_way_agree(taught, drawn, way)
+  claim if runs_at_both_sizes(drawn, way) { compare(taught, drawn).shape is not :backward }
+  claim if runs_at_both_sizes(drawn.reversed(), way) {
+    compare(taught, drawn).shape is not :forward
   }
 
-  if runs(drawn.reversed(), way) {
-    opposed_strokes_differ(taught, drawn, way)
-    strokes_of_one_way_agree(taught, drawn.reversed(), way)
+  claim compare(taught, Figure(taught.reversed())).shape is :backward
+
+  if runs_at_both_sizes(drawn, way) {
+    opposed_strokes_differ(taught, drawn.stroke.reversed(), way)
+    strokes_of_one_way_agree(taught, drawn.original, way)
+  }
+
+  if runs_at_both_sizes(drawn.reversed(), way) {
+    opposed_strokes_differ(taught, drawn.stroke, way)
+    strokes_of_one_way_agree(taught, drawn.original.reversed(), way)
   }
 
   opposed_strokes_differ(taught, taught.reversed(), way)
@@ -258,16 +270,16 @@ spec fn agreement(one: Stroke, other: Stroke) -> Int {
 
 // If each stroke has one corner, his isn't backward when it turns to her side and ends up her way,
 // and isn't forward when it does neither, however narrow the fold.
-pub proof fn a_fold_is_told_truly(taught: Stroke, hers: Int, drawn: Stroke, his: Int) {
-  require is_only_corner(taught, hers), is_only_corner(drawn, his)
+pub proof fn a_fold_is_told_truly(taught: Stroke, hers: Int, drawn: Figure, his: Int) {
+  require is_only_corner(taught, hers), is_only_corner(drawn.original, his)
 
-  claim if swerve(taught, hers).sign() * swerve(drawn, his).sign() > 0
-      and agreement(taught, drawn) > 0 {
+  claim if swerve(taught, hers).sign() * swerve(drawn.original, his).sign() > 0
+      and agreement(taught, drawn.original) > 0 {
     compare(taught, drawn).shape is not :backward
   }
 
-  claim if swerve(taught, hers).sign() * swerve(drawn, his).sign() < 0
-      and agreement(taught, drawn) < 0 {
+  claim if swerve(taught, hers).sign() * swerve(drawn.original, his).sign() < 0
+      and agreement(taught, drawn.original) < 0 {
     compare(taught, drawn).shape is not :forward
   }
 }
@@ -279,17 +291,21 @@ pub spec fn is_moved_copy(taught: Stroke, drawn: Stroke, right: Int, down: Int) 
 }
 
 // A copy has the right shape wherever it is, and is no further off than it was moved.
-pub proof fn a_moved_copy_is_near(taught: Stroke, drawn: Stroke, right: Int, down: Int) {
-  require is_moved_copy(taught, drawn, right, down)
+pub proof fn a_moved_copy_is_near(taught: Stroke, drawn: Figure, right: Int, down: Int) {
+  require is_moved_copy(taught, drawn.stroke, right, down)
 
-  claim compare(taught, drawn).shape is :forward
+  claim compare(taught, drawn).shape is not :different
+  claim if drawn.original == drawn.stroke or agreement(taught, drawn.original) >= 0 {
+    compare(taught, drawn).shape is :forward
+  }
+
   claim compare(taught, drawn).distance * compare(taught, drawn).distance
     <= right * right + down * down
 
-  prove agreement(taught, drawn) >= 0
+  prove agreement(taught, drawn.stroke) >= 0
 
-  samples_move_with_it(taught, drawn, right, down)
-  moved_samples_are_near(samples(taught), samples(drawn), right, down)
+  samples_move_with_it(taught, drawn.stroke, right, down)
+  moved_samples_are_near(samples(taught), samples(drawn.stroke), right, down)
 }
 
 // A rectangle, which may be flat.
@@ -305,15 +321,15 @@ pub spec fn Bounds.gap_to(self, other: Bounds) -> Int {
 }
 
 // Strokes with a clear strip between them are at least that far apart.
-pub proof fn separate_strokes_are_far(taught: Stroke, hers: Bounds, drawn: Stroke, his: Bounds) {
+pub proof fn separate_strokes_are_far(taught: Stroke, hers: Bounds, drawn: Figure, his: Bounds) {
   require every point in taught.points { hers.has(point) }
-  require every point in drawn.points { his.has(point) }
+  require every point in drawn.stroke.points { his.has(point) }
 
   claim compare(taught, drawn).distance >= hers.gap_to(his)
 
   samples_stay_inside(taught, hers)
-  samples_stay_inside(drawn, his)
-  samples_stay_inside(drawn.reversed(), his)
-  separate_samples_are_far(samples(taught), hers, samples(drawn), his)
-  separate_samples_are_far(samples(taught), hers, samples(drawn.reversed()), his)
+  samples_stay_inside(drawn.stroke, his)
+  samples_stay_inside(drawn.stroke.reversed(), his)
+  separate_samples_are_far(samples(taught), hers, samples(drawn.stroke), his)
+  separate_samples_are_far(samples(taught), hers, samples(drawn.stroke.reversed()), his)
 }

@@ -1,14 +1,14 @@
-import ./sketches { bar, post, through }
+import ./sketches { bar, compared, post, through }
 import ./starter
 
-fn shape_of(taught: Stroke, drawn: [(Int, Int)]) -> Shape { compare(taught, through(drawn)).shape }
+fn shape_of(taught: Stroke, drawn: [(Int, Int)]) -> Shape { compared(taught, through(drawn)).shape }
 
-expect compare(bar(), bar()) == Likeness { shape: :forward, distance: 0 }
+expect compared(bar(), bar()) == Likeness { shape: :forward, distance: 0 }
 
-expect compare(bar(), through([(21, 15), (3, 15)]))
+expect compared(bar(), through([(21, 15), (3, 15)]))
   == Likeness { shape: :backward, distance: 300, offset: Offset { down: 300 } }
 
-expect compare(bar(), post()).shape is :different
+expect compared(bar(), post()).shape is :different
 
 test "a shape may be smaller, elsewhere or a little tilted" {
   expect shape_of(bar(), [(0, 0), (4, 0)]) is :forward
@@ -41,13 +41,13 @@ test "a corner isn't its diagonal, or the other way round it" {
 test "every stroke of the starter's is backward when it's turned round" {
   library = starter.library()
   for stroke in library.drawings.keys().flat_map(id => library.strokes(id)) {
-    expect compare(stroke, stroke.reversed()) == Likeness { shape: :backward, distance: 0 }
+    expect compared(stroke, stroke.reversed()) == Likeness { shape: :backward, distance: 0 }
   }
 }
 
 test "any straight stroke is backward when it's turned round" (from: Point, to: Point) {
   stroke = Stroke { points: [from, to] }
-  expect compare(stroke, stroke.reversed()).shape == if from == to { :forward } else { :backward }
+  expect compared(stroke, stroke.reversed()).shape == if from == to { :forward } else { :backward }
 }
 
 // A hook doubles back, so `direction_is_told_truly` says nothing about it.
@@ -56,7 +56,7 @@ test "a stroke with a hook is backward when it's turned round, whichever way bot
     for right in -4..=4 {
       for down in -4..=4 {
         hooked = through([(12, 12), (x, y), (x + right, y + down)])
-        expect compare(hooked, hooked.reversed()).shape is :backward
+        expect compared(hooked, hooked.reversed()).shape is :backward
       }
     }
   }
@@ -76,9 +76,9 @@ test "a fold that's within a key of hers at each point is backward just from its
       and (fold[2].0 - fold[0].0) * (his[2].0 - his[0].0)
           + (fold[2].1 - fold[0].1) * (his[2].1 - his[0].1)
         > 0
-    if is_like_hers and compare(hers, drawn).shape is not :different {
-      expect compare(hers, drawn).shape is :forward
-      expect compare(hers, drawn.reversed()).shape is :backward
+    if is_like_hers and compared(hers, drawn).shape is not :different {
+      expect compared(hers, drawn).shape is :forward
+      expect compared(hers, drawn.reversed()).shape is :backward
     }
   }
 }
@@ -89,12 +89,12 @@ fn swerve_of(points: [(Int, Int)]) -> Int {
 }
 
 test "the distance without a drift is that of a stroke which is moved back by it" {
-  likeness = compare(through([(2, 2), (14, 2)]), through([(20, 10), (8, 10)]))
+  likeness = compared(through([(2, 2), (14, 2)]), through([(20, 10), (8, 10)]))
   expect likeness.distance_without(Offset {}) == 1000
   expect likeness.distance_without(Offset { right: 300, down: 400 }) == 500
   expect likeness.distance_without(Offset { right: 600, down: 800 }) == 0
 }
 
 test "any two strokes can be compared" (taught: Stroke, drawn: Stroke) {
-  expect compare(taught, drawn).distance == compare(taught, drawn.reversed()).distance
+  expect compared(taught, drawn).distance == compared(taught, drawn.reversed()).distance
 }

@@ -1,7 +1,13 @@
 import random
 import ./geometry { Point, squeeze }
-import ./sketches { area, bar, black, characters, han, me, moved_by, post, study, thanks, through }
+import ./sketches {
+  area, bar, black, characters, compared, han, me, moved_by, post, study, thanks, through,
+}
 import ./starter
+
+fn marks_for(model: [Stroke], attempt: [Stroke]) -> List<Found?> {
+  mark(model, directions.as_drawn(attempt))
+}
 
 fn found(drawn: Size, shape: Shape = :forward, out_of_turn_with: Size? = none) -> Found? {
   Found { drawn, shape, out_of_turn_with }
@@ -10,50 +16,51 @@ fn found(drawn: Size, shape: Shape = :forward, out_of_turn_with: Size? = none) -
 // Lines that differ only in their height.
 fn lines(heights: [Int]) -> List<Stroke> { heights.map(y => through([(4, y), (20, y)])) }
 
-expect mark([bar(), post()], [bar(), post()]) == [found(0), found(1)]
-expect mark([bar(), bar()], [bar(), bar()]) == [found(0), found(1)]
-expect mark([bar(), post()], []) == [none, none]
-expect mark([], [bar()]).is_empty()
+expect marks_for([bar(), post()], [bar(), post()]) == [found(0), found(1)]
+expect marks_for([bar(), bar()], [bar(), bar()]) == [found(0), found(1)]
+expect marks_for([bar(), post()], []) == [none, none]
+expect marks_for([], [bar()]).is_empty()
 
 test "a stroke can be both backward and out of turn" {
-  expect mark([bar(), post()], [post().reversed(), bar()])
+  expect marks_for([bar(), post()], [post().reversed(), bar()])
     == [found(1, :forward, 1), found(0, :backward, 0)]
 }
 
 test "a stroke of the right shape isn't missing, even in the far corner" {
-  expect mark([through([(0, 0), (4, 0)])], [through([(24, 24), (20, 24)])]) == [found(0, :backward)]
+  expect marks_for([through([(0, 0), (4, 0)])], [through([(24, 24), (20, 24)])])
+    == [found(0, :backward)]
 }
 
 test "the right shape is preferred to a wrong one that's closer" {
-  marks = mark([bar()], [through([(10, 10), (14, 14)]), through([(21, 1), (3, 1)])])
+  marks = marks_for([bar()], [through([(10, 10), (14, 14)]), through([(21, 1), (3, 1)])])
   expect marks == [found(1, :backward)] and extras(marks, 2) == [0]
 }
 
 test "a wrong shape is a try at the stroke if it's close" {
   dot = through([(3, 3), (5, 5)])
-  expect mark([dot], [through([(5, 3), (3, 5)])]) == [found(0, :different)]
-  expect mark([dot, bar()], [through([(5, 3), (3, 5)])]) == [found(0, :different), none]
+  expect marks_for([dot], [through([(5, 3), (3, 5)])]) == [found(0, :different)]
+  expect marks_for([dot, bar()], [through([(5, 3), (3, 5)])]) == [found(0, :different), none]
 }
 
 test "close means within seven steps" {
   model = [through([(2, 2), (2, 4)]), through([(24, 12), (24, 24)])]
-  expect mark(model, [through([(7, 3), (10, 3)])]) == [found(0, :different), none]
-  expect mark(model, [through([(8, 3), (10, 3)])]) == [none, none]
+  expect marks_for(model, [through([(7, 3), (10, 3)])]) == [found(0, :different), none]
+  expect marks_for(model, [through([(8, 3), (10, 3)])]) == [none, none]
 }
 
 test "a wrong shape that's far off is a try only in its turn, with the rest in place" {
   (dot, far_off) = (through([(3, 3), (5, 5)]), through([(20, 18), (18, 20)]))
   top = through([(0, 0), (6, 0)])
-  expect mark([dot], [far_off]) == [found(0, :different)]
-  expect mark([top, dot], [top, far_off]) == [found(0), found(1, :different)]
-  expect mark([top, dot], [far_off, top]) == [found(1), none]
-  expect mark([top, dot], [far_off]) == [none, none]
+  expect marks_for([dot], [far_off]) == [found(0, :different)]
+  expect marks_for([top, dot], [top, far_off]) == [found(0), found(1, :different)]
+  expect marks_for([top, dot], [far_off, top]) == [found(1), none]
+  expect marks_for([top, dot], [far_off]) == [none, none]
 }
 
 // He draws two strokes with each other's shapes, and then these for a line of hers at height 20.
 fn mark_with_shapes_exchanged(rest: [Stroke]) -> List<Found?> {
   model = [through([(4, 10), (8, 10)]), through([(12, 8), (12, 12)])] + lines([20])
-  mark(model, [through([(6, 8), (6, 12)]), through([(10, 10), (14, 10)])] + rest)
+  marks_for(model, [through([(6, 8), (6, 12)]), through([(10, 10), (14, 10)])] + rest)
 }
 
 test "two strokes that have each other's shapes are both crooked if every stroke sits on hers" {
@@ -70,30 +77,30 @@ test "they're exchanged if another stroke is two steps off, or ties with one mor
 
 test "a stroke that's sat on has the wrong shape though he drew its shape elsewhere" {
   dot = through([(3, 3), (5, 5)])
-  marks = mark([dot], [through([(13, 13), (15, 15)]), through([(5, 3), (3, 5)])])
+  marks = marks_for([dot], [through([(13, 13), (15, 15)]), through([(5, 3), (3, 5)])])
   expect marks == [found(1, :different)] and extras(marks, 2) == [0]
 }
 
 test "a stroke that's as near to two of hers is in neither's place" {
-  expect nearest(lines([0, 8, 12]).map(taught => [compare(taught, lines([10])[0])]), 0) is none
+  expect nearest(lines([0, 8, 12]).map(taught => [compared(taught, lines([10])[0])]), 0) is none
 }
 
 test "a missing or an extra stroke doesn't put the rest out of turn" {
-  expect mark(lines([4, 12, 20]), lines([4, 20])) == [found(0), none, found(1)]
-  expect mark(lines([4, 20]), lines([12, 4, 20])) == [found(1), found(2)]
+  expect marks_for(lines([4, 12, 20]), lines([4, 20])) == [found(0), none, found(1)]
+  expect marks_for(lines([4, 20]), lines([12, 4, 20])) == [found(1), found(2)]
 }
 
 test "lines that are all drawn a line too low are still in turn" {
-  expect mark(lines([4, 9, 14]), lines([9, 14, 19])) == [found(0), found(1), found(2)]
+  expect marks_for(lines([4, 9, 14]), lines([9, 14, 19])) == [found(0), found(1), found(2)]
 }
 
 test "one stroke that's left until last is the only one blamed" {
-  expect mark(lines([4, 8, 12, 16]), lines([8, 12, 16, 4]))
+  expect marks_for(lines([4, 8, 12, 16]), lines([8, 12, 16, 4]))
     == [found(3, :forward, 1), found(0), found(1), found(2)]
 }
 
 test "the stroke between two that are exchanged isn't blamed" {
-  expect mark(lines([4, 12, 20]), lines([20, 12, 4]))
+  expect marks_for(lines([4, 12, 20]), lines([20, 12, 4]))
     == [found(2, :forward, 1), found(1), found(0, :forward, 0)]
 }
 
@@ -130,7 +137,7 @@ test "strokes that are shuffled, reversed or left out are all told apart" (seed:
       model[taught]
     })
 
-    marks = mark(model, attempt)
+    marks = marks_for(model, attempt)
     expect_order(marks, order)
     for taught, marked in marks {
       if marked is some(stroke) {
@@ -160,7 +167,7 @@ test "the stroke that's left out of a copy in another quarter is the one that's 
   strokes = moved_by(model, right, down)
   for left_out in 0..model.size {
     order = List.filled_by(model.size, taught => taught).filter(taught => taught != left_out)
-    expect_order(mark(model, order.map(taught => strokes[taught])), order)
+    expect_order(marks_for(model, order.map(taught => strokes[taught])), order)
   }
 }
 
@@ -170,7 +177,7 @@ test "a stroke that's moved by two turns or more is the only one out of turn" {
     for turn in 0..model.size {
       var attempt = copy model
       attempt.insert(turn, attempt.remove(moved))
-      marks = mark(model, attempt)
+      marks = marks_for(model, attempt)
       blamed = List
         .filled_by(model.size, taught => taught)
         .filter(taught => marks[taught]?.out_of_turn_with is not none)
@@ -198,12 +205,12 @@ test "a small and untidy hand isn't called backward or out of turn" (seed: u32) 
   var rng = random.new(seed)
   for model in characters() {
     attempt = model.map(stroke => sloppy(stroke, edit rng))
-    expect mark(model, attempt) == List.filled_by(model.size, drawn => found(drawn))
+    expect marks_for(model, attempt) == List.filled_by(model.size, drawn => found(drawn))
   }
 }
 
 fn is_in_its_place(model: [Stroke], taught: Int, drawn: Stroke) -> Bool {
-  distances = model.map(stroke => compare(stroke, drawn).distance)
+  distances = model.map(stroke => compared(stroke, drawn).distance)
   distances.count(distance => distance <= distances[taught]) == 1
 }
 
@@ -224,7 +231,7 @@ test "a hand that tilts every stroke is told just what it reversed or shuffled" 
   var rng = random.new(seed)
   for model in characters() {
     strokes = model.map(stroke => tilted(stroke, edit rng))
-    expect mark(model, strokes).all(marked => marked?.shape == :forward)
+    expect marks_for(model, strokes).all(marked => marked?.shape == :forward)
 
     // A long line can swing into its neighbor's place, and README.md then promises no order.
     if every taught, stroke in strokes { is_in_its_place(model, taught, stroke) } {
@@ -254,11 +261,11 @@ test "a hand that misses every corner by a step is told just what it reversed or
     var strokes = List<Stroke>(), has_crooked = false
     for taught in model {
       var stroke = shaky(taught, edit rng)
-      while has_crooked and compare(taught, stroke).shape is :different {
+      while has_crooked and compared(taught, stroke).shape is :different {
         stroke = shaky(taught, edit rng)
       }
 
-      has_crooked = has_crooked or compare(taught, stroke).shape is :different
+      has_crooked = has_crooked or compared(taught, stroke).shape is :different
       strokes.push(stroke)
     }
 
@@ -272,7 +279,7 @@ fn expect_told_apart(model: [Stroke], strokes: [Stroke], edit rng: random.Rng) {
   var order = List.filled_by(model.size, taught => taught)
   if rng.below(2) == 0 { rng.shuffle(edit order) }
   is_reversed = List.filled_by(model.size, _ => rng.below(4) == 0)
-  marks = mark(model, order.map(taught => if is_reversed[taught] {
+  marks = marks_for(model, order.map(taught => if is_reversed[taught] {
     strokes[taught].reversed()
   } else {
     strokes[taught]
@@ -280,20 +287,20 @@ fn expect_told_apart(model: [Stroke], strokes: [Stroke], edit rng: random.Rng) {
 
   expect_order(marks, order)
   for taught, marked in marks {
-    if compare(model[taught], strokes[taught]).shape is :different { continue }
+    if compared(model[taught], strokes[taught]).shape is :different { continue }
     expect marked?.shape == if is_reversed[taught] { Shape.backward } else { :forward }
   }
 }
 
 fn sits_on_its_own(model: [Stroke], taught: Int, attempt: [Stroke], drawn: Int) -> Bool {
-  distances = attempt.map(stroke => compare(model[taught], stroke).distance)
+  distances = attempt.map(stroke => compared(model[taught], stroke).distance)
   distances[drawn] < 2 * step
     and distances.count(distance => distance <= distances[drawn]) == 1
     and is_in_its_place(model, taught, attempt[drawn])
 }
 
 fn has_its_shape(taught: Stroke, drawn: Stroke) -> Bool {
-  compare(taught, drawn).shape is not :different
+  compared(taught, drawn).shape is not :different
 }
 
 test "a shaky hand that sits on her strokes is told just what it shuffled, left out or added" (
@@ -319,7 +326,7 @@ test "a shaky hand that sits on her strokes is told just what it shuffled, left 
           or not left_out.any(other => has_its_shape(model[other], attempt[drawn])))
     }
 
-    if is_within_limit { expect_order(mark(model, attempt), order) }
+    if is_within_limit { expect_order(marks_for(model, attempt), order) }
   }
 }
 
@@ -338,7 +345,7 @@ test "a traced stroke of an unfinished character isn't missing, however untidy t
       stroke
     })
 
-    expect mark(model, attempt)[traced] is not none
+    expect marks_for(model, attempt)[traced] is not none
   }
 }
 
@@ -346,7 +353,7 @@ test "a moved character that's unfinished is told apart, though a stroke lands o
   order = [0, 1, 2, 3, 5]
   attempt = moved_by(order.map(taught => thanks()[taught]), 0, 3)
   expect attempt[4] == thanks()[6]
-  expect_order(mark(thanks(), attempt), order)
+  expect_order(marks_for(thanks(), attempt), order)
 }
 
 // Draws a stroke straight from its start to within two steps of its end.
@@ -372,12 +379,12 @@ test "a crooked stroke in its place never changes which is which, or which is ou
       if rng.below(4) == 0 { strokes[taught].reversed() } else { strokes[taught] }
     })
 
-    expect_order(mark(model, attempt), order)
+    expect_order(marks_for(model, attempt), order)
   }
 }
 
 test "an exact copy has no mistakes" (model: List<Stroke>) {
-  expect mark(model, model) == List.filled_by(model.size, drawn => found(drawn))
+  expect marks_for(model, model) == List.filled_by(model.size, drawn => found(drawn))
 }
 
 // Marking compares every pair of strokes, so thousands of them would make this test slow.
@@ -386,5 +393,5 @@ type Picks = List<u8> where it.size <= 100
 test "an exact copy has no mistakes where strokes lie on top of each other" (picks: Picks) {
   strokes = [bar(), bar().reversed(), post()]
   model = picks.map(pick => strokes[pick % 3])
-  expect mark(model, model) == List.filled_by(model.size, drawn => found(drawn))
+  expect marks_for(model, model) == List.filled_by(model.size, drawn => found(drawn))
 }

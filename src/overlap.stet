@@ -1,13 +1,13 @@
 // How far two strokes run past each other, or how far they fall short of meeting.
-import ./directions { ahead, aside, legs, movement }
+import ./directions { Figure, ahead, aside, legs, movement }
 import ./geometry { Point, Stroke, step }
 
 // It's in hundredths of a step, and is negative if the strokes share no point.
-pub fn overlap(one: Stroke, other: Stroke) -> Int {
-  (ones, others) = (pieces(one), pieces(other))
+pub fn overlap(one: Figure, other: Figure) -> Int {
+  (ones, others) = (pieces(one.stroke), pieces(other.stroke))
   shared = ones.flat_map(a => others.filter_map(b => meeting(a, b)))
   if shared.is_empty() {
-    return -min(gap(one.points, others), gap(other.points, ones))
+    return -min(gap(one.stroke.points, others), gap(other.stroke.points, ones))
   }
 
   stretches = ones.flat_map(a => others.filter(b => run_along(a, b)).map(b => (a, b)))
@@ -22,8 +22,8 @@ pub fn overlap(one: Stroke, other: Stroke) -> Int {
   largest
 }
 
-fn ends_and_corners(stroke: Stroke) -> List<Point> {
-  legs(stroke).map(leg => leg.start()) + [stroke.end()]
+fn ends_and_corners(figure: Figure) -> List<Point> {
+  legs(figure).map(leg => leg.stroke.start()) + [figure.stroke.end()]
 }
 
 // A straight part of a stroke. A curve has several.

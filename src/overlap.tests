@@ -1,9 +1,11 @@
 import random
 import ./sketches { area, sketch }
 
+fn overlap_between(one: Stroke, other: Stroke) -> Int { overlap(Figure(one), Figure(other)) }
+
 fn overlap_of(paths: Str) -> Int {
   [one, other] = sketch(paths) else panic("it takes two strokes")
-  overlap(one, other)
+  overlap_between(one, other)
 }
 
 test "at a shared point, it's the distance to the nearest end of either" {
@@ -46,7 +48,7 @@ test "strokes that run along each other still do when they're squeezed" {
   for width in 4..=24 {
     for height in 4..=24 {
       squeezed = geometry.squeeze(strokes, area(0, 0, width, height))
-      expect -1 <= overlap(squeezed[0], squeezed[1]) <= 0
+      expect -1 <= overlap_between(squeezed[0], squeezed[1]) <= 0
     }
   }
 }
@@ -65,13 +67,13 @@ test "with no shared point, it's minus the gap" {
 
 test "a stroke that was squeezed to a point has an overlap" {
   speck = sketches.through([(12, 12), (12, 12)])
-  expect overlap(speck, sketches.bar()) == 0 and overlap(speck, speck) == 0
-  expect overlap(speck, sketch("4,8 20,8")[0]) == -400
+  expect overlap_between(speck, sketches.bar()) == 0 and overlap_between(speck, speck) == 0
+  expect overlap_between(speck, sketch("4,8 20,8")[0]) == -400
 }
 
 test "it doesn't depend on the strokes' order or direction" (one: Stroke, other: Stroke) {
-  expect overlap(other, one) == overlap(one, other)
-  expect overlap(one.reversed(), other) == overlap(one, other)
+  expect overlap_between(other, one) == overlap_between(one, other)
+  expect overlap_between(one.reversed(), other) == overlap_between(one, other)
 }
 
 // A slow model, in floats and in steps. It finds where two lines meet by the sides that their ends
@@ -170,7 +172,7 @@ test "it agrees with a slow model, but for rounding" {
   var rng = random.new(1)
   for _ in 0..2000 {
     (one, other) = (random_stroke(edit rng, pitch), random_stroke(edit rng, pitch))
-    expect (F64(overlap(one, other)) - slow_overlap(one, other) * 100.0).abs() < 2.0
-    expect overlap(other.reversed(), one) == overlap(one, other)
+    expect (F64(overlap_between(one, other)) - slow_overlap(one, other) * 100.0).abs() < 2.0
+    expect overlap_between(other.reversed(), one) == overlap_between(one, other)
   }
 }

@@ -1,5 +1,7 @@
 // Short ways to write strokes and areas in tests. Their numbers are steps of the pen.
+import ./directions { Figure }
 import ./geometry { Area, Point, Span, Stroke, step }
+import ./likeness { Likeness }
 import ./starter
 
 pub fn through(corners: [(Int, Int)]) -> Stroke {
@@ -28,6 +30,10 @@ pub fn moved_by(strokes: [Stroke], right: Int, down: Int) -> List<Stroke> {
       y: point.y + down * step,
     }),
   })
+}
+
+pub fn compared(taught: Stroke, drawn: Stroke) -> Likeness {
+  likeness.compare(taught, Figure(drawn))
 }
 
 // The two strokes of 十.
