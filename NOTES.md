@@ -35,8 +35,8 @@ None.
 - Undo goes back as far as the opening of that drawing. Deleting a drawing asks first and can't be undone.
 - New characters start in the lesson, and components made from a group don't. The sheet follows the order of the library, with ten empty boxes under each character.
 - Printing means writing a page that a browser prints on A4. Nothing is sent to a printer.
-- A character that's too small is enlarged to hundredths of a step, rounding down, and its strokes are matched and its joins measured after that.
-- A copy to scale has her strokes in her order and direction, with each point within a twentieth of a step, at his size, of where hers would be. That covers the pen's rounding of a curve, but not a curve that the edge of the square has flattened. Any other small attempt is enlarged with its rounding, which can tip a borderline corner or join of a curve.
+- A character that's too small is enlarged to hundredths of a step, rounding down, and its strokes are matched and its joins measured after that. Its corners, and the ways that they turn, are taken from the strokes as he drew them.
+- A copy to scale has her strokes in her order and direction, with each point within a twentieth of a step, at his size, of where hers would be. That covers the pen's rounding of a curve, but not a curve that the edge of the square has flattened. Any other small attempt keeps the pen's rounding, which can tip a borderline corner or join of a curve.
 - Each of the pupil's strokes stands for just one of the teacher's. When strokes are matched by shape, and several are alike, it's chosen by where it is within his character, wherever in the square he drew that. If he draws two lines of 三, the other is missing.
 - Nearness is the root mean square of the distance between two pens that go along the strokes together, to a hundredth of a step. A stroke that's equally near to two of the teacher's is in the place of neither.
 - A stroke has the right shape if its heading is within about 30 degrees of the teacher's on average, or 45 for a dot, wherever it is and whatever its size. Place, length and hooks are separate remarks.

@@ -125,7 +125,15 @@ pub fn remarks(model: [Stroke], families: [Family], attempt: [Stroke]) -> List<R
 }
 
 fn at_her_size(model: [Stroke], attempt: [Stroke]) -> List<Figure> {
-  as_drawn(sizing.enlarged(model, attempt))
+  // Each stroke is enlarged, and has just the turns that he drew.
+  claim result.size == attempt.size
+  claim every i, stroke in attempt {
+    result[i].stroke == sizing.enlarged(model, attempt)[i]
+      and turns(result[i]) == turns(Figure(stroke))
+  }
+
+  enlarged = sizing.enlarged(model, attempt)
+  List.filled_by(attempt.size, i => Figure { stroke: enlarged[i], original: attempt[i] })
 }
 
 // Enlarging can take his strokes off the ones of hers that they sit on. That mustn't change which
@@ -347,6 +355,7 @@ pub proof fn a_copy_is_joined_rightly(
     has_as_many_copies(stroke, model, shuffled, attempt)
   }
 
+  prove strokes_of(as_drawn(attempt)) == attempt
   sizing.a_copy_is_large_enough(model, attempt)
 }
 
