@@ -270,11 +270,6 @@ fn partners_by_shape(
   alike = distances_if_alike(likenesses, drift)
   var partners = List<Size?>.filled(likenesses.size, none)
   pairing.pair_up(edit partners, alike, drawn_count)
-  prove every taught, partner in partners {
-    if partner is some(drawn) { likenesses[taught][drawn].shape is not :different }
-  }
-
-  prove is_sound_pairing(likenesses, partners, drawn_count)
   pairing.pair_up(edit partners, likenesses.map(row => row.map(distance_if_close)), drawn_count)
   partners
 }

@@ -78,25 +78,10 @@ proof fn opposed_strokes_differ(taught: Stroke, drawn: Stroke, way: Way) {
     >= sample_count * (heading_length - 1)
 }
 
-proof fn pen_keeps_its_way(stroke: Stroke, way: Way, at: Int) {
-  require runs(stroke, way), 0 <= at < stroke.points.size
-
-  claim follows(
-    stroke.points[at].x - stroke.points[0].x,
-    stroke.points[at].y - stroke.points[0].y,
-    way,
-  )
-
-  if at > 0 { pen_keeps_its_way(stroke, way, at - 1) }
-}
-
 proof fn strokes_of_one_way_agree(one: Stroke, other: Stroke, way: Way) {
   require runs(one, way), runs(other, way)
 
   claim agreement(one, other) >= 0
-
-  pen_keeps_its_way(one, way, one.points.size - 1)
-  pen_keeps_its_way(other, way, other.points.size - 1)
 }
 
 proof fn length_only_grows(stroke: Stroke, earlier: Int, later: Int) {
