@@ -356,6 +356,7 @@ pub proof fn a_copy_is_joined_rightly(
   }
 
   prove strokes_of(as_drawn(attempt)) == attempt
+
   sizing.a_copy_is_large_enough(model, attempt)
 }
 
