@@ -1,10 +1,5 @@
 # Notes
 
-## Open questions about the spec
-
-- **Should a hook that she rounds with two 45-degree turns be asked for?** It turns by a right angle in all, but at neither corner, so he may leave it out. For 12,3 12,20 11,21 8,21, a plain upright is accepted.
-- **Is a stroke that lands exactly on one of hers always a tracing?** If he writes the start of 谢 three steps low, his sixth stroke lies on her seventh. It's still counted as the sixth, since all of his strokes are moved alike, and the seventh is called missing (rule 17).
-
 ## Rules that must always hold
 
 1. Each practice box adds exactly one stroke, in the teacher's order.
