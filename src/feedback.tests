@@ -814,3 +814,42 @@ test "a small stroke's hooks and direction are judged as they are at just twice 
   expect about_form(model, "0,0 {his_size},0 / {small}")
     == about_form(model, "0,0 {her_size},0 / {doubled}")
 }
+
+test "a hook may be left out if no one corner of it turns by a right angle, as in 心" {
+  expect told("8,7 9,19~ 18,20 18,16", "8,7 9,19~ 18,20") == []
+  expect told("12,3 12,20 11,21 8,21", "12,3 12,21") == []
+  expect told("12,3 12,21 8,21", "12,3 12,21") == [needs_hook]
+}
+
+test "a hook may be a right angle from hers at a stroke's end, but not at its start" {
+  expect told("3,20 20,20 18,18", "3,20 20,20 22,18") == []
+  expect told("18,18 20,20 3,20", "22,18 20,20 3,20") == [wrong_hook]
+}
+
+test "己 and 已 pass for each other, but 巳 doesn't pass for 己" {
+  [oneself, already, snake] = [11, 7, 4].map(
+    top => "5,4 18,4 18,11 / 5,11 18,11 / 5,{top} 5,21 21,21 21,17"
+  ) else panic("there are three")
+  expect told(oneself, already) == [] and told(already, oneself) == []
+  expect told(oneself, snake) == ["Stroke 3 is too high.", "Stroke 3 shouldn't touch stroke 1."]
+}
+
+test "one stray dot hides that a character is too small" {
+  expect said(large_sky(), small_sky() + sketch("20,20 21,21")) == [
+    "Stroke 1 is too short.",
+    "Stroke 1 is too far left.",
+    "Stroke 2 is too short.",
+    "Stroke 2 is too high and too far left.",
+    "Stroke 3 is too short.",
+    "Stroke 3 is too high and too far left.",
+    "Stroke 4 is too short.",
+    "Stroke 4 is too high and too far left.",
+    "Your stroke 5 is extra.",
+  ]
+}
+
+test "a small copy gets a false remark if the edge of the square has flattened its curve" {
+  hers = "6,4 6,20~ 20,20 20,16 / 18,8 6,12"
+  expect told(hers, "2,14 2,22~ 9,22 9,20 / 8,16 2,18") == [too_small]
+  expect told(hers, "0,16 0,24~ 7,24 7,22 / 6,18 0,20") == [too_small, extra_hook]
+}

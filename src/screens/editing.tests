@@ -1,4 +1,4 @@
-import /src/geometry { Stroke }
+import /src/geometry { Point, Stroke }
 import /src/library { Drawing }
 import /src/sketches { area, bar, post, sketch, sky, through }
 import ./user { User }
@@ -186,4 +186,40 @@ test "so does changing its area" {
   expect joins_shown(teacher).is_empty()
   teacher.press("jr↑↑\rj")
   expect joins_shown(teacher) == ["Stroke 2 crosses stroke 1."]
+}
+
+test "a correction to a flat component is magnified, and its margin stops at the square's edge" {
+  var teacher = with_drawn("一", sketch("4,12 20,12"))
+  teacher.press("⎋n旦\ra\r5\r")
+  expect teacher.strokes(2) == [line_across(1200, 1200)]
+
+  (correction, left, right) =
+    each(("4,12 20,11", 1566, 833), ("4,1 20,1", 1200, 1200), ("4,0 20,0", 100, 100))
+  teacher.press("er")
+  teacher.draw(sketch(correction))
+  expect teacher.strokes(2) == [line_across(left, right)]
+}
+
+// 一 in the whole square, with its ends at these heights, in hundredths of a step.
+fn line_across(left: Int, right: Int) -> Stroke {
+  Stroke { points: [Point { x: 222, y: left }, Point { x: 2177, y: right }] }
+}
+
+test "back from a component, u undoes the character's last change, and not the correction" {
+  var teacher = User.new()
+  teacher.press("n新\ra\r\ref⎋")
+  expect teacher.sees("Drawing 新") and teacher.strokes(12).size == 3
+  teacher.press("u")
+  expect teacher.strokes(12).is_empty() and teacher.strokes(1)[..1] == sketch("19,5 5,5")
+}
+
+test "a group that's taken past the last stroke runs from the first, and outlasts its undoing" {
+  var teacher = User.new()
+  tree = copy teacher.app.library.drawings[4]
+  teacher.press("↓↓↓\r\t\tg↓↓\rpart\r")
+  expect teacher.sees("1-3  part") and teacher.sees("4  down-right")
+  teacher.press("u")
+  expect teacher.app.library.drawings[4] == tree
+  expect teacher.app.library.drawings[12] == Drawing { name: "part", parts: tree.parts[..3] }
+  expect not teacher.app.library.lesson().has(12)
 }
