@@ -1,5 +1,5 @@
 // A pupil's attempt at one character. It never changes the library.
-import ./feedback { Remark }
+import ./checking/feedback { Remark }
 import ./geometry { Stroke }
 import ./library { Id, Library }
 import ./pen { Pen }

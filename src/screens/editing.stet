@@ -2,10 +2,10 @@
 import extra/term_ui as ui
 import extra/tui { Style }
 import /src/app { App, Naming }
-import /src/directions
+import /src/checking/directions
 import /src/editor { Editor, Squeezing, strokes_of }
 import /src/geometry { Area, Span, side, step }
-import /src/joins { Join }
+import /src/checking/joins { Join }
 import /src/library { Library, Part }
 import ./drawing
 import ./plot { Ink, Plot }

@@ -1,9 +1,9 @@
 // Explains to a pupil how his attempt differs from the teacher's model.
 import ./directions { Figure, as_drawn, corners, legs, region, route, turns }
-import ./geometry { Stroke, step }
+import ../geometry { Stroke, step }
 import ./hooks
 import ./joins { Fault, Pair }
-import ./library { Family }
+import ../library { Family }
 import ./likeness { compare }
 import ./marking { Found }
 import ./overlap { overlap }

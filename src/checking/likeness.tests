@@ -1,5 +1,5 @@
-import ./sketches { bar, compared, post, through }
-import ./starter
+import ../sketches { bar, compared, post, through }
+import ../starter
 
 fn shape_of(taught: Stroke, drawn: [(Int, Int)]) -> Shape { compared(taught, through(drawn)).shape }
 

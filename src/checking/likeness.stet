@@ -1,6 +1,6 @@
 // How one stroke of a pupil's compares with one of the teacher's.
 import ./directions { Figure, ahead, is_only_corner, side_of_only_corner, swerve }
-import ./geometry { Point, Stroke, hypotenuse, is_root, length_to, side, step }
+import ../geometry { Point, Stroke, hypotenuse, is_root, length_to, side, step }
 
 part proofs/likeness
 

@@ -1,5 +1,5 @@
-import ./sketches { sketch, sky }
-import ./starter
+import ../sketches { sketch, sky }
+import ../starter
 
 // The strokes are all drawn directly in the character.
 fn lines(strokes: [Stroke]) -> List<Text> {

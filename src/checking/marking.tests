@@ -1,9 +1,9 @@
 import random
-import ./geometry { Point, squeeze }
-import ./sketches {
+import ../geometry { Point, squeeze }
+import ../sketches {
   area, bar, black, characters, compared, han, me, moved_by, post, study, thanks, through,
 }
-import ./starter
+import ../starter
 
 fn marks_for(model: [Stroke], attempt: [Stroke]) -> List<Found?> {
   mark(model, directions.as_drawn(attempt))

@@ -1,7 +1,7 @@
 // Compares the hooks at the ends of two strokes. Each is judged by the corner that it hangs from,
 // so a bend in another part of either stroke can't stand in for it.
 import ./directions { Corner, Figure, ahead, aside, corners, legs }
-import ./geometry { step }
+import ../geometry { step }
 import ./likeness { difference }
 
 pub type Fault = missing | extra | wrong_way

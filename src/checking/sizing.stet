@@ -1,5 +1,5 @@
 // Whether a pupil's character is too small, and how it would look at the teacher's size.
-import ./geometry { Coordinate, Point, Stroke, any_point, side, step }
+import ../geometry { Coordinate, Point, Stroke, any_point, side, step }
 
 part proofs/sizing
 

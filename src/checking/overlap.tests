@@ -1,5 +1,5 @@
 import random
-import ./sketches { area, sketch }
+import ../sketches { area, sketch }
 
 fn overlap_between(one: Stroke, other: Stroke) -> Int { overlap(Figure(one), Figure(other)) }
 

@@ -1,6 +1,6 @@
 // How far two strokes run past each other, or how far they fall short of meeting.
 import ./directions { Figure, ahead, aside, legs, movement }
-import ./geometry { Point, Stroke, step }
+import ../geometry { Point, Stroke, step }
 
 // It's in hundredths of a step, and is negative if the strokes share no point.
 pub fn overlap(one: Figure, other: Figure) -> Int {

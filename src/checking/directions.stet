@@ -1,5 +1,5 @@
 // Says in words where a stroke starts and which way it goes.
-import ./geometry { Point, Stroke, side }
+import ../geometry { Point, Stroke, side }
 
 // A `sharp` turn is a right angle or more, a `blunt` one is 45 degrees or more, and anything less
 // is part of a curve.

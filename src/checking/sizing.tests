@@ -1,4 +1,4 @@
-import ./sketches { large_sky, moved_by, sketch, small_sky }
+import ../sketches { large_sky, moved_by, sketch, small_sky }
 
 fn line(length: Int) -> List<Stroke> {
   [Stroke { points: [Point { x: 0, y: 0 }, Point { x: length, y: 0 }] }]

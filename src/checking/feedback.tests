@@ -1,9 +1,9 @@
-import ./geometry { Point }
-import ./sketches {
+import ../geometry { Point }
+import ../sketches {
   area, bar, black, characters, husband, large_sky, me, moved_by, post, sketch, sky, small_sky,
   study, thanks, through,
 }
-import ./starter
+import ../starter
 
 // Her strokes are all drawn directly in the character.
 fn checked(model: [Stroke], attempt: [Stroke]) -> List<Remark> {
