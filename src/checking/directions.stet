@@ -1,5 +1,6 @@
 // Says in words where a stroke starts and which way it goes.
 import ../geometry { Point, Stroke, side }
+import ./vectors { Vector, ahead, aside, vector }
 
 // A `sharp` turn is a right angle or more, a `blunt` one is 45 degrees or more, and anything less
 // is part of a curve.
@@ -31,13 +32,13 @@ pub fn Figure.last_point(self) -> Int { @stroke.points.size - 1 }
 
 pub fn Figure.length(self) -> Int { @stroke.length() }
 
-// The way from its start straight to its end, and the ways that the pen sets off and finishes.
-pub fn Figure.way(self) -> (Int, Int) { movement(@original.start(), @original.end()) }
+// The line from its start straight to its end, and how the pen is heading at each of those.
+pub fn Figure.chord(self) -> Vector { vector(@original.start(), @original.end()) }
 
-fn Figure.first_way(self) -> (Int, Int) { movement(@original.start(), @original.points[1]) }
+fn Figure.first_heading(self) -> Vector { vector(@original.start(), @original.points[1]) }
 
-pub fn Figure.last_way(self) -> (Int, Int) {
-  movement(@original.points[@last_point() - 1], @original.end())
+pub fn Figure.last_heading(self) -> Vector {
+  vector(@original.points[@last_point() - 1], @original.end())
 }
 
 // Returns the turn at each point between the stroke's ends.
@@ -46,19 +47,8 @@ pub fn turns(figure: Figure) -> List<Turn> {
   List.filled_by(points.size - 2, i => turn(points[i], points[i + 1], points[i + 2]))
 }
 
-pub fn movement(from: Point, to: Point) -> (Int, Int) { (to.x - from.x, to.y - from.y) }
-
-// How far the second movement goes the first one's way, and how far to its right, on one scale.
-pub fn ahead(first: (Int, Int), second: (Int, Int)) -> Int {
-  first.0 * second.0 + first.1 * second.1
-}
-
-pub fn aside(first: (Int, Int), second: (Int, Int)) -> Int {
-  first.0 * second.1 - first.1 * second.0
-}
-
 fn turn(from: Point, at: Point, to: Point) -> Turn {
-  (arriving, leaving) = (movement(from, at), movement(at, to))
+  (arriving, leaving) = (vector(from, at), vector(at, to))
   if from == at or at == to or aside(arriving, leaving).abs() < ahead(arriving, leaving) {
     :slight
   } else if ahead(arriving, leaving) > 0 {
@@ -82,7 +72,7 @@ pub fn side_of_only_corner(figure: Figure) -> Int {
   first = all.find_where(turn => turn is not :slight) else return 0
   if all[first + 1..].any(turn => turn is not :slight) { return 0 }
   (from, at, to) = (points[first], points[first + 1], points[first + 2])
-  aside(movement(from, at), movement(at, to)).sign()
+  aside(vector(from, at), vector(at, to)).sign()
 }
 
 // From its other end, a stroke turns to the other side.
@@ -107,7 +97,7 @@ spec fn is_corner(stroke: Stroke, at: Int) -> Bool {
   (from, here, to) = (stroke.points[at - 1], stroke.points[at], stroke.points[at + 1])
   from != here
     and here != to
-    and swerve(stroke, at).abs() >= ahead(movement(from, here), movement(here, to))
+    and swerve(stroke, at).abs() >= ahead(vector(from, here), vector(here, to))
 }
 
 pub spec fn is_only_corner(stroke: Stroke, at: Int) -> Bool {
@@ -122,16 +112,16 @@ pub spec fn swerve(stroke: Stroke, at: Int) -> Int {
   (here.x - from.x) * (to.y - here.y) - (here.y - from.y) * (to.x - here.x)
 }
 
-// A blunt or a sharp turn, by the way that the pen moves before and after it.
-pub data Corner { arriving: (Int, Int), leaving: (Int, Int), shorter_leg: Int }
+// A blunt or a sharp turn, by how the pen is heading before and after it.
+pub data Corner { arriving: Vector, leaving: Vector, shorter_leg: Int }
 
 pub fn corners(figure: Figure) -> List<Corner> {
   all = legs(figure)
   List.filled_by(all.size - 1, i => {
     (into, out) = (all[i], all[i + 1])
     Corner {
-      arriving: into.last_way(),
-      leaving: out.first_way(),
+      arriving: into.last_heading(),
+      leaving: out.first_heading(),
       shorter_leg: min(into.length(), out.length()),
     }
   })
@@ -174,9 +164,9 @@ pub fn route(figure: Figure) -> Text {
 
 fn describe_leg(leg: Stroke) -> Text {
   (across, down) = (leg.end().x - leg.start().x, leg.end().y - leg.start().y)
-  way = compass(leaning(across, down), leaning(down, across))
+  direction = compass(leaning(across, down), leaning(down, across))
   is_curved = leg.length() * 100 > leg.start().distance_to(leg.end()) * 101
-  if is_curved { "{way} in a curve" } else { way }
+  if is_curved { "{direction} in a curve" } else { direction }
 }
 
 type Leaning = back | level | on

@@ -169,16 +169,16 @@ pub proof fn a_small_copy_is_only_too_small(
   model: [Stroke],
   families: [Family],
   attempt: [Stroke],
-  way: sizing.Shrinking,
+  shrinking: sizing.Shrinking,
 ) {
   require families.size == model.size
-  require sizing.is_shrunk_copy(model, attempt, way), sizing.is_too_small(model, attempt)
+  require sizing.is_shrunk_copy(model, attempt, shrinking), sizing.is_too_small(model, attempt)
 
   claim if remarks(model, families, attempt) returns told {
     told is [only] and only.mistake is :too_small
   }
 
-  sizing.enlarging_undoes_shrinking(model, attempt, way)
+  sizing.enlarging_undoes_shrinking(model, attempt, shrinking)
 }
 
 // A pupil who traces some of her strokes, in any order, is told that just the others are missing.
@@ -506,8 +506,8 @@ fn followed_her_way(taught: Stroke, drawn: Figure) -> List<Figure> {
     result.has(Figure(taught))
   }
 
-  ways: List<Figure> = [drawn, drawn.reversed()]
-  ways.filter(his => compare(taught, his).shape is not :backward)
+  from_either_end: List<Figure> = [drawn, drawn.reversed()]
+  from_either_end.filter(his => compare(taught, his).shape is not :backward)
 }
 
 fn hook_fault(taught: Stroke, drawn: Figure) -> hooks.Fault? {
@@ -560,14 +560,14 @@ fn is_much_longer(length: Int, other: Int) -> Bool { length - other > max(slack,
 fn place_fault(taught: Stroke, drawn: Figure) -> Text? {
   (hers, his) = (taught.middle(), drawn.stroke.middle())
   (right, down) = (his.x - hers.x, his.y - hers.y)
-  var ways = List<Str>()
+  var words = List<Str>()
   if down.abs() > slack {
-    ways.push(if down > 0 { "too low" } else { "too high" })
+    words.push(if down > 0 { "too low" } else { "too high" })
   }
 
   if right.abs() > slack {
-    ways.push(if right > 0 { "too far right" } else { "too far left" })
+    words.push(if right > 0 { "too far right" } else { "too far left" })
   }
 
-  if ways.is_empty() { none } else { "is {ways.join(" and ")}." }
+  if words.is_empty() { none } else { "is {words.join(" and ")}." }
 }

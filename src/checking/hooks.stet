@@ -1,6 +1,6 @@
 // Compares the hooks at the ends of two strokes. Each is judged by the corner that it hangs from,
 // so a bend in another part of either stroke can't stand in for it.
-import ./directions { Corner, Figure, ahead, aside, corners, legs }
+import ./directions { Corner, Figure, corners, legs }
 import ../geometry { step }
 import ./likeness { difference }
 
@@ -79,12 +79,11 @@ fn Tail.lacks_hook_of(self, other: Tail) -> Bool {
 // This stroke ends on the leg that the other's hook hangs from, so its own last corner is a bend in
 // another part. If the leg curves, either the whole of it or its last piece may show that.
 fn Tail.stops_before(self, other: Tail) -> Bool {
-  stem_way = other.corner.arriving
+  stem = other.corner.arriving
   is_far_back = not @is_needed() and @starts_well_before(other)
-  [(@leg.way(), other.leg.way()), (@leg.last_way(), other.leg.last_way())].any(
-    ((own_way, hook_way)) => {
-      is_nearer(own_way, stem_way, hook_way)
-        and (is_far_back or is_nearer(stem_way, own_way, @corner.arriving))
+  [(@leg.chord(), other.leg.chord()), (@leg.last_heading(), other.leg.last_heading())].any(
+    ((own, hook)) => {
+      own.is_nearer(stem, hook) and (is_far_back or stem.is_nearer(own, @corner.arriving))
     }
   )
 }
@@ -101,18 +100,7 @@ fn Tail.turns_from(self, other: Tail) -> Bool {
   (own, hook) = (@corner, other.corner)
   @is_hook()
     and other.is_hook()
-    and is_nearer(hook.arriving, own.arriving, own.leaving)
-    and is_nearer(own.arriving, hook.arriving, hook.leaving)
+    and hook.arriving.is_nearer(own.arriving, own.leaving)
+    and own.arriving.is_nearer(hook.arriving, hook.leaving)
     and not own.turns_like(hook)
-}
-
-// The first way makes a smaller angle with `way` than the second does.
-fn is_nearer(way: (Int, Int), first: (Int, Int), second: (Int, Int)) -> Bool {
-  (one, other) = (angle(way, first), angle(way, second))
-  aside(one, other) > 0 or one.0 > 0 > other.0
-}
-
-// Returns a movement that makes the same angle with the x axis.
-fn angle(one: (Int, Int), other: (Int, Int)) -> (Int, Int) {
-  (ahead(one, other), aside(one, other).abs())
 }

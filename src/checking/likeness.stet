@@ -1,6 +1,7 @@
 // How one stroke of a pupil's compares with one of the teacher's.
-import ./directions { Figure, ahead, is_only_corner, side_of_only_corner, swerve }
+import ./directions { Figure, is_only_corner, side_of_only_corner, swerve }
 import ../geometry { Point, Stroke, hypotenuse, is_root, length_to, side, step }
+import ./vectors { Vector, ahead }
 
 part proofs/likeness
 
@@ -84,7 +85,7 @@ spec fn is_between(sample: Sample, from: Point, to: Point, gone: Int) -> Bool {
     and sample.heading.1 == down * heading_length / length
 }
 
-// The average difference between the ways that the two pens are heading. It doesn't depend on where
+// The average difference between the headings of the two pens. It doesn't depend on where
 // the strokes are, or how large.
 fn shape_gap(taught: [Sample], drawn: [Sample]) -> Size {
   proved require taught.size == drawn.size
@@ -141,20 +142,18 @@ spec fn squared_gap(one: Sample, other: Sample) -> Int {
 // `forward` and `backward` are both the right shape.
 pub type Shape = forward | backward | different
 
-pub data Offset { right: Int = 0, down: Int = 0 }
-
-fn average_offset(taught: [Sample], drawn: [Sample]) -> Offset {
+fn average_offset(taught: [Sample], drawn: [Sample]) -> Vector {
   right = drawn.sum(sample => sample.point.x) - taught.sum(sample => sample.point.x)
   down = drawn.sum(sample => sample.point.y) - taught.sum(sample => sample.point.y)
-  Offset { right: right / sample_count, down: down / sample_count }
+  Vector { right: right / sample_count, down: down / sample_count }
 }
 
 // `offset` leads from the middle of her stroke to the middle of his.
-pub data Likeness { shape: Shape, distance: Size, offset: Offset = Offset {} }
+pub data Likeness { shape: Shape, distance: Size, offset: Vector = Vector {} }
 
 // How far apart the strokes would be if his were moved back by `drift`. A mean square is the square
 // of the mean plus the spread around it, and moving a stroke only changes the mean.
-pub fn Likeness.distance_without(self, drift: Offset) -> Size {
+pub fn Likeness.distance_without(self, drift: Vector) -> Size {
   spread = @distance.pow(2) - @offset.right.pow(2) - @offset.down.pow(2)
   square = spread + (@offset.right - drift.right).pow(2) + (@offset.down - drift.down).pow(2)
   max(square, 0).isqrt()  // The distance was rounded down, which can take a copy's below 0.
@@ -193,7 +192,7 @@ pub fn compare(taught: Stroke, drawn: Figure) -> Likeness {
 fn fold_direction(taught: Stroke, drawn: Figure) -> Shape? {
   hers = Figure(taught)
   sides = side_of_only_corner(hers) * side_of_only_corner(drawn)
-  lines = ahead(hers.way(), drawn.way())
+  lines = ahead(hers.chord(), drawn.chord())
   if sides > 0 and lines > 0 { return :forward }
   if sides < 0 and lines < 0 { :backward } else { none }
 }
@@ -211,54 +210,54 @@ pub proof fn shape_ignores_direction(taught: Stroke, drawn: Figure) {
   directions.reversing_changes_side(drawn)
 }
 
-// One of the four diagonals.
-pub spec data Way { is_rightward: Bool, is_downward: Bool }
+// Up or down, and left or right.
+pub spec data Diagonal { is_rightward: Bool, is_downward: Bool }
 
-// The pen gets somewhere, and never moves against this way along either axis. That's so of any
+// The pen gets somewhere, and never moves against this diagonal along either axis. That's so of any
 // straight stroke, of a sweep such as 丿, and of a corner such as 口's, but not of a hook.
-pub spec fn runs(stroke: Stroke, way: Way) -> Bool {
+pub spec fn runs(stroke: Stroke, diagonal: Diagonal) -> Bool {
   stroke.points[0] != stroke.points[stroke.points.size - 1] and every i in 1..stroke.points.size {
     follows(
       stroke.points[i].x - stroke.points[i - 1].x,
       stroke.points[i].y - stroke.points[i - 1].y,
-      way,
+      diagonal,
     )
   }
 }
 
 // Enlarging doesn't change which way a stroke runs.
-pub spec fn runs_at_both_sizes(figure: Figure, way: Way) -> Bool {
-  runs(figure.stroke, way) and runs(figure.original, way)
+pub spec fn runs_at_both_sizes(figure: Figure, diagonal: Diagonal) -> Bool {
+  runs(figure.stroke, diagonal) and runs(figure.original, diagonal)
 }
 
-spec fn follows(across: Int, down: Int, way: Way) -> Bool {
-  (if way.is_rightward { across >= 0 } else { across <= 0 })
-    and if way.is_downward { down >= 0 } else { down <= 0 }
+spec fn follows(across: Int, down: Int, diagonal: Diagonal) -> Bool {
+  (if diagonal.is_rightward { across >= 0 } else { across <= 0 })
+    and if diagonal.is_downward { down >= 0 } else { down <= 0 }
 }
 
 // A stroke that runs the teacher's way is never called backward, and one that runs the opposite way
 // is never called forward, whatever its size and place.
-pub proof fn direction_is_told_truly(taught: Stroke, drawn: Figure, way: Way) {
-  require runs(taught, way)
+pub proof fn direction_is_told_truly(taught: Stroke, drawn: Figure, diagonal: Diagonal) {
+  require runs(taught, diagonal)
 
-  claim if runs_at_both_sizes(drawn, way) { compare(taught, drawn).shape is not :backward }
-  claim if runs_at_both_sizes(drawn.reversed(), way) {
+  claim if runs_at_both_sizes(drawn, diagonal) { compare(taught, drawn).shape is not :backward }
+  claim if runs_at_both_sizes(drawn.reversed(), diagonal) {
     compare(taught, drawn).shape is not :forward
   }
 
   claim compare(taught, Figure(taught.reversed())).shape is :backward
 
-  if runs_at_both_sizes(drawn, way) {
-    opposed_strokes_differ(taught, drawn.stroke.reversed(), way)
-    strokes_of_one_way_agree(taught, drawn.original, way)
+  if runs_at_both_sizes(drawn, diagonal) {
+    opposed_strokes_differ(taught, drawn.stroke.reversed(), diagonal)
+    strokes_of_one_diagonal_agree(taught, drawn.original, diagonal)
   }
 
-  if runs_at_both_sizes(drawn.reversed(), way) {
-    opposed_strokes_differ(taught, drawn.stroke, way)
-    strokes_of_one_way_agree(taught, drawn.original.reversed(), way)
+  if runs_at_both_sizes(drawn.reversed(), diagonal) {
+    opposed_strokes_differ(taught, drawn.stroke, diagonal)
+    strokes_of_one_diagonal_agree(taught, drawn.original.reversed(), diagonal)
   }
 
-  opposed_strokes_differ(taught, taught.reversed(), way)
+  opposed_strokes_differ(taught, taught.reversed(), diagonal)
 }
 
 // It's positive if the straight lines from their starts to their ends are less than a right angle

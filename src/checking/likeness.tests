@@ -6,7 +6,7 @@ fn shape_of(taught: Stroke, drawn: [(Int, Int)]) -> Shape { compared(taught, thr
 expect compared(bar(), bar()) == Likeness { shape: :forward, distance: 0 }
 
 expect compared(bar(), through([(21, 15), (3, 15)]))
-  == Likeness { shape: :backward, distance: 300, offset: Offset { down: 300 } }
+  == Likeness { shape: :backward, distance: 300, offset: Vector { down: 300 } }
 
 expect compared(bar(), post()).shape is :different
 
@@ -90,9 +90,9 @@ fn swerve_of(points: [(Int, Int)]) -> Int {
 
 test "the distance without a drift is that of a stroke which is moved back by it" {
   likeness = compared(through([(2, 2), (14, 2)]), through([(20, 10), (8, 10)]))
-  expect likeness.distance_without(Offset {}) == 1000
-  expect likeness.distance_without(Offset { right: 300, down: 400 }) == 500
-  expect likeness.distance_without(Offset { right: 600, down: 800 }) == 0
+  expect likeness.distance_without(Vector {}) == 1000
+  expect likeness.distance_without(Vector { right: 300, down: 400 }) == 500
+  expect likeness.distance_without(Vector { right: 600, down: 800 }) == 0
 }
 
 test "any two strokes can be compared" (taught: Stroke, drawn: Stroke) {

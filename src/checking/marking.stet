@@ -1,8 +1,9 @@
 // Marks a pupil's attempt at a character against the teacher's model of it.
 import ./directions { Figure }
 import ../geometry { Stroke, step }
-import ./likeness { Likeness, Offset, Shape, compare }
+import ./likeness { Likeness, Shape, compare }
 import ./pairing
+import ./vectors { Vector }
 
 // A stroke of the wrong shape counts as a try at one of the teacher's if it's this close.
 const farthest_misshapen = 7 * step
@@ -251,7 +252,7 @@ fn find_partners(likenesses: [List<Likeness>], drawn_count: Size) -> List<Size?>
   if drawn_count < likenesses.size
       and loses_a_traced_stroke(likenesses, partners)
       and not is_all_moved(likenesses, partners, drift) {
-    return partners_by_shape(likenesses, drawn_count, Offset {})
+    return partners_by_shape(likenesses, drawn_count, Vector {})
   }
 
   partners
@@ -261,7 +262,7 @@ fn find_partners(likenesses: [List<Likeness>], drawn_count: Size) -> List<Size?>
 fn partners_by_shape(
   likenesses: [List<Likeness>],
   drawn_count: Size,
-  drift: Offset,
+  drift: Vector,
 ) -> List<Size?> {
   proved require every row in likenesses { row.size == drawn_count }
 
@@ -281,7 +282,7 @@ fn loses_a_traced_stroke(likenesses: [List<Likeness>], partners: [Size?]) -> Boo
 }
 
 // Each of his strokes would be near enough to sit on its partner, if it were moved back by `drift`.
-fn is_all_moved(likenesses: [List<Likeness>], partners: [Size?], drift: Offset) -> Bool {
+fn is_all_moved(likenesses: [List<Likeness>], partners: [Size?], drift: Vector) -> Bool {
   not any taught, partner in partners {
     partner is some(drawn) and likenesses[taught][drawn].distance_without(drift) >= sitting_limit
   }
@@ -554,20 +555,20 @@ fn find_least(distances: [Size]) -> Size? {
 
 // Returns how far the attempt as a whole lies from the model. It goes by the median of the strokes,
 // so that a few stray ones don't count.
-fn find_drift(likenesses: [List<Likeness>], drawn_count: Size) -> Offset {
-  alike = distances_if_alike(likenesses, Offset {})
+fn find_drift(likenesses: [List<Likeness>], drawn_count: Size) -> Vector {
+  alike = distances_if_alike(likenesses, Vector {})
   var offsets = pairing.most_pairs(alike, drawn_count)
     .map(((taught, drawn)) => likenesses[taught][drawn].offset)
 
   // Between two middle values, the less drift the better.
-  if offsets.size % 2 == 0 { offsets.push(Offset {}) }
-  Offset {
+  if offsets.size % 2 == 0 { offsets.push(Vector {}) }
+  Vector {
     right: offsets.map(offset => offset.right).sorted()[offsets.size / 2],
     down: offsets.map(offset => offset.down).sorted()[offsets.size / 2],
   }
 }
 
-fn distances_if_alike(likenesses: [List<Likeness>], drift: Offset) -> List<List<Size?>> {
+fn distances_if_alike(likenesses: [List<Likeness>], drift: Vector) -> List<List<Size?>> {
   claim result.size == likenesses.size
   claim every taught, row in likenesses {
     result[taught].size == row.size and every drawn, likeness in row {
@@ -578,7 +579,7 @@ fn distances_if_alike(likenesses: [List<Likeness>], drift: Offset) -> List<List<
   likenesses.map(row => row.map(likeness => distance_if_alike(likeness, drift)))
 }
 
-fn distance_if_alike(likeness: Likeness, drift: Offset) -> Size? {
+fn distance_if_alike(likeness: Likeness, drift: Vector) -> Size? {
   if likeness.shape is :different { none } else { likeness.distance_without(drift) }
 }
 

@@ -1,5 +1,6 @@
 // How far two strokes run past each other, or how far they fall short of meeting.
-import ./directions { Figure, ahead, aside, legs, movement }
+import ./directions { Figure, legs }
+import ./vectors { Vector, ahead, aside, vector }
 import ../geometry { Point, Stroke, step }
 
 // It's in hundredths of a step, and is negative if the strokes share no point.
@@ -34,19 +35,19 @@ fn pieces(stroke: Stroke) -> List<Piece> {
   List.filled_by(points.size - 1, i => Piece { from: points[i], to: points[i + 1] })
 }
 
-fn Piece.way(self) -> (Int, Int) { movement(@from, @to) }
+fn Piece.course(self) -> Vector { vector(@from, @to) }
 
 // Returns the point that two pieces share, to the nearest hundredth of a step, unless they're
 // parallel. Where parallel ones meet, the strokes end, run along each other, or go on in pieces
 // that aren't parallel.
 fn meeting(a: Piece, b: Piece) -> Point? {
-  (slant, between) = (aside(a.way(), b.way()), movement(a.from, b.from))
+  (slant, between) = (aside(a.course(), b.course()), vector(a.from, b.from))
   if slant == 0 { return none }
 
   // The lines meet at these fractions of `whole` along each piece.
   whole = slant.abs()
-  along_a = aside(between, b.way()) * slant.sign()
-  along_b = aside(between, a.way()) * slant.sign()
+  along_a = aside(between, b.course()) * slant.sign()
+  along_b = aside(between, a.course()) * slant.sign()
   if not (0 <= along_a <= whole and 0 <= along_b <= whole) { return none }
   Point {
     x: (a.from.x * (whole - along_a) + a.to.x * along_a + whole / 2) / whole,
@@ -58,7 +59,7 @@ fn meeting(a: Piece, b: Piece) -> Point? {
 // angle. So those that stay together for a step count too, even if they aren't quite parallel.
 fn run_along(a: Piece, b: Piece) -> Bool {
   ends = [a.from, a.to, b.from, b.to].filter(end => a.passes(end) and b.passes(end))
-  shortest = if aside(a.way(), b.way()) == 0 { 1 } else { step }
+  shortest = if aside(a.course(), b.course()) == 0 { 1 } else { step }
   ends.any(start => ends.any(end => start.distance_to(end) >= shortest))
 }
 
@@ -66,10 +67,10 @@ fn run_along(a: Piece, b: Piece) -> Bool {
 fn Piece.passes(self, point: Point) -> Bool { @squared_distance_to(point) < 2 * 2 }
 
 fn Piece.squared_distance_to(self, point: Point) -> Int {
-  (way, from_start, from_end) = (@way(), movement(@from, point), movement(@to, point))
-  if ahead(way, from_start) <= 0 { return ahead(from_start, from_start) }
-  if ahead(way, from_end) >= 0 { return ahead(from_end, from_end) }
-  aside(way, from_start) * aside(way, from_start) / ahead(way, way)
+  (course, from_start, from_end) = (@course(), vector(@from, point), vector(@to, point))
+  if ahead(course, from_start) <= 0 { return ahead(from_start, from_start) }
+  if ahead(course, from_end) >= 0 { return ahead(from_end, from_end) }
+  aside(course, from_start) * aside(course, from_start) / ahead(course, course)
 }
 
 // The least distance from one of the points to one of the pieces.

@@ -164,25 +164,25 @@ fn centered(length: Int, around: Extent) -> Coordinate {
 // Shrinks every length to `part` in `whole`, and then moves by so many `whole`ths of a hundredth.
 pub spec data Shrinking { part: Int, whole: Int, right: Int, down: Int }
 
-pub spec fn is_shrunk_copy(model: [Stroke], attempt: [Stroke], way: Shrinking) -> Bool {
-  0 < way.part < way.whole and attempt.size == model.size and every i, stroke in model {
+pub spec fn is_shrunk_copy(model: [Stroke], attempt: [Stroke], shrinking: Shrinking) -> Bool {
+  0 < shrinking.part < shrinking.whole and attempt.size == model.size and every i, stroke in model {
     attempt[i].points.size == stroke.points.size and every j, point in stroke.points {
-      attempt[i].points[j].x * way.whole == point.x * way.part + way.right
-        and attempt[i].points[j].y * way.whole == point.y * way.part + way.down
+      attempt[i].points[j].x * shrinking.whole == point.x * shrinking.part + shrinking.right
+        and attempt[i].points[j].y * shrinking.whole == point.y * shrinking.part + shrinking.down
     }
   }
 }
 
 // Enlarging an exact copy, of any scale and in any place, gives back her own strokes.
-pub proof fn enlarging_undoes_shrinking(model: [Stroke], attempt: [Stroke], way: Shrinking) {
-  require is_shrunk_copy(model, attempt, way), is_too_small(model, attempt)
+pub proof fn enlarging_undoes_shrinking(model: [Stroke], attempt: [Stroke], shrinking: Shrinking) {
+  require is_shrunk_copy(model, attempt, shrinking), is_too_small(model, attempt)
 
   claim enlarged(model, attempt) == model
   claim is_copy_to_scale(model, attempt)
 
   (hers, his, large) = (frame_of(model), frame_of(attempt), enlarged(model, attempt))
-  frame_is_shrunk_too(model, attempt, way)
-  prove his.size() * way.whole == hers.size() * way.part
+  frame_is_shrunk_too(model, attempt, shrinking)
+  prove his.size() * shrinking.whole == hers.size() * shrinking.part
   prove his.size() > 0
   prove every i, stroke in attempt {
     every j, point in stroke.points {
@@ -194,7 +194,7 @@ pub proof fn enlarging_undoes_shrinking(model: [Stroke], attempt: [Stroke], way:
       model[i].points[j].x - hers.across.low,
       his.size(),
       hers.size(),
-      way,
+      shrinking,
     )
   }
 
@@ -208,7 +208,7 @@ pub proof fn enlarging_undoes_shrinking(model: [Stroke], attempt: [Stroke], way:
       model[i].points[j].y - hers.down.low,
       his.size(),
       hers.size(),
-      way,
+      shrinking,
     )
   }
 

@@ -1,14 +1,14 @@
 // The steps behind the lemmas in likeness.
 part of likeness
 
-spec fn opposite(way: Way) -> Way {
-  Way { is_rightward: not way.is_rightward, is_downward: not way.is_downward }
+spec fn opposite(diagonal: Diagonal) -> Diagonal {
+  Diagonal { is_rightward: not diagonal.is_rightward, is_downward: not diagonal.is_downward }
 }
 
 // A heading is rounded down on each axis, which loses less than 2 in all.
-spec fn heads(sample: Sample, way: Way) -> Bool {
+spec fn heads(sample: Sample, diagonal: Diagonal) -> Bool {
   (across, down) = sample.heading
-  follows(across, down, way) and across.abs() + down.abs() >= heading_length - 1
+  follows(across, down, diagonal) and across.abs() + down.abs() >= heading_length - 1
 }
 
 proof fn no_length_goes_nowhere(stroke: Stroke, at: Int) {
@@ -19,10 +19,16 @@ proof fn no_length_goes_nowhere(stroke: Stroke, at: Int) {
   if at > 0 { no_length_goes_nowhere(stroke, at - 1) }
 }
 
-proof fn piece_heads_its_way(sample: Sample, from: Point, to: Point, gone: Int, way: Way) {
-  require is_between(sample, from, to, gone), follows(to.x - from.x, to.y - from.y, way)
+proof fn piece_follows_diagonal(
+  sample: Sample,
+  from: Point,
+  to: Point,
+  gone: Int,
+  diagonal: Diagonal,
+) {
+  require is_between(sample, from, to, gone), follows(to.x - from.x, to.y - from.y, diagonal)
 
-  claim heads(sample, way)
+  claim heads(sample, diagonal)
 
   (across, down, length) = ((to.x - from.x).abs(), (to.y - from.y).abs(), from.distance_to(to))
 
@@ -31,45 +37,55 @@ proof fn piece_heads_its_way(sample: Sample, from: Point, to: Point, gone: Int, 
     and down * heading_length < (sample.heading.1.abs() + 1) * length
 }
 
-proof fn sample_heads_its_way(sample: Sample, stroke: Stroke, distance: Int, way: Way) {
-  require is_sample(sample, stroke, distance), runs(stroke, way)
+proof fn sample_follows_diagonal(
+  sample: Sample,
+  stroke: Stroke,
+  distance: Int,
+  diagonal: Diagonal,
+) {
+  require is_sample(sample, stroke, distance), runs(stroke, diagonal)
 
-  claim heads(sample, way)
+  claim heads(sample, diagonal)
 
   no_length_goes_nowhere(stroke, stroke.points.size - 1)
   prove every i in 1..stroke.points.size {
-    if is_on_piece(sample, stroke, distance, i) { heads(sample, way) }
+    if is_on_piece(sample, stroke, distance, i) { heads(sample, diagonal) }
   } by {
-    piece_heads_its_way(
+    piece_follows_diagonal(
       sample,
       stroke.points[i - 1],
       stroke.points[i],
       distance - length_to(stroke, i - 1),
-      way,
+      diagonal,
     )
   }
 }
 
-proof fn samples_head_its_way(stroke: Stroke, way: Way) {
-  require runs(stroke, way)
+proof fn samples_follow_diagonal(stroke: Stroke, diagonal: Diagonal) {
+  require runs(stroke, diagonal)
 
-  claim every sample in samples(stroke) { heads(sample, way) }
+  claim every sample in samples(stroke) { heads(sample, diagonal) }
 
-  prove every i, sample in samples(stroke) { heads(sample, way) } by {
-    sample_heads_its_way(sample, stroke, stroke.length() * (2 * i + 1) / (2 * sample_count), way)
+  prove every i, sample in samples(stroke) { heads(sample, diagonal) } by {
+    sample_follows_diagonal(
+      sample,
+      stroke,
+      stroke.length() * (2 * i + 1) / (2 * sample_count),
+      diagonal,
+    )
   }
 }
 
 // Opposed headings are further apart than any tolerance.
-proof fn opposed_strokes_differ(taught: Stroke, drawn: Stroke, way: Way) {
-  require runs(taught, way), runs(drawn.reversed(), way)
+proof fn opposed_strokes_differ(taught: Stroke, drawn: Stroke, diagonal: Diagonal) {
+  require runs(taught, diagonal), runs(drawn.reversed(), diagonal)
 
   claim shape_gap(samples(taught), samples(drawn)) >= heading_length - 1
 
-  prove runs(drawn, opposite(way))
+  prove runs(drawn, opposite(diagonal))
 
-  samples_head_its_way(taught, way)
-  samples_head_its_way(drawn, opposite(way))
+  samples_follow_diagonal(taught, diagonal)
+  samples_follow_diagonal(drawn, opposite(diagonal))
   prove every i in 0..sample_count {
     heading_gap(samples(taught)[i], samples(drawn)[i]) >= heading_length - 1
   }
@@ -78,8 +94,8 @@ proof fn opposed_strokes_differ(taught: Stroke, drawn: Stroke, way: Way) {
     >= sample_count * (heading_length - 1)
 }
 
-proof fn strokes_of_one_way_agree(one: Stroke, other: Stroke, way: Way) {
-  require runs(one, way), runs(other, way)
+proof fn strokes_of_one_diagonal_agree(one: Stroke, other: Stroke, diagonal: Diagonal) {
+  require runs(one, diagonal), runs(other, diagonal)
 
   claim agreement(one, other) >= 0
 }

@@ -69,20 +69,29 @@ proof fn scaling_keeps_order(short: Int, long: Int, from: Int, to: Int) {
   claim 0 <= scaled(short, from, to) <= scaled(long, from, to)
 }
 
-proof fn frame_is_shrunk_too(model: [Stroke], attempt: [Stroke], way: Shrinking) {
-  require is_shrunk_copy(model, attempt, way), not attempt.is_empty()
+proof fn frame_is_shrunk_too(model: [Stroke], attempt: [Stroke], shrinking: Shrinking) {
+  require is_shrunk_copy(model, attempt, shrinking), not attempt.is_empty()
 
-  claim frame_of(attempt).across.low * way.whole
-    == frame_of(model).across.low * way.part + way.right
-  claim frame_of(attempt).across.high * way.whole
-    == frame_of(model).across.high * way.part + way.right
-  claim frame_of(attempt).down.low * way.whole == frame_of(model).down.low * way.part + way.down
-  claim frame_of(attempt).down.high * way.whole == frame_of(model).down.high * way.part + way.down
+  claim frame_of(attempt).across.low * shrinking.whole
+    == frame_of(model).across.low * shrinking.part + shrinking.right
+  claim frame_of(attempt).across.high * shrinking.whole
+    == frame_of(model).across.high * shrinking.part + shrinking.right
+  claim frame_of(attempt).down.low * shrinking.whole
+    == frame_of(model).down.low * shrinking.part + shrinking.down
+  claim frame_of(attempt).down.high * shrinking.whole
+    == frame_of(model).down.high * shrinking.part + shrinking.down
 }
 
-proof fn divides_exactly(short: Int, long: Int, his_size: Int, her_size: Int, way: Shrinking) {
-  require 0 < way.part < way.whole, his_size > 0
-  require short * way.whole == long * way.part, his_size * way.whole == her_size * way.part
+proof fn divides_exactly(
+  short: Int,
+  long: Int,
+  his_size: Int,
+  her_size: Int,
+  shrinking: Shrinking,
+) {
+  require 0 < shrinking.part < shrinking.whole, his_size > 0
+  require short * shrinking.whole == long * shrinking.part,
+    his_size * shrinking.whole == her_size * shrinking.part
 
   claim short * her_size / his_size == long
 }
