@@ -1,7 +1,7 @@
 // The teacher's work on one drawing. Each change goes straight into the library, so the characters
 // that use the drawing are never out of date.
-import ./geometry { Area, Stroke, area_around, squeeze }
 import ./checking/joins { Join }
+import ./geometry { Area, Stroke, area_around, squeeze }
 import ./library { Drawing, Id, Library, Part, Placement }
 import ./pen { Pen }
 

@@ -1,7 +1,7 @@
 // Short ways to write strokes and areas in tests. Their numbers are steps of the pen.
-import ./checking/directions { Figure }
-import ./geometry { Area, Point, Span, Stroke, step }
+import ./checking/figure { Figure }
 import ./checking/likeness { Likeness }
+import ./geometry { Area, Point, Span, Stroke, step }
 import ./starter
 
 pub fn through(corners: [(Int, Int)]) -> Stroke {

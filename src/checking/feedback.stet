@@ -1,9 +1,11 @@
 // Explains to a pupil how his attempt differs from the teacher's model.
-import ./directions { Figure, as_drawn, corners, legs, region, route, turns }
 import ../geometry { Stroke, step }
+import ../library { Family }
+import ./corners { bends, corners, legs }
+import ./directions { region, route }
+import ./figure { Figure, as_drawn }
 import ./hooks
 import ./joins { Fault, Pair }
-import ../library { Family }
 import ./likeness { compare }
 import ./marking { Found }
 import ./overlap { overlap }
@@ -125,11 +127,11 @@ pub fn remarks(model: [Stroke], families: [Family], attempt: [Stroke]) -> List<R
 }
 
 fn at_her_size(model: [Stroke], attempt: [Stroke]) -> List<Figure> {
-  // Each stroke is enlarged, and has just the turns that he drew.
+  // Each stroke is enlarged, and has just the bends that he drew.
   claim result.size == attempt.size
   claim every i, stroke in attempt {
     result[i].stroke == sizing.enlarged(model, attempt)[i]
-      and turns(result[i]) == turns(Figure(stroke))
+      and bends(result[i]) == bends(Figure(stroke))
   }
 
   enlarged = sizing.enlarged(model, attempt)
@@ -328,8 +330,8 @@ fn is_copy(model: [Stroke], attempt: [Stroke]) -> Bool {
 }
 
 fn copies(stroke: Stroke, among: [Stroke]) -> Size {
-  turned = stroke.reversed()
-  among.count(other => other == stroke or other == turned)
+  reversed = stroke.reversed()
+  among.count(other => other == stroke or other == reversed)
 }
 
 // A pupil who draws her own strokes, each from either end and in any order, isn't told about a
@@ -371,9 +373,9 @@ proof fn has_as_many_copies(
 
   claim copies(stroke, model) == copies(stroke, attempt)
 
-  turned = stroke.reversed()
-  prove shuffled.count(other => other == stroke or other == turned)
-    == attempt.count(other => other == stroke or other == turned)
+  reversed = stroke.reversed()
+  prove shuffled.count(other => other == stroke or other == reversed)
+    == attempt.count(other => other == stroke or other == reversed)
 }
 
 spec fn fits(marks: [Found?], model: [Stroke], attempt: [Figure]) -> Bool {
@@ -521,11 +523,11 @@ fn other_corner_fault(taught: Stroke, drawn: Figure) -> hooks.Fault? {
   hers = Figure(taught)
   if has_more_corners(hers, drawn) { return :missing }
   if has_more_corners(drawn, hers) { return :extra }
-  if turns_wrongly(taught, drawn) { :wrong_way } else { none }
+  if bends_wrongly(taught, drawn) { :wrong_way } else { none }
 }
 
 // Each has a corner that the other lacks.
-fn turns_wrongly(taught: Stroke, drawn: Figure) -> Bool {
+fn bends_wrongly(taught: Stroke, drawn: Figure) -> Bool {
   claim if drawn == Figure(taught) or drawn.reversed() == Figure(taught) { not result }
 
   hers = Figure(taught)
@@ -541,12 +543,12 @@ fn has_own_corner(one: Figure, other: Figure) -> Bool {
     .any(corner => corner.shorter_leg >= step and not others.any(each => each.is_like(corner)))
 }
 
-// A blunt turn may be meant as a corner or not, and a leg that was squeezed to less than a step
+// A blunt bend may be meant as a corner or not, and a leg that was squeezed to less than a step
 // can't be copied with the pen, so neither counts against the pupil.
 fn has_more_corners(one: Figure, other: Figure) -> Bool {
-  sharp = turns(one).count(turn => turn is :sharp)
+  sharp = bends(one).count(bend => bend is :sharp)
   too_small = legs(one).count(leg => leg.length() < step)
-  sharp - too_small > turns(other).count(turn => turn is not :slight)
+  sharp - too_small > bends(other).count(bend => bend is not :slight)
 }
 
 fn length_fault(taught: Stroke, drawn: Figure) -> Text? {

@@ -1,7 +1,8 @@
 // Compares the hooks at the ends of two strokes. Each is judged by the corner that it hangs from,
 // so a bend in another part of either stroke can't stand in for it.
-import ./directions { Corner, Figure, corners, legs }
 import ../geometry { step }
+import ./corners { Corner, corners, legs }
+import ./figure { Figure }
 import ./likeness { difference }
 
 pub type Fault = missing | extra | wrong_way
@@ -37,7 +38,7 @@ fn Tail.is_hook(self) -> Bool {
   @corner.shorter_leg >= step and 5 * @leg.length() <= 2 * @whole.length()
 }
 
-// A blunt turn may be meant as a hook or not.
+// A blunt bend may be meant as a hook or not.
 fn Tail.is_needed(self) -> Bool { @is_hook() and @corner.is_sharp() }
 
 fn fault_at_end(hers: Figure, his: Figure) -> Fault? {
@@ -56,7 +57,7 @@ fn fault_between(hers: Tail, his: Tail) -> Fault? {
 
   if his.lacks_hook_of(hers) { return :missing }
   if hers.lacks_hook_of(his) { return :extra }
-  if his.turns_from(hers) { :wrong_way } else { none }
+  if his.bends_from(hers) { :wrong_way } else { none }
 }
 
 fn Tail.lacks_hook_of(self, other: Tail) -> Bool {
@@ -69,7 +70,7 @@ fn Tail.lacks_hook_of(self, other: Tail) -> Bool {
 
   if other.is_needed() { return true }
 
-  // A hook that's rounded may turn sharply first, and then bluntly.
+  // A hook that's rounded may bend sharply first, and then bluntly.
   other.is_hook()
     and tail_of(other.stem) is some(first)
     and first.is_needed()
@@ -95,12 +96,12 @@ fn Tail.starts_well_before(self, other: Tail) -> Bool {
     and @leg.length() * other.whole.length() > (other.leg.length() + 3 * step) * @whole.length()
 }
 
-// Both have a hook that hangs from the same leg, and they don't turn alike.
-fn Tail.turns_from(self, other: Tail) -> Bool {
+// Both have a hook that hangs from the same leg, and they don't bend alike.
+fn Tail.bends_from(self, other: Tail) -> Bool {
   (own, hook) = (@corner, other.corner)
   @is_hook()
     and other.is_hook()
     and hook.arriving.is_nearer(own.arriving, own.leaving)
     and own.arriving.is_nearer(hook.arriving, hook.leaving)
-    and not own.turns_like(hook)
+    and not own.bends_like(hook)
 }

@@ -1,7 +1,7 @@
 // Whether two strokes cross, touch or stay apart, and which of those joins practice asks for.
-import ./directions { Figure }
 import ../geometry { Stroke, step }
 import ../library { Family }
+import ./figure { Figure }
 import ./overlap { overlap }
 
 // Two overlaps may differ by this much without a remark, which leaves room for a shaky hand.

@@ -1,6 +1,7 @@
 // How one stroke of a pupil's compares with one of the teacher's.
-import ./directions { Figure, is_only_corner, side_of_only_corner, swerve }
 import ../geometry { Point, Stroke, hypotenuse, is_root, length_to, side, step }
+import ./corners { is_only_corner, side_of_only_corner, swerve }
+import ./figure { Figure }
 import ./vectors { Vector, ahead }
 
 part proofs/likeness
@@ -160,7 +161,7 @@ pub fn Likeness.distance_without(self, drift: Vector) -> Size {
 }
 
 pub fn compare(taught: Stroke, drawn: Figure) -> Likeness {
-  // The teacher's own stroke is never a mistake, and turning it round doesn't hide its shape.
+  // The teacher's own stroke is never a mistake, and reversing it doesn't hide its shape.
   claim if drawn == Figure(taught) { result.shape is :forward }
   claim if drawn.stroke.reversed() == taught { result.shape is not :different }
 
@@ -169,9 +170,9 @@ pub fn compare(taught: Stroke, drawn: Figure) -> Likeness {
     place_gap(samples(taught), samples(drawn.stroke.reversed())),
   )
 
-  (model, as_drawn, turned) =
+  (model, as_drawn, reversed) =
     (samples(taught), samples(drawn.stroke), samples(drawn.stroke.reversed()))
-  (forward_gap, backward_gap) = (shape_gap(model, as_drawn), shape_gap(model, turned))
+  (forward_gap, backward_gap) = (shape_gap(model, as_drawn), shape_gap(model, reversed))
   shape: Shape = if min(forward_gap, backward_gap) > tolerance(taught) {
     :different
   } else if fold_direction(taught, drawn) is some(direction) {
@@ -182,12 +183,12 @@ pub fn compare(taught: Stroke, drawn: Figure) -> Likeness {
     :forward
   }
 
-  nearer = if place_gap(model, turned) < place_gap(model, as_drawn) { turned } else { as_drawn }
+  nearer = if place_gap(model, reversed) < place_gap(model, as_drawn) { reversed } else { as_drawn }
   Likeness { shape, distance: place_gap(model, nearer), offset: average_offset(model, nearer) }
 }
 
 // A narrow fold has much the same headings from either end. But if each stroke has one corner, the
-// side that it turns to and the line from its start to its end settle its direction when they
+// side that it bends to and the line from its start to its end settle its direction when they
 // agree.
 fn fold_direction(taught: Stroke, drawn: Figure) -> Shape? {
   hers = Figure(taught)
@@ -207,7 +208,7 @@ pub proof fn shape_ignores_direction(taught: Stroke, drawn: Figure) {
     compare(taught, drawn.reversed()).shape is :forward
   }
 
-  directions.reversing_changes_side(drawn)
+  corners.reversing_changes_side(drawn)
 }
 
 // Up or down, and left or right.
@@ -267,7 +268,7 @@ spec fn agreement(one: Stroke, other: Stroke) -> Int {
     + (one.end().y - one.start().y) * (other.end().y - other.start().y)
 }
 
-// If each stroke has one corner, his isn't backward when it turns to her side and ends up her way,
+// If each stroke has one corner, his isn't backward when it bends to her side and ends up her way,
 // and isn't forward when it does neither, however narrow the fold.
 pub proof fn a_fold_is_told_truly(taught: Stroke, hers: Int, drawn: Figure, his: Int) {
   require is_only_corner(taught, hers), is_only_corner(drawn.original, his)

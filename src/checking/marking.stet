@@ -1,6 +1,6 @@
 // Marks a pupil's attempt at a character against the teacher's model of it.
-import ./directions { Figure }
 import ../geometry { Stroke, step }
+import ./figure { Figure }
 import ./likeness { Likeness, Shape, compare }
 import ./pairing
 import ./vectors { Vector }

@@ -6,7 +6,7 @@ import ../sketches {
 import ../starter
 
 fn marks_for(model: [Stroke], attempt: [Stroke]) -> List<Found?> {
-  mark(model, directions.as_drawn(attempt))
+  mark(model, figure.as_drawn(attempt))
 }
 
 fn found(drawn: Size, shape: Shape = :forward, out_of_turn_with: Size? = none) -> Found? {

@@ -1,7 +1,8 @@
 // How far two strokes run past each other, or how far they fall short of meeting.
-import ./directions { Figure, legs }
-import ./vectors { Vector, ahead, aside, vector }
 import ../geometry { Point, Stroke, step }
+import ./corners { legs }
+import ./figure { Figure }
+import ./vectors { Vector, ahead, aside, vector }
 
 // It's in hundredths of a step, and is negative if the strokes share no point.
 pub fn overlap(one: Figure, other: Figure) -> Int {

@@ -118,7 +118,7 @@ fn stroke_numbers(written: Int, count: Size) -> Text {
 
 fn describe(library: Library, part: Part) -> Text {
   match part {
-    :stroke(stroke) => directions.route(directions.Figure(stroke))
+    :stroke(stroke) => directions.describe(stroke)
     :component(placed) => library.drawings[placed.component].title()
   }
 }
