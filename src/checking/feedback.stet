@@ -127,6 +127,8 @@ pub fn remarks(model: [Stroke], families: [Family], attempt: [Stroke]) -> List<R
 }
 
 fn at_her_size(model: [Stroke], attempt: [Stroke]) -> List<Figure> {
+  proved require sizing.is_too_small(model, attempt)
+
   // Each stroke is enlarged, and has just the bends that he drew.
   claim result.size == attempt.size
   claim every i, stroke in attempt {
@@ -135,7 +137,8 @@ fn at_her_size(model: [Stroke], attempt: [Stroke]) -> List<Figure> {
   }
 
   enlarged = sizing.enlarged(model, attempt)
-  List.filled_by(attempt.size, i => Figure { stroke: enlarged[i], original: attempt[i] })
+  proof sizing.enlarging_keeps_directions(model, attempt)
+  List.filled_by(attempt.size, i => Figure.enlarged(attempt[i], enlarged[i]))
 }
 
 // Enlarging can take his strokes off the ones of hers that they sit on. That mustn't change which

@@ -4,11 +4,28 @@ import ./vectors { Vector, vector }
 
 // A stroke as it's judged, which may have been enlarged. That rounds each point, which can make or
 // unmake a corner, so its bends are read from `original`, and its lengths and places from `stroke`.
-pub data Figure { stroke: Stroke, original: Stroke }
+pub type Figure { pub readonly stroke: Stroke, pub readonly original: Stroke }
   where stroke.points.size == original.points.size
+  claim runs_alike(@original, @stroke)
+
+// One point is left of another, or above it, in the one stroke just when it is in the other.
+pub spec fn runs_alike(one: Stroke, other: Stroke) -> Bool {
+  one.points.size == other.points.size and every a in 0..one.points.size {
+    every b in 0..one.points.size {
+      (one.points[a].x < one.points[b].x) == (other.points[a].x < other.points[b].x)
+        and (one.points[a].y < one.points[b].y) == (other.points[a].y < other.points[b].y)
+    }
+  }
+}
 
 // It's judged just as it was drawn.
 pub fn Figure.new(stroke: Stroke) -> Figure { Figure { stroke, original: stroke } }
+
+pub fn Figure.enlarged(original: Stroke, stroke: Stroke) -> Figure {
+  proved require runs_alike(original, stroke)
+
+  Figure { stroke, original }
+}
 
 pub fn as_drawn(strokes: [Stroke]) -> List<Figure> { strokes.map(stroke => Figure(stroke)) }
 

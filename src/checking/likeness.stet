@@ -226,34 +226,27 @@ pub spec fn runs(stroke: Stroke, diagonal: Diagonal) -> Bool {
   }
 }
 
-// Enlarging doesn't change which way a stroke runs.
-pub spec fn runs_at_both_sizes(figure: Figure, diagonal: Diagonal) -> Bool {
-  runs(figure.stroke, diagonal) and runs(figure.original, diagonal)
-}
-
 spec fn follows(across: Int, down: Int, diagonal: Diagonal) -> Bool {
   (if diagonal.is_rightward { across >= 0 } else { across <= 0 })
     and if diagonal.is_downward { down >= 0 } else { down <= 0 }
 }
 
 // A stroke that runs the teacher's way is never called backward, and one that runs the opposite way
-// is never called forward, whatever its size and place.
+// is never called forward, whatever its size and place, and whether or not it was enlarged.
 pub proof fn direction_is_told_truly(taught: Stroke, drawn: Figure, diagonal: Diagonal) {
   require runs(taught, diagonal)
 
-  claim if runs_at_both_sizes(drawn, diagonal) { compare(taught, drawn).shape is not :backward }
-  claim if runs_at_both_sizes(drawn.reversed(), diagonal) {
-    compare(taught, drawn).shape is not :forward
-  }
+  claim if runs(drawn.stroke, diagonal) { compare(taught, drawn).shape is not :backward }
+  claim if runs(drawn.stroke.reversed(), diagonal) { compare(taught, drawn).shape is not :forward }
 
   claim compare(taught, Figure(taught.reversed())).shape is :backward
 
-  if runs_at_both_sizes(drawn, diagonal) {
+  if runs(drawn.stroke, diagonal) {
     opposed_strokes_differ(taught, drawn.stroke.reversed(), diagonal)
     strokes_of_one_diagonal_agree(taught, drawn.original, diagonal)
   }
 
-  if runs_at_both_sizes(drawn.reversed(), diagonal) {
+  if runs(drawn.stroke.reversed(), diagonal) {
     opposed_strokes_differ(taught, drawn.stroke, diagonal)
     strokes_of_one_diagonal_agree(taught, drawn.original.reversed(), diagonal)
   }
@@ -290,19 +283,16 @@ pub spec fn is_moved_copy(taught: Stroke, drawn: Stroke, right: Int, down: Int) 
   }
 }
 
-// A copy has the right shape wherever it is, and is no further off than it was moved.
+// A copy is forward wherever it is, and is no further off than it was moved. That holds for one
+// that enlarging made, too.
 pub proof fn a_moved_copy_is_near(taught: Stroke, drawn: Figure, right: Int, down: Int) {
   require is_moved_copy(taught, drawn.stroke, right, down)
 
-  claim compare(taught, drawn).shape is not :different
-  claim if drawn.original == drawn.stroke or agreement(taught, drawn.original) >= 0 {
-    compare(taught, drawn).shape is :forward
-  }
-
+  claim compare(taught, drawn).shape is :forward
   claim compare(taught, drawn).distance * compare(taught, drawn).distance
     <= right * right + down * down
 
-  prove agreement(taught, drawn.stroke) >= 0
+  prove agreement(taught, drawn.original) >= 0
 
   samples_move_with_it(taught, drawn.stroke, right, down)
   moved_samples_are_near(samples(taught), samples(drawn.stroke), right, down)

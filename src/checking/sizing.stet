@@ -1,5 +1,6 @@
 // Whether a pupil's character is too small, and how it would look at the teacher's size.
 import ../geometry { Coordinate, Point, Stroke, any_point, side, step }
+import ./figure { runs_alike }
 
 part proofs/sizing
 
@@ -213,6 +214,31 @@ pub proof fn enlarging_undoes_shrinking(model: [Stroke], attempt: [Stroke], shri
   }
 
   a_centered_copy_is_hers(model, large)
+}
+
+// Enlarging doesn't change which way any part of a stroke runs, however it rounds.
+pub proof fn enlarging_keeps_directions(model: [Stroke], attempt: [Stroke]) {
+  require is_too_small(model, attempt)
+
+  claim every i, stroke in attempt { runs_alike(stroke, enlarged(model, attempt)[i]) }
+
+  (his, large) = (frame_of(attempt), enlarged(model, attempt))
+  prove every i, stroke in attempt {
+    every a, one in stroke.points {
+      every b, other in stroke.points {
+        (one.x < other.x) == (large[i].points[a].x < large[i].points[b].x)
+          and (one.y < other.y) == (large[i].points[a].y < large[i].points[b].y)
+      }
+    }
+  } by {
+    scaling_up_keeps_order(
+      one.x - his.across.low,
+      other.x - his.across.low,
+      his.size(),
+      size_of(model),
+    )
+    scaling_up_keeps_order(one.y - his.down.low, other.y - his.down.low, his.size(), size_of(model))
+  }
 }
 
 // Her own strokes, in any order and from either end, are never too small.

@@ -69,6 +69,12 @@ proof fn scaling_keeps_order(short: Int, long: Int, from: Int, to: Int) {
   claim 0 <= scaled(short, from, to) <= scaled(long, from, to)
 }
 
+proof fn scaling_up_keeps_order(one: Int, other: Int, from: Int, to: Int) {
+  require 0 <= one <= from, 0 <= other <= from, from <= to <= side
+
+  claim (one < other) == (scaled(one, from, to) < scaled(other, from, to))
+}
+
 proof fn frame_is_shrunk_too(model: [Stroke], attempt: [Stroke], shrinking: Shrinking) {
   require is_shrunk_copy(model, attempt, shrinking), not attempt.is_empty()
 
