@@ -33,7 +33,7 @@ pub fn moved_by(strokes: [Stroke], right: Int, down: Int) -> List<Stroke> {
 }
 
 pub fn compared(taught: Stroke, drawn: Stroke) -> Likeness {
-  likeness.compare(taught, Figure(drawn))
+  likeness.compare(Figure(taught), Figure(drawn))
 }
 
 // The two strokes of 十.

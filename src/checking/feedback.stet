@@ -64,7 +64,8 @@ pub fn remarks(model: [Stroke], families: [Family], attempt: [Stroke]) -> List<R
 
   // An attempt that isn't too small is judged as he drew it.
   claim if not sizing.is_too_small(model, attempt) {
-    result == differences(model, families, as_drawn(attempt)) and not mentions(result, :too_small)
+    result == differences(as_drawn(model), families, as_drawn(attempt))
+      and not mentions(result, :too_small)
   }
 
   // One that is hears so first and once, with no stroke blamed. The rest is about his strokes at
@@ -76,33 +77,37 @@ pub fn remarks(model: [Stroke], families: [Family], attempt: [Stroke]) -> List<R
       and not mentions(result[1..], :too_small)
       and if sizing.is_copy_to_scale(model, attempt) {
         result.size == 1
-      } else if enlarging_misleads(model, as_drawn(attempt), at_her_size(model, attempt)) {
-        result[1..] == differences(model, families, as_drawn(attempt))
+      } else if enlarging_misleads(
+        as_drawn(model),
+        as_drawn(attempt),
+        at_her_size(model, attempt),
+      ) {
+        result[1..] == differences(as_drawn(model), families, as_drawn(attempt))
       } else {
-        result[1..] == differences(model, families, at_her_size(model, attempt))
+        result[1..] == differences(as_drawn(model), families, at_her_size(model, attempt))
       }
   }
 
   // If he hasn't finished, what's called missing goes by his strokes as he drew them.
   claim if attempt.size < model.size {
-    every taught, mark in marking.mark(model, as_drawn(attempt)) {
+    every taught, mark in marking.mark(as_drawn(model), as_drawn(attempt)) {
       mentions(result, :missing(taught)) == (mark is none)
     }
   }
 
   // Whatever its size, if the places of his strokes settle which they are, he isn't told that one
   // is backward or out of turn when it wasn't. Unless it's a small copy, he's told if one was.
-  claim if marking.is_settled_by_place(model, as_drawn(attempt)) {
+  claim if marking.is_settled_by_place(as_drawn(model), as_drawn(attempt)) {
     every remark in result {
       if remark.mistake is :backward(_) | :out_of_turn(_, _) {
-        is_true(remark, marking.mark(model, as_drawn(attempt)), attempt.size)
+        is_true(remark, marking.mark(as_drawn(model), as_drawn(attempt)), attempt.size)
       }
     }
   }
 
-  claim if marking.is_settled_by_place(model, as_drawn(attempt))
+  claim if marking.is_settled_by_place(as_drawn(model), as_drawn(attempt))
       and not sizing.is_copy_to_scale(model, attempt) {
-    every taught, mark in marking.mark(model, as_drawn(attempt)) {
+    every taught, mark in marking.mark(as_drawn(model), as_drawn(attempt)) {
       if mark is some(found) {
         (found.shape is not :backward or mentions(result, :backward(taught)))
           and if found.out_of_turn_with is some(other) {
@@ -112,18 +117,17 @@ pub fn remarks(model: [Stroke], families: [Family], attempt: [Stroke]) -> List<R
     }
   }
 
-  if not sizing.is_too_small(model, attempt) {
-    return differences(model, families, as_drawn(attempt))
-  }
+  (hers, drawn) = (as_drawn(model), as_drawn(attempt))
+  if not sizing.is_too_small(model, attempt) { return differences(hers, families, drawn) }
 
   too_small: List<Remark> = [Remark { drawn: [], mistake: :too_small }]
 
   // Rounding alone can make a corner of a curve, or a crossing of a touch.
   if sizing.is_copy_to_scale(model, attempt) { return too_small }
 
-  (drawn, enlarged) = (as_drawn(attempt), at_her_size(model, attempt))
-  judged = if enlarging_misleads(model, drawn, enlarged) { drawn } else { enlarged }
-  too_small + differences(model, families, judged)
+  enlarged = at_her_size(model, attempt)
+  judged = if enlarging_misleads(hers, drawn, enlarged) { drawn } else { enlarged }
+  too_small + differences(hers, families, judged)
 }
 
 fn at_her_size(model: [Stroke], attempt: [Stroke]) -> List<Figure> {
@@ -143,7 +147,7 @@ fn at_her_size(model: [Stroke], attempt: [Stroke]) -> List<Figure> {
 
 // Enlarging can take his strokes off the ones of hers that they sit on. That mustn't change which
 // are called backward or out of turn.
-fn enlarging_misleads(model: [Stroke], attempt: [Figure], enlarged: [Figure]) -> Bool {
+fn enlarging_misleads(model: [Figure], attempt: [Figure], enlarged: [Figure]) -> Bool {
   // It's only so if a stroke is marked backward or out of turn in one of them.
   claim if result {
     marking.is_settled_by_place(model, attempt) and any taught in 0..model.size {
@@ -194,18 +198,18 @@ pub proof fn a_traced_stroke_is_not_missing(
   traced: [Size],
 ) {
   require families.size == model.size, attempt.size < model.size
-  require marking.is_tracing(model, as_drawn(attempt), traced)
+  require marking.is_tracing(as_drawn(model), as_drawn(attempt), traced)
 
   claim if remarks(model, families, attempt) returns told
-      and marking.mark(model, as_drawn(attempt)) returns _ {
+      and marking.mark(as_drawn(model), as_drawn(attempt)) returns _ {
     every taught in 0..model.size { mentions(told, :missing(taught)) == not traced.has(taught) }
   }
 
-  marking.traced_strokes_are_matched(model, as_drawn(attempt), traced)
+  marking.traced_strokes_are_matched(as_drawn(model), as_drawn(attempt), traced)
 }
 
 // Judges the strokes at the size and in the place that they're given.
-fn differences(model: [Stroke], families: [Family], attempt: [Figure]) -> List<Remark> {
+fn differences(model: [Figure], families: [Family], attempt: [Figure]) -> List<Remark> {
   require families.size == model.size
 
   // He's told of every mistake that was marked, and of no other.
@@ -242,7 +246,7 @@ fn differences(model: [Stroke], families: [Family], attempt: [Figure]) -> List<R
   claim every pair: Pair {
     every fault: Fault {
       mentions(result, :misjoined(pair, fault))
-        == (not is_copy(model, strokes_of(attempt))
+        == (not is_copy(model, attempt)
           and is_misjoined(pair, fault, model, families, attempt, marking.mark(model, attempt)))
     }
   }
@@ -256,7 +260,7 @@ fn differences(model: [Stroke], families: [Family], attempt: [Figure]) -> List<R
   stroke_remarks(model, attempt, marks) + join_remarks(model, families, attempt, marks)
 }
 
-fn stroke_remarks(model: [Stroke], attempt: [Figure], marks: [Found?]) -> List<Remark> {
+fn stroke_remarks(model: [Figure], attempt: [Figure], marks: [Found?]) -> List<Remark> {
   proved require fits(marks, model, attempt)
 
   claim every taught, found in marks { is_reported(found, taught, result) }
@@ -269,11 +273,10 @@ fn stroke_remarks(model: [Stroke], attempt: [Figure], marks: [Found?]) -> List<R
   }
 
   var all = List<Remark>()
-  for taught, stroke in model {
+  for taught, hers in model {
     match marks[taught] {
-      some(found) => all.append(remarks_on(found, taught, stroke, attempt[found.drawn]))
-      none =>
-        all.push(Remark { drawn: [], mistake: :missing(taught), detail: how_to_write(stroke) })
+      some(found) => all.append(remarks_on(found, taught, hers, attempt[found.drawn]))
+      none => all.push(Remark { drawn: [], mistake: :missing(taught), detail: how_to_write(hers) })
     }
   }
 
@@ -282,7 +285,7 @@ fn stroke_remarks(model: [Stroke], attempt: [Figure], marks: [Found?]) -> List<R
 }
 
 fn join_remarks(
-  model: [Stroke],
+  model: [Figure],
   families: [Family],
   attempt: [Figure],
   marks: [Found?],
@@ -296,7 +299,7 @@ fn join_remarks(
   claim every pair: Pair {
     every fault: Fault {
       mentions(result, :misjoined(pair, fault))
-        == (not is_copy(model, strokes_of(attempt))
+        == (not is_copy(model, attempt)
           and is_misjoined(pair, fault, model, families, attempt, marks))
     }
   }
@@ -306,35 +309,39 @@ fn join_remarks(
   }
 
   // If matching can't tell two of her strokes apart, each one's copy may stand for the other.
-  if is_copy(model, strokes_of(attempt)) { return [] }
+  if is_copy(model, attempt) { return [] }
 
   joins.pairs(model.size).filter_map(pair => {
     (later, earlier) = (try marks[pair.later], try marks[pair.earlier])
     if later.shape is :different or earlier.shape is :different { return none }
-    hers = overlap(Figure(model[pair.later]), Figure(model[pair.earlier]))
+    hers = overlap(model[pair.later], model[pair.earlier])
     his = overlap(attempt[later.drawn], attempt[earlier.drawn])
     fault = try joins.fault(hers, his, families[pair.later] == families[pair.earlier])
     some(Remark { drawn: [later.drawn, earlier.drawn], mistake: :misjoined(pair, fault) })
   })
 }
 
-fn strokes_of(attempt: [Figure]) -> List<Stroke> { attempt.map(figure => figure.stroke) }
-
 // He drew just her strokes, point for point, in any order and from either end.
-fn is_copy(model: [Stroke], attempt: [Stroke]) -> Bool {
+fn is_copy(model: [Figure], attempt: [Figure]) -> Bool {
   // An attempt with any stroke of his own is no copy, and nor is one that leaves out one of hers.
   claim if result {
-    (every his in attempt { model.has(his) or model.has(his.reversed()) })
-      and every hers in model { attempt.has(hers) or attempt.has(hers.reversed()) }
+    (every his in attempt { has_copy_of(model, his.stroke) })
+      and every hers in model { has_copy_of(attempt, hers.stroke) }
   }
 
-  attempt.all(his => copies(his, model) == copies(his, attempt))
-    and model.all(hers => copies(hers, model) == copies(hers, attempt))
+  attempt.all(his => copies(his.stroke, model) == copies(his.stroke, attempt))
+    and model.all(hers => copies(hers.stroke, model) == copies(hers.stroke, attempt))
 }
 
-fn copies(stroke: Stroke, among: [Stroke]) -> Size {
+spec fn has_copy_of(figures: [Figure], stroke: Stroke) -> Bool {
+  any figure in figures {
+    figure.stroke == stroke or figure.stroke == stroke.reversed()
+  }
+}
+
+fn copies(stroke: Stroke, among: [Figure]) -> Size {
   reversed = stroke.reversed()
-  among.count(other => other == stroke or other == reversed)
+  among.count(other => other.stroke == stroke or other.stroke == reversed)
 }
 
 // A pupil who draws her own strokes, each from either end and in any order, isn't told about a
@@ -356,11 +363,11 @@ pub proof fn a_copy_is_joined_rightly(
     }
   }
 
-  prove every stroke: Stroke { copies(stroke, model) == copies(stroke, attempt) } by {
+  prove every stroke: Stroke {
+    copies(stroke, as_drawn(model)) == copies(stroke, as_drawn(attempt))
+  } by {
     has_as_many_copies(stroke, model, shuffled, attempt)
   }
-
-  prove strokes_of(as_drawn(attempt)) == attempt
 
   sizing.a_copy_is_large_enough(model, attempt)
 }
@@ -374,14 +381,18 @@ proof fn has_as_many_copies(
   require is_permutation(shuffled, model), attempt.size == shuffled.size
   require every i, own in shuffled { attempt[i] == own or attempt[i] == own.reversed() }
 
-  claim copies(stroke, model) == copies(stroke, attempt)
+  claim copies(stroke, as_drawn(model)) == copies(stroke, as_drawn(attempt))
 
   reversed = stroke.reversed()
   prove shuffled.count(other => other == stroke or other == reversed)
     == attempt.count(other => other == stroke or other == reversed)
+  prove copies(stroke, as_drawn(model))
+    == model.count(other => other == stroke or other == reversed)
+  prove copies(stroke, as_drawn(attempt))
+    == attempt.count(other => other == stroke or other == reversed)
 }
 
-spec fn fits(marks: [Found?], model: [Stroke], attempt: [Figure]) -> Bool {
+spec fn fits(marks: [Found?], model: [Figure], attempt: [Figure]) -> Bool {
   marks.size == model.size and every mark in marks {
     if mark is some(found) { found.drawn < attempt.size }
   }
@@ -392,7 +403,7 @@ spec fn fits(marks: [Found?], model: [Stroke], attempt: [Figure]) -> Bool {
 spec fn is_misjoined(
   pair: Pair,
   fault: Fault,
-  model: [Stroke],
+  model: [Figure],
   families: [Family],
   attempt: [Figure],
   marks: [Found?],
@@ -404,7 +415,7 @@ spec fn is_misjoined(
     and earlier.shape is not :different
     and joins.is_due(
       fault,
-      overlap(Figure(model[pair.later]), Figure(model[pair.earlier])),
+      overlap(model[pair.later], model[pair.earlier]),
       overlap(attempt[later.drawn], attempt[earlier.drawn]),
       families[pair.later] == families[pair.earlier],
     )
@@ -452,11 +463,11 @@ spec fn is_true_of(remark: Remark, found: Found, position: Int) -> Bool {
   }
 }
 
-fn how_to_write(stroke: Stroke) -> Text {
-  "It starts at the {region(stroke.start())} and goes {route(Figure(stroke))}."
+fn how_to_write(taught: Figure) -> Text {
+  "It starts at the {region(taught.stroke.start())} and goes {route(taught)}."
 }
 
-fn remarks_on(found: Found, position: Size, taught: Stroke, drawn: Figure) -> List<Remark> {
+fn remarks_on(found: Found, position: Size, taught: Figure, drawn: Figure) -> List<Remark> {
   claim is_reported(found, position, result)
   claim every remark in result { is_true_of(remark, found, position) }
 
@@ -475,17 +486,17 @@ fn remarks_on(found: Found, position: Size, taught: Stroke, drawn: Figure) -> Li
   faults.map(((mistake, detail)) => Remark { drawn: [found.drawn], mistake, detail })
 }
 
-fn finer_faults(taught: Stroke, drawn: Figure) -> List<Text> {
+fn finer_faults(taught: Figure, drawn: Figure) -> List<Text> {
   // Her own stroke has none.
-  claim if drawn == Figure(taught) { result.is_empty() }
+  claim if drawn == taught { result.is_empty() }
 
   [corner_fault(taught, drawn), length_fault(taught, drawn), place_fault(taught, drawn)].filter_map(
     fault => fault
   )
 }
 
-fn contrast(taught: Stroke, drawn: Figure) -> Text {
-  (hers, his) = (route(Figure(taught)), route(drawn))
+fn contrast(taught: Figure, drawn: Figure) -> Text {
+  (hers, his) = (route(taught), route(drawn))
   if hers == his {
     "Look again at its slope and its proportions."
   } else {
@@ -494,48 +505,44 @@ fn contrast(taught: Stroke, drawn: Figure) -> Text {
 }
 
 // A hook is too short to change a stroke's shape much, but it can make another character.
-fn corner_fault(taught: Stroke, drawn: Figure) -> Text? {
+fn corner_fault(taught: Figure, drawn: Figure) -> Text? {
   words = match try (hook_fault(taught, drawn) else other_corner_fault(taught, drawn)) {
     :missing => "needs a corner or a hook"
     :extra => "has a corner too many"
     :wrong_way => "turns the wrong way"
   }
 
-  "{words}. It goes {route(Figure(taught))}."
+  "{words}. It goes {route(taught)}."
 }
 
 // Returns his stroke as it is when it's followed her way. If it goes out and straight back, that
 // may be from either end.
-fn followed_her_way(taught: Stroke, drawn: Figure) -> List<Figure> {
-  claim if drawn == Figure(taught) or drawn.reversed() == Figure(taught) {
-    result.has(Figure(taught))
-  }
+fn followed_her_way(taught: Figure, drawn: Figure) -> List<Figure> {
+  claim if drawn == taught or drawn.reversed() == taught { result.has(taught) }
 
   from_either_end: List<Figure> = [drawn, drawn.reversed()]
   from_either_end.filter(his => compare(taught, his).shape is not :backward)
 }
 
-fn hook_fault(taught: Stroke, drawn: Figure) -> hooks.Fault? {
-  claim if drawn == Figure(taught) or drawn.reversed() == Figure(taught) { result is none }
+fn hook_fault(taught: Figure, drawn: Figure) -> hooks.Fault? {
+  claim if drawn == taught or drawn.reversed() == taught { result is none }
 
-  faults = followed_her_way(taught, drawn).map(his => hooks.fault(Figure(taught), his))
+  faults = followed_her_way(taught, drawn).map(his => hooks.fault(taught, his))
   if faults.has(none) { none } else { faults[0] }
 }
 
-fn other_corner_fault(taught: Stroke, drawn: Figure) -> hooks.Fault? {
-  hers = Figure(taught)
-  if has_more_corners(hers, drawn) { return :missing }
-  if has_more_corners(drawn, hers) { return :extra }
+fn other_corner_fault(taught: Figure, drawn: Figure) -> hooks.Fault? {
+  if has_more_corners(taught, drawn) { return :missing }
+  if has_more_corners(drawn, taught) { return :extra }
   if bends_wrongly(taught, drawn) { :wrong_way } else { none }
 }
 
 // Each has a corner that the other lacks.
-fn bends_wrongly(taught: Stroke, drawn: Figure) -> Bool {
-  claim if drawn == Figure(taught) or drawn.reversed() == Figure(taught) { not result }
+fn bends_wrongly(taught: Figure, drawn: Figure) -> Bool {
+  claim if drawn == taught or drawn.reversed() == taught { not result }
 
-  hers = Figure(taught)
   followed_her_way(taught, drawn)
-    .all(his => has_own_corner(hers, his) and has_own_corner(his, hers))
+    .all(his => has_own_corner(taught, his) and has_own_corner(his, taught))
 }
 
 fn has_own_corner(one: Figure, other: Figure) -> Bool {
@@ -554,7 +561,7 @@ fn has_more_corners(one: Figure, other: Figure) -> Bool {
   sharp - too_small > bends(other).count(bend => bend is not :slight)
 }
 
-fn length_fault(taught: Stroke, drawn: Figure) -> Text? {
+fn length_fault(taught: Figure, drawn: Figure) -> Text? {
   if is_much_longer(drawn.length(), taught.length()) { return "is too long." }
   if is_much_longer(taught.length(), drawn.length()) { return "is too short." }
   none
@@ -562,8 +569,8 @@ fn length_fault(taught: Stroke, drawn: Figure) -> Text? {
 
 fn is_much_longer(length: Int, other: Int) -> Bool { length - other > max(slack, other / 3) }
 
-fn place_fault(taught: Stroke, drawn: Figure) -> Text? {
-  (hers, his) = (taught.middle(), drawn.stroke.middle())
+fn place_fault(taught: Figure, drawn: Figure) -> Text? {
+  (hers, his) = (taught.stroke.middle(), drawn.stroke.middle())
   (right, down) = (his.x - hers.x, his.y - hers.y)
   var words = List<Str>()
   if down.abs() > slack {

@@ -291,7 +291,7 @@ test "a stroke may be three steps out of place, and no more" {
 
 // A lone stroke that's too short is also a character that's too small. This leaves its size alone.
 fn said_as_drawn(model: [Stroke], attempt: [Stroke]) -> List<Text> {
-  differences(model, model.map(_ => 0), as_drawn(attempt)).map(remark => remark.text())
+  differences(as_drawn(model), model.map(_ => 0), as_drawn(attempt)).map(remark => remark.text())
 }
 
 test "a stroke may be three steps out of place though hers touches the edge" {
@@ -458,9 +458,10 @@ test "a copy gets no remark about a join, even if matching can't tell two of her
 }
 
 test "an attempt isn't a copy if it has one of her strokes too often, or too seldom" {
-  expect is_copy([bar(), bar(), post()], [post().reversed(), bar(), bar().reversed()])
-  expect not is_copy([bar(), bar(), post()], [bar(), post(), post()])
-  expect not is_copy([bar(), post()], [bar()]) and not is_copy([bar()], [bar(), post()])
+  (level, upright) = (Figure(bar()), Figure(post()))
+  expect is_copy([level, level, upright], [upright.reversed(), level, level.reversed()])
+  expect not is_copy([level, level, upright], [level, upright, upright])
+  expect not is_copy([level, upright], [level]) and not is_copy([level], [level, upright])
 }
 
 const too_small = "Your character is too small."
@@ -731,7 +732,7 @@ test "he's told the same about a hook, wherever else either stroke bends" {
       if due.is_empty() and is_at_start and are_both_hooked and her_hook != his_hook { continue }
       for hers in leads.map(lead => with_hook(lead, her_hook, is_at_start)) {
         for his in leads.map(lead => with_hook(lead, his_hook, is_at_start != is_backward)) {
-          expect compare(hers, Figure(his)).shape is :different or about_corners(hers, his) == due
+          expect sketches.compared(hers, his).shape is :different or about_corners(hers, his) == due
         }
       }
     }

@@ -1,4 +1,4 @@
-// The form in which strokes are judged.
+// The form in which strokes are judged. Hers and his each become Figures once, as checking begins.
 import ../geometry { Stroke }
 import ./vectors { Vector, vector }
 

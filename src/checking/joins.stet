@@ -1,7 +1,7 @@
 // Whether two strokes cross, touch or stay apart, and which of those joins practice asks for.
 import ../geometry { Stroke, step }
 import ../library { Family }
-import ./figure { Figure }
+import ./figure { Figure, as_drawn }
 import ./overlap { overlap }
 
 // Two overlaps may differ by this much without a remark, which leaves room for a shaky hand.
@@ -55,14 +55,18 @@ pub fn listed(strokes: [Stroke], families: [Family]) -> List<Join> {
   require families.size == strokes.size
 
   // It has each two strokes that cross and each two siblings that touch, once and in order.
-  claim every join: Join { result.has(join) == belongs_in_list(join, strokes, families) }
+  claim every join: Join {
+    result.has(join) == belongs_in_list(join, as_drawn(strokes), families)
+  }
+
   claim every b in 0..result.size {
     every a in 0..b { result[a].pair.precedes(result[b].pair) }
   }
 
-  pairs(strokes.size).filter_map(pair => {
+  figures = as_drawn(strokes)
+  pairs(figures.size).filter_map(pair => {
     are_siblings = families[pair.later] == families[pair.earlier]
-    match kind_of(overlap(Figure(strokes[pair.later]), Figure(strokes[pair.earlier]))) {
+    match kind_of(overlap(figures[pair.later], figures[pair.earlier])) {
       :cross => some(Join { pair, is_crossing: true })
       :touch if are_siblings => some(Join { pair, is_crossing: false })
       :touch | :apart => none
@@ -70,13 +74,13 @@ pub fn listed(strokes: [Stroke], families: [Family]) -> List<Join> {
   })
 }
 
-spec fn belongs_in_list(join: Join, strokes: [Stroke], families: [Family]) -> Bool {
+spec fn belongs_in_list(join: Join, figures: [Figure], families: [Family]) -> Bool {
   (later, earlier) = (join.pair.later, join.pair.earlier)
-  earlier < later < strokes.size
+  earlier < later < figures.size
     and if join.is_crossing {
-      overlap(Figure(strokes[later]), Figure(strokes[earlier])) > 100
+      overlap(figures[later], figures[earlier]) > 100
     } else {
-      -100 <= overlap(Figure(strokes[later]), Figure(strokes[earlier])) <= 100
+      -100 <= overlap(figures[later], figures[earlier]) <= 100
         and families[later] == families[earlier]
     }
 }

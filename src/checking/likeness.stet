@@ -160,20 +160,20 @@ pub fn Likeness.distance_without(self, drift: Vector) -> Size {
   max(square, 0).isqrt()  // The distance was rounded down, which can take a copy's below 0.
 }
 
-pub fn compare(taught: Stroke, drawn: Figure) -> Likeness {
+pub fn compare(taught: Figure, drawn: Figure) -> Likeness {
   // The teacher's own stroke is never a mistake, and reversing it doesn't hide its shape.
-  claim if drawn == Figure(taught) { result.shape is :forward }
-  claim if drawn.stroke.reversed() == taught { result.shape is not :different }
+  claim if drawn == taught { result.shape is :forward }
+  claim if drawn.stroke.reversed() == taught.stroke { result.shape is not :different }
 
   claim result.distance == min(
-    place_gap(samples(taught), samples(drawn.stroke)),
-    place_gap(samples(taught), samples(drawn.stroke.reversed())),
+    place_gap(samples(taught.stroke), samples(drawn.stroke)),
+    place_gap(samples(taught.stroke), samples(drawn.stroke.reversed())),
   )
 
   (model, as_drawn, reversed) =
-    (samples(taught), samples(drawn.stroke), samples(drawn.stroke.reversed()))
+    (samples(taught.stroke), samples(drawn.stroke), samples(drawn.stroke.reversed()))
   (forward_gap, backward_gap) = (shape_gap(model, as_drawn), shape_gap(model, reversed))
-  shape: Shape = if min(forward_gap, backward_gap) > tolerance(taught) {
+  shape: Shape = if min(forward_gap, backward_gap) > tolerance(taught.stroke) {
     :different
   } else if fold_direction(taught, drawn) is some(direction) {
     direction
@@ -190,17 +190,16 @@ pub fn compare(taught: Stroke, drawn: Figure) -> Likeness {
 // A narrow fold has much the same headings from either end. But if each stroke has one corner, the
 // side that it bends to and the line from its start to its end settle its direction when they
 // agree.
-fn fold_direction(taught: Stroke, drawn: Figure) -> Shape? {
-  hers = Figure(taught)
-  sides = side_of_only_corner(hers) * side_of_only_corner(drawn)
-  lines = ahead(hers.chord(), drawn.chord())
+fn fold_direction(taught: Figure, drawn: Figure) -> Shape? {
+  sides = side_of_only_corner(taught) * side_of_only_corner(drawn)
+  lines = ahead(taught.chord(), drawn.chord())
   if sides > 0 and lines > 0 { return :forward }
   if sides < 0 and lines < 0 { :backward } else { none }
 }
 
 // Neither a stroke's nearness nor whether it has the right shape depends on which end the pupil
 // started from.
-pub proof fn shape_ignores_direction(taught: Stroke, drawn: Figure) {
+pub proof fn shape_ignores_direction(taught: Figure, drawn: Figure) {
   claim compare(taught, drawn).distance == compare(taught, drawn.reversed()).distance
   claim (compare(taught, drawn).shape is :different)
     == (compare(taught, drawn.reversed()).shape is :different)
@@ -233,25 +232,25 @@ spec fn follows(across: Int, down: Int, diagonal: Diagonal) -> Bool {
 
 // A stroke that runs the teacher's way is never called backward, and one that runs the opposite way
 // is never called forward, whatever its size and place, and whether or not it was enlarged.
-pub proof fn direction_is_told_truly(taught: Stroke, drawn: Figure, diagonal: Diagonal) {
-  require runs(taught, diagonal)
+pub proof fn direction_is_told_truly(taught: Figure, drawn: Figure, diagonal: Diagonal) {
+  require runs(taught.stroke, diagonal)
 
   claim if runs(drawn.stroke, diagonal) { compare(taught, drawn).shape is not :backward }
   claim if runs(drawn.stroke.reversed(), diagonal) { compare(taught, drawn).shape is not :forward }
 
-  claim compare(taught, Figure(taught.reversed())).shape is :backward
+  claim compare(taught, taught.reversed()).shape is :backward
 
   if runs(drawn.stroke, diagonal) {
-    opposed_strokes_differ(taught, drawn.stroke.reversed(), diagonal)
-    strokes_of_one_diagonal_agree(taught, drawn.original, diagonal)
+    opposed_strokes_differ(taught.stroke, drawn.stroke.reversed(), diagonal)
+    strokes_of_one_diagonal_agree(taught.original, drawn.original, diagonal)
   }
 
   if runs(drawn.stroke.reversed(), diagonal) {
-    opposed_strokes_differ(taught, drawn.stroke, diagonal)
-    strokes_of_one_diagonal_agree(taught, drawn.original.reversed(), diagonal)
+    opposed_strokes_differ(taught.stroke, drawn.stroke, diagonal)
+    strokes_of_one_diagonal_agree(taught.original, drawn.original.reversed(), diagonal)
   }
 
-  opposed_strokes_differ(taught, taught.reversed(), diagonal)
+  opposed_strokes_differ(taught.stroke, taught.stroke.reversed(), diagonal)
 }
 
 // It's positive if the straight lines from their starts to their ends are less than a right angle
@@ -263,16 +262,16 @@ spec fn agreement(one: Stroke, other: Stroke) -> Int {
 
 // If each stroke has one corner, his isn't backward when it bends to her side and ends up her way,
 // and isn't forward when it does neither, however narrow the fold.
-pub proof fn a_fold_is_told_truly(taught: Stroke, hers: Int, drawn: Figure, his: Int) {
-  require is_only_corner(taught, hers), is_only_corner(drawn.original, his)
+pub proof fn a_fold_is_told_truly(taught: Figure, hers: Int, drawn: Figure, his: Int) {
+  require is_only_corner(taught.original, hers), is_only_corner(drawn.original, his)
 
-  claim if swerve(taught, hers).sign() * swerve(drawn.original, his).sign() > 0
-      and agreement(taught, drawn.original) > 0 {
+  claim if swerve(taught.original, hers).sign() * swerve(drawn.original, his).sign() > 0
+      and agreement(taught.original, drawn.original) > 0 {
     compare(taught, drawn).shape is not :backward
   }
 
-  claim if swerve(taught, hers).sign() * swerve(drawn.original, his).sign() < 0
-      and agreement(taught, drawn.original) < 0 {
+  claim if swerve(taught.original, hers).sign() * swerve(drawn.original, his).sign() < 0
+      and agreement(taught.original, drawn.original) < 0 {
     compare(taught, drawn).shape is not :forward
   }
 }
@@ -285,17 +284,17 @@ pub spec fn is_moved_copy(taught: Stroke, drawn: Stroke, right: Int, down: Int) 
 
 // A copy is forward wherever it is, and is no further off than it was moved. That holds for one
 // that enlarging made, too.
-pub proof fn a_moved_copy_is_near(taught: Stroke, drawn: Figure, right: Int, down: Int) {
-  require is_moved_copy(taught, drawn.stroke, right, down)
+pub proof fn a_moved_copy_is_near(taught: Figure, drawn: Figure, right: Int, down: Int) {
+  require is_moved_copy(taught.stroke, drawn.stroke, right, down)
 
   claim compare(taught, drawn).shape is :forward
   claim compare(taught, drawn).distance * compare(taught, drawn).distance
     <= right * right + down * down
 
-  prove agreement(taught, drawn.original) >= 0
+  prove agreement(taught.original, drawn.original) >= 0
 
-  samples_move_with_it(taught, drawn.stroke, right, down)
-  moved_samples_are_near(samples(taught), samples(drawn.stroke), right, down)
+  samples_move_with_it(taught.stroke, drawn.stroke, right, down)
+  moved_samples_are_near(samples(taught.stroke), samples(drawn.stroke), right, down)
 }
 
 // A rectangle, which may be flat.
@@ -311,15 +310,15 @@ pub spec fn Bounds.gap_to(self, other: Bounds) -> Int {
 }
 
 // Strokes with a clear strip between them are at least that far apart.
-pub proof fn separate_strokes_are_far(taught: Stroke, hers: Bounds, drawn: Figure, his: Bounds) {
-  require every point in taught.points { hers.has(point) }
+pub proof fn separate_strokes_are_far(taught: Figure, hers: Bounds, drawn: Figure, his: Bounds) {
+  require every point in taught.stroke.points { hers.has(point) }
   require every point in drawn.stroke.points { his.has(point) }
 
   claim compare(taught, drawn).distance >= hers.gap_to(his)
 
-  samples_stay_inside(taught, hers)
+  samples_stay_inside(taught.stroke, hers)
   samples_stay_inside(drawn.stroke, his)
   samples_stay_inside(drawn.stroke.reversed(), his)
-  separate_samples_are_far(samples(taught), hers, samples(drawn.stroke), his)
-  separate_samples_are_far(samples(taught), hers, samples(drawn.stroke.reversed()), his)
+  separate_samples_are_far(samples(taught.stroke), hers, samples(drawn.stroke), his)
+  separate_samples_are_far(samples(taught.stroke), hers, samples(drawn.stroke.reversed()), his)
 }

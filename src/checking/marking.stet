@@ -1,5 +1,5 @@
 // Marks a pupil's attempt at a character against the teacher's model of it.
-import ../geometry { Stroke, step }
+import ../geometry { step }
 import ./figure { Figure }
 import ./likeness { Likeness, Shape, compare }
 import ./pairing
@@ -21,7 +21,7 @@ pub data Found {
 }
 
 // Returns an item for each stroke of the model, which is none if that stroke is missing.
-pub fn mark(model: [Stroke], attempt: [Figure]) -> List<Found?> {
+pub fn mark(model: [Figure], attempt: [Figure]) -> List<Found?> {
   claim result.size == model.size
 
   // A stroke is never called missing while the pupil drew one of its shape, in either direction and
@@ -143,26 +143,24 @@ proof fn shift_is_turns_off(partners: List<Size?>, marks: [Found?], taught: Size
 
 // Each of his strokes is an exact copy of the one of hers that `traced` gives, and he traced none
 // twice. No two of hers lie on top of each other.
-pub spec fn is_tracing(model: [Stroke], attempt: [Figure], traced: [Size]) -> Bool {
+pub spec fn is_tracing(model: [Figure], attempt: [Figure], traced: [Size]) -> Bool {
   traced.size == attempt.size
     and (every drawn, taught in traced {
-      taught < model.size
-        and attempt[drawn] == Figure(model[taught])
-        and not traced[..drawn].has(taught)
+      taught < model.size and attempt[drawn] == model[taught] and not traced[..drawn].has(taught)
     })
     and every a, one in model {
-      every b, other in model { a == b or compare(one, Figure(other)).distance > 0 }
+      every b, other in model { a == b or compare(one, other).distance > 0 }
     }
 }
 
-pub proof fn traced_strokes_are_matched(model: [Stroke], attempt: [Figure], traced: [Size]) {
+pub proof fn traced_strokes_are_matched(model: [Figure], attempt: [Figure], traced: [Size]) {
   require is_tracing(model, attempt, traced)
 
   claim every taught, found in mark(model, attempt) { (found is not none) == traced.has(taught) }
 
   if compare_all(model, attempt) returns likenesses {
     prove every drawn, taught in traced { likenesses[taught][drawn].distance == 0 } by {
-      likeness.a_moved_copy_is_near(model[taught], Figure(model[taught]), 0, 0)
+      likeness.a_moved_copy_is_near(model[taught], model[taught], 0, 0)
     }
 
     prove every taught in 0..model.size {
@@ -177,7 +175,7 @@ pub proof fn traced_strokes_are_matched(model: [Stroke], attempt: [Figure], trac
 
 // The attempt is within the limit that README.md gives, so where his strokes lie settles which of
 // hers each stands for.
-pub fn is_settled_by_place(model: [Stroke], attempt: [Figure]) -> Bool {
+pub fn is_settled_by_place(model: [Figure], attempt: [Figure]) -> Bool {
   claim result
     == (goes_by_sitting(compare_all(model, attempt), attempt.size)
       or is_in_place(compare_all(model, attempt), attempt.size))
@@ -189,7 +187,7 @@ pub fn is_settled_by_place(model: [Stroke], attempt: [Figure]) -> Bool {
 }
 
 // Returns a row for each of the teacher's strokes, with an item for each of the pupil's.
-pub fn compare_all(model: [Stroke], attempt: [Figure]) -> List<List<Likeness>> {
+pub fn compare_all(model: [Figure], attempt: [Figure]) -> List<List<Likeness>> {
   model.map(taught => attempt.map(drawn => compare(taught, drawn)))
 }
 

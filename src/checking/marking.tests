@@ -1,12 +1,12 @@
 import random
-import ../geometry { Point, squeeze }
+import ../geometry { Point, Stroke, squeeze }
 import ../sketches {
   area, bar, black, characters, compared, han, me, moved_by, post, study, thanks, through,
 }
 import ../starter
 
 fn marks_for(model: [Stroke], attempt: [Stroke]) -> List<Found?> {
-  mark(model, figure.as_drawn(attempt))
+  mark(figure.as_drawn(model), figure.as_drawn(attempt))
 }
 
 fn found(drawn: Size, shape: Shape = :forward, out_of_turn_with: Size? = none) -> Found? {
