@@ -9,6 +9,8 @@ import ./joins { Fault, Pair }
 import ./likeness { compare }
 import ./marking { Found }
 import ./overlap { overlap }
+import ./pairing/by_sitting { goes_by_sitting }
+import ./pairing/comparisons { compare_all }
 import ./sizing
 
 // A stroke's place or length may be off by this much without a remark.
@@ -230,7 +232,7 @@ fn differences(model: [Figure], families: [Family], attempt: [Figure]) -> List<R
       } {
         not mentions(result, :missing(taught))
           and (not mentions(result, :misshapen(taught))
-            or marking.goes_by_sitting(marking.compare_all(model, attempt), attempt.size))
+            or goes_by_sitting(compare_all(model, attempt), attempt.size))
       }
     }
   }

@@ -2,14 +2,16 @@
 import ../geometry { step }
 import ./figure { Figure }
 import ./likeness { Likeness, Shape, compare }
-import ./pairing
+import ./pairing/assignment
+import ./pairing/by_place {
+  is_in_order_and_place, is_in_place, is_paired_by_place, partners_by_place,
+}
+import ./pairing/by_sitting {
+  all_sit_in_order, goes_by_sitting, has_crooked_like_left_out, is_paired_by_sitting,
+  partners_by_sitting, sits_on, sitting_limit,
+}
+import ./pairing/comparisons { compare_all, farthest_misshapen, is_nearest, is_sound_pairing }
 import ./vectors { Vector }
-
-// A stroke of the wrong shape counts as a try at one of the teacher's if it's this close.
-const farthest_misshapen = 7 * step
-
-// A stroke can only sit on one of the teacher's if it's closer than this.
-const sitting_limit = 2 * step
 
 // How one of the teacher's strokes was drawn.
 pub data Found {
@@ -186,11 +188,6 @@ pub fn is_settled_by_place(model: [Figure], attempt: [Figure]) -> Bool {
     or partners_by_place(likenesses, attempt.size) is not none
 }
 
-// Returns a row for each of the teacher's strokes, with an item for each of the pupil's.
-pub fn compare_all(model: [Figure], attempt: [Figure]) -> List<List<Likeness>> {
-  model.map(taught => attempt.map(drawn => compare(taught, drawn)))
-}
-
 spec fn has_right_shape(mark: Found?) -> Bool {
   mark is some(found) and found.shape is not :different
 }
@@ -268,8 +265,8 @@ fn partners_by_shape(
 
   alike = distances_if_alike(likenesses, drift)
   var partners = List<Size?>.filled(likenesses.size, none)
-  pairing.pair_up(edit partners, alike, drawn_count)
-  pairing.pair_up(edit partners, likenesses.map(row => row.map(distance_if_close)), drawn_count)
+  assignment.pair_up(edit partners, alike, drawn_count)
+  assignment.pair_up(edit partners, likenesses.map(row => row.map(distance_if_close)), drawn_count)
   partners
 }
 
@@ -286,276 +283,11 @@ fn is_all_moved(likenesses: [List<Likeness>], partners: [Size?], drift: Vector) 
   }
 }
 
-// No stroke is counted twice, and none of hers goes without one of its shape that's to spare.
-spec fn is_sound_pairing(
-  likenesses: [List<Likeness>],
-  partners: [Size?],
-  drawn_count: Int,
-) -> Bool {
-  partners.size == likenesses.size
-    and pairing.is_one_to_one(partners, drawn_count)
-    and every taught in 0..partners.size {
-      (partners[taught] is some(own) and likenesses[taught][own].shape is not :different)
-        or every drawn in 0..drawn_count {
-          likenesses[taught][drawn].shape is :different or any other in 0..partners.size {
-            partners[other] == drawn and likenesses[other][drawn].shape is not :different
-          }
-        }
-    }
-}
-
-// The two are less than two steps apart, and each is the other's nearest, with no tie.
-spec fn sits_on(likenesses: [List<Likeness>], taught: Int, drawn: Int) -> Bool {
-  row = likenesses[taught]
-  row[drawn].distance < 2 * step
-    and is_nearest(likenesses, taught, drawn)
-    and every other in 0..row.size { other == drawn or row[drawn].distance < row[other].distance }
-}
-
-spec fn is_sat_on(likenesses: [List<Likeness>], taught: Int) -> Bool {
-  any drawn in 0..likenesses[taught].size { sits_on(likenesses, taught, drawn) }
-}
-
-spec fn all_sit(likenesses: [List<Likeness>], drawn_count: Int) -> Bool {
-  every drawn in 0..drawn_count {
-    any taught in 0..likenesses.size { sits_on(likenesses, taught, drawn) }
-  }
-}
-
-spec fn all_sit_in_order(likenesses: [List<Likeness>], drawn_count: Int) -> Bool {
-  all_sit(likenesses, drawn_count) and every taught in 0..likenesses.size {
-    every drawn in 0..drawn_count {
-      if sits_on(likenesses, taught, drawn) {
-        every earlier in 0..taught {
-          every later in drawn..drawn_count { not sits_on(likenesses, earlier, later) }
-        }
-      }
-    }
-  }
-}
-
-// His stroke has the wrong shape for this one that it sits on, and the right shape for one that
-// nothing sits on.
-spec fn is_crooked_like_left_out(likenesses: [List<Likeness>], taught: Int, drawn: Int) -> Bool {
-  sits_on(likenesses, taught, drawn)
-    and likenesses[taught][drawn].shape is :different
-    and any other in 0..likenesses.size {
-      not is_sat_on(likenesses, other) and likenesses[other][drawn].shape is not :different
-    }
-}
-
-spec fn has_crooked_like_left_out(likenesses: [List<Likeness>], drawn_count: Int) -> Bool {
-  any taught in 0..likenesses.size {
-    any drawn in 0..drawn_count { is_crooked_like_left_out(likenesses, taught, drawn) }
-  }
-}
-
-// Each of his strokes sits on one of hers, or each of hers is sat on, and the exception that
-// README.md gives doesn't apply.
-pub spec fn goes_by_sitting(likenesses: [List<Likeness>], drawn_count: Int) -> Bool {
-  (all_sit(likenesses, drawn_count)
-      or every taught in 0..likenesses.size { is_sat_on(likenesses, taught) })
-    and not has_crooked_like_left_out(likenesses, drawn_count)
-}
-
-spec fn is_paired_by_sitting(
-  likenesses: [List<Likeness>],
-  partners: [Size?],
-  drawn_count: Int,
-) -> Bool {
-  partners.size == likenesses.size
-    and pairing.is_one_to_one(partners, drawn_count)
-    and every taught in 0..partners.size {
-      every drawn in 0..drawn_count {
-        (partners[taught] == drawn) == sits_on(likenesses, taught, drawn)
-      }
-    }
-}
-
-// Pairs each of the teacher's strokes with the one that sits on it, unless that leaves over both
-// one of hers and one of his, or one of hers whose shape a crooked one has.
-fn partners_by_sitting(likenesses: [List<Likeness>], drawn_count: Size) -> List<Size?>? {
-  proved require every row in likenesses { row.size == drawn_count }
-
-  claim (result is not none) == goes_by_sitting(likenesses, drawn_count)
-  claim if result is some(partners) { is_paired_by_sitting(likenesses, partners, drawn_count) }
-
-  partners = List.filled_by(likenesses.size, taught => sitter(likenesses, drawn_count, taught))
-  is_any_extra = any drawn in 0..drawn_count { not partners.has(drawn) }
-  prove is_any_extra == not all_sit(likenesses, drawn_count)
-  if is_any_extra and partners.has(none) { return none }
-
-  for taught, partner in partners {
-    invariant every done in 0..taught {
-      every drawn in 0..drawn_count { not is_crooked_like_left_out(likenesses, done, drawn) }
-    }
-
-    drawn = partner else continue
-    if likenesses[taught][drawn].shape is not :different { continue }
-    is_like_left_out = any other, row in likenesses {
-      partners[other] is none and row[drawn].shape is not :different
-    }
-
-    if is_like_left_out { return none }
-  }
-
-  partners
-}
-
-// Returns the pupil's stroke that sits on this one of the teacher's.
-fn sitter(likenesses: [List<Likeness>], drawn_count: Size, taught: Size) -> Size? {
-  proved require taught < likenesses.size
-  proved require every row in likenesses { row.size == drawn_count }
-
-  claim if result is some(drawn) { drawn < drawn_count }
-  claim every drawn in 0..drawn_count { (result == drawn) == sits_on(likenesses, taught, drawn) }
-
-  distances = likenesses[taught].map(likeness => likeness.distance)
-  drawn = try find_least(distances)
-  if distances[drawn] < sitting_limit and nearest(likenesses, drawn) == taught {
-    drawn
-  } else {
-    none
-  }
-}
-
-// He drew as many strokes as she did, each is nearest to hers of the same turn, and at most one has
-// the wrong shape for that stroke.
-spec fn is_in_order_and_place(likenesses: [List<Likeness>], drawn_count: Int) -> Bool {
-  drawn_count == likenesses.size
-    and (every turn in 0..drawn_count { is_nearest(likenesses, turn, turn) })
-    and every later in 0..drawn_count {
-      every earlier in 0..later {
-        likenesses[earlier][earlier].shape is not :different
-          or likenesses[later][later].shape is not :different
-      }
-    }
-}
-
-// He drew as many strokes as she did, in any order, and each of hers is the nearest to one of his.
-// At most one of those has the wrong shape, and it's in its turn or within seven steps.
-spec fn is_in_place(likenesses: [List<Likeness>], drawn_count: Int) -> Bool {
-  drawn_count == likenesses.size
-    and (every taught in 0..drawn_count {
-      any drawn in 0..drawn_count { is_nearest(likenesses, taught, drawn) }
-    })
-    and every taught in 0..drawn_count {
-      every drawn in 0..drawn_count {
-        if is_crooked_in_place(likenesses, taught, drawn) {
-          (drawn == taught or likenesses[taught][drawn].distance <= 7 * step)
-            and every earlier in 0..taught {
-              every other in 0..drawn_count { not is_crooked_in_place(likenesses, earlier, other) }
-            }
-        }
-      }
-    }
-}
-
-spec fn is_crooked_in_place(likenesses: [List<Likeness>], taught: Int, drawn: Int) -> Bool {
-  is_nearest(likenesses, taught, drawn) and likenesses[taught][drawn].shape is :different
-}
-
-spec fn is_paired_by_place(likenesses: [List<Likeness>], partners: [Size?]) -> Bool {
-  every taught, partner in partners {
-    partner is some(drawn) and is_nearest(likenesses, taught, drawn)
-  }
-}
-
-// Pairs each of the pupil's strokes with the teacher's that it's nearest to, if that leaves none
-// over and at most one with the wrong shape.
-fn partners_by_place(likenesses: [List<Likeness>], drawn_count: Size) -> List<Size?>? {
-  proved require every row in likenesses { row.size == drawn_count }
-
-  claim if result is some(partners) { is_sound_pairing(likenesses, partners, drawn_count) }
-  claim if result is not none { is_in_place(likenesses, drawn_count) }
-  claim if is_in_order_and_place(likenesses, drawn_count) {
-    result is some(partners) and every turn in 0..drawn_count { partners[turn] == turn }
-  }
-
-  claim if is_in_place(likenesses, drawn_count) {
-    result is some(partners) and is_paired_by_place(likenesses, partners)
-  }
-
-  if drawn_count != likenesses.size { return none }
-
-  places = List.filled_by(drawn_count, drawn => nearest(likenesses, drawn))
-  partners = List<Size?>.filled_by(drawn_count, taught => places.find(taught))
-  prove if is_in_order_and_place(likenesses, drawn_count) {
-    every turn in 0..drawn_count { places[turn] == turn }
-  }
-
-  prove if is_in_order_and_place(likenesses, drawn_count) {
-    every turn in 0..drawn_count { partners[turn] == turn }
-  }
-
-  prove if is_in_place(likenesses, drawn_count) { is_paired_by_place(likenesses, partners) }
-
-  if partners.has(none) { return none }
-  prove is_paired_by_place(likenesses, partners)
-  proof pigeonhole_in_range(partners, partner => partner else 0, 0, drawn_count)
-
-  var crooked: Size? = none
-  for taught, row in likenesses {
-    invariant every done in 0..taught {
-      is_crooked(likenesses, partners, done) == (crooked == done)
-    }
-
-    invariant if crooked is some(done) { done < taught }
-    invariant if crooked is some(done) {
-      partners[done] is some(own) and (own == done or likenesses[done][own].distance <= 7 * step)
-    }
-
-    drawn = try partners[taught]
-    if row[drawn].shape is not :different { continue }
-
-    // One that's both far off and in another turn is likelier to be extra.
-    is_stray = drawn != taught and row[drawn].distance > farthest_misshapen
-    prove is_crooked_in_place(likenesses, taught, drawn)
-    prove if crooked is some(done) {
-      partners[done] is some(other) and is_crooked_in_place(likenesses, done, other)
-    }
-
-    prove if is_in_place(likenesses, drawn_count) { crooked is none and not is_stray }
-    if crooked is not none or is_stray { return none }
-    crooked = taught
-  }
-
-  partners
-}
-
-spec fn is_crooked(likenesses: [List<Likeness>], partners: [Size?], taught: Int) -> Bool {
-  partners[taught] is some(drawn) and likenesses[taught][drawn].shape is :different
-}
-
-spec fn is_nearest(likenesses: [List<Likeness>], taught: Int, drawn: Int) -> Bool {
-  every other in 0..likenesses.size {
-    other == taught or likenesses[taught][drawn].distance < likenesses[other][drawn].distance
-  }
-}
-
-// Returns the teacher's stroke that this one of the pupil's is nearest to, or none if it's a tie.
-fn nearest(likenesses: [List<Likeness>], drawn: Size) -> Size? {
-  proved require every row in likenesses { drawn < row.size }
-
-  claim every taught in 0..likenesses.size {
-    (result == taught) == is_nearest(likenesses, taught, drawn)
-  }
-
-  find_least(likenesses.map(row => row[drawn].distance))
-}
-
-// Returns the position of the least distance, or none if it's a tie.
-fn find_least(distances: [Size]) -> Size? {
-  least = try distances.min()
-  first = try distances.find(least)
-  if distances[first + 1..].has(least) { none } else { first }
-}
-
 // Returns how far the attempt as a whole lies from the model. It goes by the median of the strokes,
 // so that a few stray ones don't count.
 fn find_drift(likenesses: [List<Likeness>], drawn_count: Size) -> Vector {
   alike = distances_if_alike(likenesses, Vector {})
-  var offsets = pairing.most_pairs(alike, drawn_count)
+  var offsets = assignment.most_pairs(alike, drawn_count)
     .map(((taught, drawn)) => likenesses[taught][drawn].offset)
 
   // Between two middle values, the less drift the better.

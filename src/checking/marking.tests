@@ -1,5 +1,5 @@
 import random
-import ../geometry { Point, Stroke, squeeze }
+import ../geometry { Point, Stroke, squeeze, step }
 import ../sketches {
   area, bar, black, characters, compared, han, me, moved_by, post, study, thanks, through,
 }
@@ -82,7 +82,8 @@ test "a stroke that's sat on has the wrong shape though he drew its shape elsewh
 }
 
 test "a stroke that's as near to two of hers is in neither's place" {
-  expect nearest(lines([0, 8, 12]).map(taught => [compared(taught, lines([10])[0])]), 0) is none
+  expect comparisons.nearest(lines([0, 8, 12]).map(taught => [compared(taught, lines([10])[0])]), 0)
+    is none
 }
 
 test "a missing or an extra stroke doesn't put the rest out of turn" {

@@ -1,9 +1,9 @@
-// Decides which of the pupil's strokes stands for each of the teacher's.
+// Pairs strokes so that they're as close as can be overall, given only a table of distances.
 //
 // `partners[taught]` is the position of the stroke that he drew for hers, if it has one.
 // `distances[taught][drawn]` is how far apart two strokes are, or none if they may not be paired.
 import graph
-import ../geometry
+import ../../geometry
 
 // Other pairs are rearranged to make room for one more, unless that costs more than a pair that's
 // this far apart.
