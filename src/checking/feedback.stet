@@ -9,6 +9,7 @@ import ./joins { Fault, Pair }
 import ./likeness { compare }
 import ./marking { Found }
 import ./overlap { overlap }
+import ./pairing
 import ./pairing/by_sitting { goes_by_sitting }
 import ./pairing/comparisons { compare_all }
 import ./sizing
@@ -99,7 +100,7 @@ pub fn remarks(model: [Stroke], families: [Family], attempt: [Stroke]) -> List<R
 
   // Whatever its size, if the places of his strokes settle which they are, he isn't told that one
   // is backward or out of turn when it wasn't. Unless it's a small copy, he's told if one was.
-  claim if marking.is_settled_by_place(as_drawn(model), as_drawn(attempt)) {
+  claim if pairing.is_settled_by_place(as_drawn(model), as_drawn(attempt)) {
     every remark in result {
       if remark.mistake is :backward(_) | :out_of_turn(_, _) {
         is_true(remark, marking.mark(as_drawn(model), as_drawn(attempt)), attempt.size)
@@ -107,7 +108,7 @@ pub fn remarks(model: [Stroke], families: [Family], attempt: [Stroke]) -> List<R
     }
   }
 
-  claim if marking.is_settled_by_place(as_drawn(model), as_drawn(attempt))
+  claim if pairing.is_settled_by_place(as_drawn(model), as_drawn(attempt))
       and not sizing.is_copy_to_scale(model, attempt) {
     every taught, mark in marking.mark(as_drawn(model), as_drawn(attempt)) {
       if mark is some(found) {
@@ -152,7 +153,7 @@ fn at_her_size(model: [Stroke], attempt: [Stroke]) -> List<Figure> {
 fn enlarging_misleads(model: [Figure], attempt: [Figure], enlarged: [Figure]) -> Bool {
   // It's only so if a stroke is marked backward or out of turn in one of them.
   claim if result {
-    marking.is_settled_by_place(model, attempt) and any taught in 0..model.size {
+    pairing.is_settled_by_place(model, attempt) and any taught in 0..model.size {
       (here, there) = (marking.mark(model, attempt)[taught], marking.mark(model, enlarged)[taught])
       here != there
         and (here?.shape == :backward
@@ -162,7 +163,7 @@ fn enlarging_misleads(model: [Figure], attempt: [Figure], enlarged: [Figure]) ->
     }
   }
 
-  marking.is_settled_by_place(model, attempt)
+  pairing.is_settled_by_place(model, attempt)
     and misordered(marking.mark(model, attempt)) != misordered(marking.mark(model, enlarged))
 }
 

@@ -2,7 +2,7 @@
 import ../geometry { step }
 import ./figure { Figure }
 import ./likeness { Likeness, Shape, compare }
-import ./pairing/assignment
+import ./pairing
 import ./pairing/by_place {
   is_in_order_and_place, is_in_place, is_paired_by_place, partners_by_place,
 }
@@ -11,7 +11,6 @@ import ./pairing/by_sitting {
   partners_by_sitting, sits_on, sitting_limit,
 }
 import ./pairing/comparisons { compare_all, farthest_misshapen, is_nearest, is_sound_pairing }
-import ./vectors { Vector }
 
 // How one of the teacher's strokes was drawn.
 pub data Found {
@@ -106,7 +105,7 @@ pub fn mark(model: [Figure], attempt: [Figure]) -> List<Found?> {
   }
 
   likenesses = compare_all(model, attempt)
-  partners = find_partners(likenesses, attempt.size)
+  partners = pairing.find_partners(likenesses, attempt.size)
   shifts = List.filled_by(model.size, taught => shift(partners, taught))
   marks = List.filled_by(model.size, taught => {
     drawn = try partners[taught]
@@ -175,19 +174,6 @@ pub proof fn traced_strokes_are_matched(model: [Figure], attempt: [Figure], trac
   }
 }
 
-// The attempt is within the limit that README.md gives, so where his strokes lie settles which of
-// hers each stands for.
-pub fn is_settled_by_place(model: [Figure], attempt: [Figure]) -> Bool {
-  claim result
-    == (goes_by_sitting(compare_all(model, attempt), attempt.size)
-      or is_in_place(compare_all(model, attempt), attempt.size))
-  claim if is_in_order_and_place(compare_all(model, attempt), attempt.size) { result }
-
-  likenesses = compare_all(model, attempt)
-  partners_by_sitting(likenesses, attempt.size) is not none
-    or partners_by_place(likenesses, attempt.size) is not none
-}
-
 spec fn has_right_shape(mark: Found?) -> Bool {
   mark is some(found) and found.shape is not :different
 }
@@ -217,104 +203,6 @@ pub fn extras(marks: [Found?], drawn_count: Size) -> List<Size> {
   List
     .filled_by(drawn_count, drawn => Size(drawn))
     .filter(drawn => not marks.any(found => found?.drawn == drawn))
-}
-
-// Strokes are paired by place if that accounts for all of his or all of hers. Otherwise those of
-// the right shape are paired first, with no regard to their direction or their order.
-fn find_partners(likenesses: [List<Likeness>], drawn_count: Size) -> List<Size?> {
-  proved require every row in likenesses { row.size == drawn_count }
-
-  claim if goes_by_sitting(likenesses, drawn_count) {
-    is_paired_by_sitting(likenesses, result, drawn_count)
-  } else {
-    is_sound_pairing(likenesses, result, drawn_count)
-  }
-
-  claim if is_in_order_and_place(likenesses, drawn_count) {
-    every turn in 0..drawn_count { result[turn] == turn }
-  }
-
-  claim if is_in_place(likenesses, drawn_count) { is_paired_by_place(likenesses, result) }
-
-  // Going by shape, a crooked stroke could pass for its neighbor, and the neighbor for it.
-  if partners_by_sitting(likenesses, drawn_count) is some(by_sitting) { return by_sitting }
-  if partners_by_place(likenesses, drawn_count) is some(by_place) { return by_place }
-
-  drift = find_drift(likenesses, drawn_count)
-  partners = partners_by_shape(likenesses, drawn_count, drift)
-
-  // A few crooked strokes can match ones that he hasn't reached, and make his character seem moved.
-  if drawn_count < likenesses.size
-      and loses_a_traced_stroke(likenesses, partners)
-      and not is_all_moved(likenesses, partners, drift) {
-    return partners_by_shape(likenesses, drawn_count, Vector {})
-  }
-
-  partners
-}
-
-// Of several alike strokes, it chooses by where his would be if they were moved back by `drift`.
-fn partners_by_shape(
-  likenesses: [List<Likeness>],
-  drawn_count: Size,
-  drift: Vector,
-) -> List<Size?> {
-  proved require every row in likenesses { row.size == drawn_count }
-
-  claim is_sound_pairing(likenesses, result, drawn_count)
-
-  alike = distances_if_alike(likenesses, drift)
-  var partners = List<Size?>.filled(likenesses.size, none)
-  assignment.pair_up(edit partners, alike, drawn_count)
-  assignment.pair_up(edit partners, likenesses.map(row => row.map(distance_if_close)), drawn_count)
-  partners
-}
-
-fn loses_a_traced_stroke(likenesses: [List<Likeness>], partners: [Size?]) -> Bool {
-  any taught, row in likenesses {
-    partners[taught] is none and row.any(likeness => likeness.distance == 0)
-  }
-}
-
-// Each of his strokes would be near enough to sit on its partner, if it were moved back by `drift`.
-fn is_all_moved(likenesses: [List<Likeness>], partners: [Size?], drift: Vector) -> Bool {
-  not any taught, partner in partners {
-    partner is some(drawn) and likenesses[taught][drawn].distance_without(drift) >= sitting_limit
-  }
-}
-
-// Returns how far the attempt as a whole lies from the model. It goes by the median of the strokes,
-// so that a few stray ones don't count.
-fn find_drift(likenesses: [List<Likeness>], drawn_count: Size) -> Vector {
-  alike = distances_if_alike(likenesses, Vector {})
-  var offsets = assignment.most_pairs(alike, drawn_count)
-    .map(((taught, drawn)) => likenesses[taught][drawn].offset)
-
-  // Between two middle values, the less drift the better.
-  if offsets.size % 2 == 0 { offsets.push(Vector {}) }
-  Vector {
-    right: offsets.map(offset => offset.right).sorted()[offsets.size / 2],
-    down: offsets.map(offset => offset.down).sorted()[offsets.size / 2],
-  }
-}
-
-fn distances_if_alike(likenesses: [List<Likeness>], drift: Vector) -> List<List<Size?>> {
-  claim result.size == likenesses.size
-  claim every taught, row in likenesses {
-    result[taught].size == row.size and every drawn, likeness in row {
-      (result[taught][drawn] is none) == (likeness.shape is :different)
-    }
-  }
-
-  likenesses.map(row => row.map(likeness => distance_if_alike(likeness, drift)))
-}
-
-fn distance_if_alike(likeness: Likeness, drift: Vector) -> Size? {
-  if likeness.shape is :different { none } else { likeness.distance_without(drift) }
-}
-
-fn distance_if_close(likeness: Likeness) -> Size? {
-  if likeness.distance > farthest_misshapen { none } else { likeness.distance }
 }
 
 // Whether both strokes were drawn, and in the opposite order to the teacher's.
