@@ -1,16 +1,14 @@
 // Marks a pupil's attempt at a character against the teacher's model of it.
-import ../geometry { step }
+import ../geometry
 import ./figure { Figure }
-import ./likeness { Likeness, Shape, compare }
+import ./likeness { Shape, compare }
+import ./order
 import ./pairing
-import ./pairing/by_place {
-  is_in_order_and_place, is_in_place, is_paired_by_place, partners_by_place,
-}
+import ./pairing/by_place { is_in_order_and_place, is_in_place }
 import ./pairing/by_sitting {
-  all_sit_in_order, goes_by_sitting, has_crooked_like_left_out, is_paired_by_sitting,
-  partners_by_sitting, sits_on, sitting_limit,
+  all_sit_in_order, goes_by_sitting, has_crooked_like_left_out, sits_on,
 }
-import ./pairing/comparisons { compare_all, farthest_misshapen, is_nearest, is_sound_pairing }
+import ./pairing/comparisons { compare_all, is_nearest }
 
 // How one of the teacher's strokes was drawn.
 pub data Found {
@@ -106,17 +104,19 @@ pub fn mark(model: [Figure], attempt: [Figure]) -> List<Found?> {
 
   likenesses = compare_all(model, attempt)
   partners = pairing.find_partners(likenesses, attempt.size)
-  shifts = List.filled_by(model.size, taught => shift(partners, taught))
+  out_of_turn = order.out_of_turn(partners)
   marks = List.filled_by(model.size, taught => {
     drawn = try partners[taught]
     some(Found {
       drawn,
       shape: likenesses[taught][drawn].shape,
-      out_of_turn_with: out_of_turn_with(partners, shifts, taught),
+      out_of_turn_with: out_of_turn[taught],
     })
   })
 
-  prove every taught in 0..model.size { shifts[taught] == turns_off(marks, taught) } by {
+  prove every taught in 0..model.size {
+    order.shift(partners, taught) == turns_off(marks, taught)
+  } by {
     shift_is_turns_off(partners, marks, taught)
   }
 
@@ -139,7 +139,7 @@ proof fn shift_is_turns_off(partners: List<Size?>, marks: [Found?], taught: Size
   require taught < marks.size == partners.size
   require every i, found in marks { found?.drawn == partners[i] }
 
-  claim shift(partners, taught) == turns_off(marks, taught)
+  claim order.shift(partners, taught) == turns_off(marks, taught)
 }
 
 // Each of his strokes is an exact copy of the one of hers that `traced` gives, and he traced none
@@ -203,27 +203,4 @@ pub fn extras(marks: [Found?], drawn_count: Size) -> List<Size> {
   List
     .filled_by(drawn_count, drawn => Size(drawn))
     .filter(drawn => not marks.any(found => found?.drawn == drawn))
-}
-
-// Whether both strokes were drawn, and in the opposite order to the teacher's.
-fn are_swapped(partners: [Size?], one: Size, other: Size) -> Bool {
-  (some(drawn), some(other_drawn)) = (partners[one], partners[other]) else return false
-  if one < other { drawn > other_drawn } else { drawn < other_drawn }
-}
-
-// How many turns early or late a stroke is, leaving aside strokes that are missing or extra.
-fn shift(partners: [Size?], taught: Size) -> Int {
-  drawn = partners[taught] else return 0
-  due = partners[..taught].count(partner => partner is not none)
-  (partners.count(partner => partner is some(other) and other < drawn) - due).abs()
-}
-
-// Of two swapped strokes, the one that's shifted further is blamed, or both if it's a tie. So a
-// first stroke that's left until last is one mistake, and doesn't put all the others out of turn.
-fn out_of_turn_with(partners: [Size?], shifts: [Int], taught: Size) -> Size? {
-  for other in 0..partners.size {
-    if are_swapped(partners, taught, other) and shifts[taught] >= shifts[other] { return other }
-  }
-
-  none
 }
