@@ -53,22 +53,6 @@ pub fn corners(figure: Figure) -> List<Corner> {
 
 pub fn Corner.is_sharp(self) -> Bool { ahead(@arriving, @leaving) <= 0 }
 
-// The pens arrive within about 60 degrees of each other, and bend alike.
-pub fn Corner.is_like(self, other: Corner) -> Bool {
-  claim if self == other { result }
-
-  aside(@arriving, other.arriving).abs() <= 2 * ahead(@arriving, other.arriving)
-    and @bends_like(other)
-}
-
-// The pens don't bend to opposite sides, and leave within a right angle.
-pub fn Corner.bends_like(self, other: Corner) -> Bool {
-  claim if self == other { result }
-
-  aside(@arriving, @leaving).sign() * aside(other.arriving, other.leaving).sign() >= 0
-    and ahead(@leaving, other.leaving) >= 0
-}
-
 // Returns 1 if the stroke has just one corner and bends to its right there, -1 if it bends to its
 // left, and otherwise 0.
 pub fn side_of_only_corner(figure: Figure) -> Int {

@@ -1,10 +1,10 @@
 // Explains to a pupil how his attempt differs from the teacher's model.
 import ../geometry { Stroke, step }
 import ../library { Family }
-import ./corners { bends, corners, legs }
+import ./corner_faults
+import ./corners { bends }
 import ./directions { region, route }
 import ./figure { Figure, as_drawn }
-import ./hooks
 import ./joins { Fault, Pair }
 import ./likeness { compare }
 import ./marking { Found }
@@ -507,61 +507,14 @@ fn contrast(taught: Figure, drawn: Figure) -> Text {
   }
 }
 
-// A hook is too short to change a stroke's shape much, but it can make another character.
 fn corner_fault(taught: Figure, drawn: Figure) -> Text? {
-  words = match try (hook_fault(taught, drawn) else other_corner_fault(taught, drawn)) {
+  words = match try corner_faults.fault(taught, drawn) {
     :missing => "needs a corner or a hook"
     :extra => "has a corner too many"
     :wrong_way => "turns the wrong way"
   }
 
   "{words}. It goes {route(taught)}."
-}
-
-// Returns his stroke as it is when it's followed her way. If it goes out and straight back, that
-// may be from either end.
-fn followed_her_way(taught: Figure, drawn: Figure) -> List<Figure> {
-  claim if drawn == taught or drawn.reversed() == taught { result.has(taught) }
-
-  from_either_end: List<Figure> = [drawn, drawn.reversed()]
-  from_either_end.filter(his => compare(taught, his).shape is not :backward)
-}
-
-fn hook_fault(taught: Figure, drawn: Figure) -> hooks.Fault? {
-  claim if drawn == taught or drawn.reversed() == taught { result is none }
-
-  faults = followed_her_way(taught, drawn).map(his => hooks.fault(taught, his))
-  if faults.has(none) { none } else { faults[0] }
-}
-
-fn other_corner_fault(taught: Figure, drawn: Figure) -> hooks.Fault? {
-  if has_more_corners(taught, drawn) { return :missing }
-  if has_more_corners(drawn, taught) { return :extra }
-  if bends_wrongly(taught, drawn) { :wrong_way } else { none }
-}
-
-// Each has a corner that the other lacks.
-fn bends_wrongly(taught: Figure, drawn: Figure) -> Bool {
-  claim if drawn == taught or drawn.reversed() == taught { not result }
-
-  followed_her_way(taught, drawn)
-    .all(his => has_own_corner(taught, his) and has_own_corner(his, taught))
-}
-
-fn has_own_corner(one: Figure, other: Figure) -> Bool {
-  claim if one == other { not result }
-
-  others = corners(other)
-  corners(one)
-    .any(corner => corner.shorter_leg >= step and not others.any(each => each.is_like(corner)))
-}
-
-// A blunt bend may be meant as a corner or not, and a leg that was squeezed to less than a step
-// can't be copied with the pen, so neither counts against the pupil.
-fn has_more_corners(one: Figure, other: Figure) -> Bool {
-  sharp = bends(one).count(bend => bend is :sharp)
-  too_small = legs(one).count(leg => leg.length() < step)
-  sharp - too_small > bends(other).count(bend => bend is not :slight)
 }
 
 fn length_fault(taught: Figure, drawn: Figure) -> Text? {

@@ -4,6 +4,7 @@ import ../sketches {
   study, thanks, through,
 }
 import ../starter
+import ./corners { legs }
 
 // Her strokes are all drawn directly in the character.
 fn checked(model: [Stroke], attempt: [Stroke]) -> List<Remark> {
