@@ -1,5 +1,6 @@
 // A pupil's attempt at one character. It never changes the library.
-import ./checking/feedback { Remark }
+import ./checking/feedback
+import ./checking/remark { Remark }
 import ./geometry { Stroke }
 import ./library { Id, Library }
 import ./pen { Pen }

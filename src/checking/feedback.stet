@@ -1,10 +1,11 @@
 // Explains to a pupil how his attempt differs from the teacher's model.
-import ../geometry { Stroke, step }
+import ../geometry { Stroke }
 import ../library { Family }
 import ./corner_faults
 import ./corners { bends }
-import ./directions { region, route }
+import ./directions
 import ./figure { Figure, as_drawn }
+import ./flaws { flaws }
 import ./joins { Fault, Pair }
 import ./likeness { compare }
 import ./marking { Found }
@@ -12,54 +13,8 @@ import ./overlap { overlap }
 import ./pairing
 import ./pairing/by_sitting { goes_by_sitting }
 import ./pairing/comparisons { compare_all }
+import ./remark { Mistake, Remark, contrast, describe_flaw, how_to_write }
 import ./sizing
-
-// A stroke's place or length may be off by this much without a remark.
-const slack = 3 * step
-
-// An extra stroke is given by its position in the attempt, and the others by theirs in the model.
-pub type Mistake =
-  | too_small
-  | missing(Size)
-  | backward(Size)
-  | misshapen(Size)
-  | out_of_turn(taught: Size, other: Size)
-  // It has the right shape, but not the right corners, length or place.
-  | inexact(Size)
-  | extra(Size)
-  | misjoined(Pair, Fault)
-
-// `drawn` has the positions of the pupil's strokes that it's about.
-pub data Remark { drawn: List<Size>, mistake: Mistake, detail: Text = "" }
-
-pub fn Remark.text(self) -> Text {
-  // The words name the mistake, and count strokes from 1.
-  claim match @mistake {
-    :too_small => result == "Your character is too small."
-    :missing(taught) => result.starts_with("Stroke {taught + 1} is missing.")
-    :backward(taught) => result.starts_with("Stroke {taught + 1} is backward.")
-    :misshapen(taught) => result.starts_with("Stroke {taught + 1} has the wrong shape.")
-    :out_of_turn(taught, _) => result.starts_with("Stroke {taught + 1} is out of turn.")
-    :inexact(taught) => result.starts_with("Stroke {taught + 1} ")
-    :extra(drawn) => result.starts_with("Your stroke {drawn + 1} is extra.")
-    :misjoined(pair, fault) =>
-      result == "Stroke {pair.later + 1} {fault.words} stroke {pair.earlier + 1}."
-  }
-
-  match @mistake {
-    :too_small => "Your character is too small."
-    :missing(taught) => "Stroke {taught + 1} is missing. {@detail}"
-    :backward(taught) => "Stroke {taught + 1} is backward. {@detail}"
-    :misshapen(taught) => "Stroke {taught + 1} has the wrong shape. {@detail}"
-    :out_of_turn(taught, other) => {
-      side = if taught < other { "before" } else { "after" }
-      "Stroke {taught + 1} is out of turn. It comes {side} stroke {other + 1}."
-    }
-    :inexact(taught) => "Stroke {taught + 1} {@detail}"
-    :extra(drawn) => "Your stroke {drawn + 1} is extra."
-    :misjoined(pair, fault) => "Stroke {pair.later + 1} {fault.words} stroke {pair.earlier + 1}."
-  }
-}
 
 // There are no remarks if the attempt is right.
 pub fn remarks(model: [Stroke], families: [Family], attempt: [Stroke]) -> List<Remark> {
@@ -466,10 +421,6 @@ spec fn is_true_of(remark: Remark, found: Found, position: Int) -> Bool {
   }
 }
 
-fn how_to_write(taught: Figure) -> Text {
-  "It starts at the {region(taught.stroke.start())} and goes {route(taught)}."
-}
-
 fn remarks_on(found: Found, position: Size, taught: Figure, drawn: Figure) -> List<Remark> {
   claim is_reported(found, position, result)
   claim every remark in result { is_true_of(remark, found, position) }
@@ -483,59 +434,10 @@ fn remarks_on(found: Found, position: Size, taught: Figure, drawn: Figure) -> Li
 
   if found.out_of_turn_with is some(other) { faults.push((:out_of_turn(position, other), "")) }
   if found.shape is not :different {
-    faults.append(finer_faults(taught, drawn).map(detail => (Mistake.inexact(position), detail)))
+    faults.append(
+      flaws(taught, drawn).map(flaw => (Mistake.inexact(position), describe_flaw(flaw, taught)))
+    )
   }
 
   faults.map(((mistake, detail)) => Remark { drawn: [found.drawn], mistake, detail })
-}
-
-fn finer_faults(taught: Figure, drawn: Figure) -> List<Text> {
-  // Her own stroke has none.
-  claim if drawn == taught { result.is_empty() }
-
-  [corner_fault(taught, drawn), length_fault(taught, drawn), place_fault(taught, drawn)].filter_map(
-    fault => fault
-  )
-}
-
-fn contrast(taught: Figure, drawn: Figure) -> Text {
-  (hers, his) = (route(taught), route(drawn))
-  if hers == his {
-    "Look again at its slope and its proportions."
-  } else {
-    "It goes {hers}. Yours goes {his}."
-  }
-}
-
-fn corner_fault(taught: Figure, drawn: Figure) -> Text? {
-  words = match try corner_faults.fault(taught, drawn) {
-    :missing => "needs a corner or a hook"
-    :extra => "has a corner too many"
-    :wrong_way => "turns the wrong way"
-  }
-
-  "{words}. It goes {route(taught)}."
-}
-
-fn length_fault(taught: Figure, drawn: Figure) -> Text? {
-  if is_much_longer(drawn.length(), taught.length()) { return "is too long." }
-  if is_much_longer(taught.length(), drawn.length()) { return "is too short." }
-  none
-}
-
-fn is_much_longer(length: Int, other: Int) -> Bool { length - other > max(slack, other / 3) }
-
-fn place_fault(taught: Figure, drawn: Figure) -> Text? {
-  (hers, his) = (taught.stroke.middle(), drawn.stroke.middle())
-  (right, down) = (his.x - hers.x, his.y - hers.y)
-  var words = List<Str>()
-  if down.abs() > slack {
-    words.push(if down > 0 { "too low" } else { "too high" })
-  }
-
-  if right.abs() > slack {
-    words.push(if right > 0 { "too far right" } else { "too far left" })
-  }
-
-  if words.is_empty() { none } else { "is {words.join(" and ")}." }
 }

@@ -1,4 +1,4 @@
-import ../geometry { Point }
+import ../geometry { Point, step }
 import ../sketches {
   area, bar, black, characters, husband, large_sky, me, moved_by, post, sketch, sky, small_sky,
   study, thanks, through,
