@@ -6,14 +6,17 @@ import ./corners { bends }
 import ./directions
 import ./figure { Figure, as_drawn }
 import ./flaws { flaws }
+import ./join_remarks { copies, has_as_many_copies, is_copy, is_misjoined, join_remarks }
 import ./joins { Fault, Pair }
 import ./likeness { compare }
-import ./marking { Found }
-import ./overlap { overlap }
+import ./marking { Found, fits }
 import ./pairing
 import ./pairing/by_sitting { goes_by_sitting }
 import ./pairing/comparisons { compare_all }
-import ./remark { Mistake, Remark, contrast, describe_flaw, how_to_write }
+import ./remark {
+  Mistake, Remark, contrast, describe_flaw, how_to_write, is_true, is_true_of, may_precede,
+  mentions,
+}
 import ./sizing
 
 // There are no remarks if the attempt is right.
@@ -242,66 +245,6 @@ fn stroke_remarks(model: [Figure], attempt: [Figure], marks: [Found?]) -> List<R
     .map(drawn => Remark { drawn: [drawn], mistake: :extra(drawn) })
 }
 
-fn join_remarks(
-  model: [Figure],
-  families: [Family],
-  attempt: [Figure],
-  marks: [Found?],
-) -> List<Remark> {
-  proved require families.size == model.size, fits(marks, model, attempt)
-
-  claim every remark in result {
-    is_true(remark, marks, attempt.size) and remark.mistake is :misjoined(_, _)
-  }
-
-  claim every pair: Pair {
-    every fault: Fault {
-      mentions(result, :misjoined(pair, fault))
-        == (not is_copy(model, attempt)
-          and is_misjoined(pair, fault, model, families, attempt, marks))
-    }
-  }
-
-  claim every b in 0..result.size {
-    every a in 0..b { may_precede(result[a].mistake, result[b].mistake) }
-  }
-
-  // If matching can't tell two of her strokes apart, each one's copy may stand for the other.
-  if is_copy(model, attempt) { return [] }
-
-  joins.pairs(model.size).filter_map(pair => {
-    (later, earlier) = (try marks[pair.later], try marks[pair.earlier])
-    if later.shape is :different or earlier.shape is :different { return none }
-    hers = overlap(model[pair.later], model[pair.earlier])
-    his = overlap(attempt[later.drawn], attempt[earlier.drawn])
-    fault = try joins.fault(hers, his, families[pair.later] == families[pair.earlier])
-    some(Remark { drawn: [later.drawn, earlier.drawn], mistake: :misjoined(pair, fault) })
-  })
-}
-
-// He drew just her strokes, point for point, in any order and from either end.
-fn is_copy(model: [Figure], attempt: [Figure]) -> Bool {
-  // An attempt with any stroke of his own is no copy, and nor is one that leaves out one of hers.
-  claim if result {
-    (every his in attempt { has_copy_of(model, his.stroke) })
-      and every hers in model { has_copy_of(attempt, hers.stroke) }
-  }
-
-  attempt.all(his => copies(his.stroke, model) == copies(his.stroke, attempt))
-    and model.all(hers => copies(hers.stroke, model) == copies(hers.stroke, attempt))
-}
-
-spec fn has_copy_of(figures: [Figure], stroke: Stroke) -> Bool {
-  any figure in figures {
-    figure.stroke == stroke or figure.stroke == stroke.reversed()
-  }
-}
-
-fn copies(stroke: Stroke, among: [Figure]) -> Size {
-  reversed = stroke.reversed()
-  among.count(other => other.stroke == stroke or other.stroke == reversed)
-}
-
 // A pupil who draws her own strokes, each from either end and in any order, isn't told about a
 // join.
 pub proof fn a_copy_is_joined_rightly(
@@ -330,95 +273,12 @@ pub proof fn a_copy_is_joined_rightly(
   sizing.a_copy_is_large_enough(model, attempt)
 }
 
-proof fn has_as_many_copies(
-  stroke: Stroke,
-  model: [Stroke],
-  shuffled: [Stroke],
-  attempt: [Stroke],
-) {
-  require is_permutation(shuffled, model), attempt.size == shuffled.size
-  require every i, own in shuffled { attempt[i] == own or attempt[i] == own.reversed() }
-
-  claim copies(stroke, as_drawn(model)) == copies(stroke, as_drawn(attempt))
-
-  reversed = stroke.reversed()
-  prove shuffled.count(other => other == stroke or other == reversed)
-    == attempt.count(other => other == stroke or other == reversed)
-  prove copies(stroke, as_drawn(model))
-    == model.count(other => other == stroke or other == reversed)
-  prove copies(stroke, as_drawn(attempt))
-    == attempt.count(other => other == stroke or other == reversed)
-}
-
-spec fn fits(marks: [Found?], model: [Figure], attempt: [Figure]) -> Bool {
-  marks.size == model.size and every mark in marks {
-    if mark is some(found) { found.drawn < attempt.size }
-  }
-}
-
-// He drew both of these strokes in the right shape, and the way that they join calls for this
-// remark.
-spec fn is_misjoined(
-  pair: Pair,
-  fault: Fault,
-  model: [Figure],
-  families: [Family],
-  attempt: [Figure],
-  marks: [Found?],
-) -> Bool {
-  pair.earlier < pair.later < model.size
-    and marks[pair.later] is some(later)
-    and marks[pair.earlier] is some(earlier)
-    and later.shape is not :different
-    and earlier.shape is not :different
-    and joins.is_due(
-      fault,
-      overlap(model[pair.later], model[pair.earlier]),
-      overlap(attempt[later.drawn], attempt[earlier.drawn]),
-      families[pair.later] == families[pair.earlier],
-    )
-}
-
-spec fn may_precede(first: Mistake, second: Mistake) -> Bool {
-  if first is :misjoined(pair, _) { second is :misjoined(next, _) and pair.precedes(next) }
-}
-
-spec fn mentions(remarks: [Remark], mistake: Mistake) -> Bool {
-  any remark in remarks { remark.mistake == mistake }
-}
-
 // The remarks say all that's wrong with this stroke's direction, shape and turn.
 spec fn is_reported(mark: Found?, taught: Size, remarks: [Remark]) -> Bool {
   found = mark else return mentions(remarks, :missing(taught))
   (found.shape is not :backward or mentions(remarks, :backward(taught)))
     and (found.shape is not :different or mentions(remarks, :misshapen(taught)))
     and if found.out_of_turn_with is some(other) { mentions(remarks, :out_of_turn(taught, other)) }
-}
-
-spec fn is_true(remark: Remark, marks: [Found?], drawn_count: Int) -> Bool {
-  match remark.mistake {
-    :too_small => false
-    :extra(drawn) => remark.drawn == [drawn]
-      and drawn < drawn_count
-      and every found in marks { found?.drawn != drawn }
-    :missing(taught) => remark.drawn.is_empty() and taught < marks.size and marks[taught] is none
-    :backward(taught) | :misshapen(taught) | :out_of_turn(taught, _) | :inexact(taught) =>
-      taught < marks.size and marks[taught] is some(found) and is_true_of(remark, found, taught)
-    :misjoined(pair, _) => pair.earlier < pair.later < marks.size
-      and marks[pair.later] is some(later)
-      and marks[pair.earlier] is some(earlier)
-      and remark.drawn == [later.drawn, earlier.drawn]
-  }
-}
-
-spec fn is_true_of(remark: Remark, found: Found, position: Int) -> Bool {
-  remark.drawn == [found.drawn] and match remark.mistake {
-    :backward(taught) => taught == position and found.shape is :backward
-    :misshapen(taught) => taught == position and found.shape is :different
-    :out_of_turn(taught, other) => taught == position and found.out_of_turn_with == other
-    :inexact(taught) => taught == position and found.shape is not :different
-    :too_small | :missing(_) | :extra(_) | :misjoined(_, _) => false
-  }
 }
 
 fn remarks_on(found: Found, position: Size, taught: Figure, drawn: Figure) -> List<Remark> {

@@ -174,6 +174,13 @@ pub proof fn traced_strokes_are_matched(model: [Figure], attempt: [Figure], trac
   }
 }
 
+// The marks could be those of this attempt.
+pub spec fn fits(marks: [Found?], model: [Figure], attempt: [Figure]) -> Bool {
+  marks.size == model.size and every mark in marks {
+    if mark is some(found) { found.drawn < attempt.size }
+  }
+}
+
 spec fn has_right_shape(mark: Found?) -> Bool {
   mark is some(found) and found.shape is not :different
 }

@@ -3,6 +3,7 @@ import ./directions { region, route }
 import ./figure { Figure }
 import ./flaws { Flaw }
 import ./joins { Fault, Pair }
+import ./marking { Found }
 import ./vectors { Vector }
 
 // An extra stroke is given by its position in the attempt, and the others by theirs in the model.
@@ -87,4 +88,40 @@ fn describe_place(off: Vector) -> Text {
   }
 
   words.join(" and ")
+}
+
+pub spec fn mentions(remarks: [Remark], mistake: Mistake) -> Bool {
+  any remark in remarks { remark.mistake == mistake }
+}
+
+// Remarks about joins come last, sorted by their numbers.
+pub spec fn may_precede(first: Mistake, second: Mistake) -> Bool {
+  if first is :misjoined(pair, _) { second is :misjoined(next, _) and pair.precedes(next) }
+}
+
+// The remark agrees with the marks, and points at the right strokes of his.
+pub spec fn is_true(remark: Remark, marks: [Found?], drawn_count: Int) -> Bool {
+  match remark.mistake {
+    :too_small => false
+    :extra(drawn) => remark.drawn == [drawn]
+      and drawn < drawn_count
+      and every found in marks { found?.drawn != drawn }
+    :missing(taught) => remark.drawn.is_empty() and taught < marks.size and marks[taught] is none
+    :backward(taught) | :misshapen(taught) | :out_of_turn(taught, _) | :inexact(taught) =>
+      taught < marks.size and marks[taught] is some(found) and is_true_of(remark, found, taught)
+    :misjoined(pair, _) => pair.earlier < pair.later < marks.size
+      and marks[pair.later] is some(later)
+      and marks[pair.earlier] is some(earlier)
+      and remark.drawn == [later.drawn, earlier.drawn]
+  }
+}
+
+pub spec fn is_true_of(remark: Remark, found: Found, position: Int) -> Bool {
+  remark.drawn == [found.drawn] and match remark.mistake {
+    :backward(taught) => taught == position and found.shape is :backward
+    :misshapen(taught) => taught == position and found.shape is :different
+    :out_of_turn(taught, other) => taught == position and found.out_of_turn_with == other
+    :inexact(taught) => taught == position and found.shape is not :different
+    :too_small | :missing(_) | :extra(_) | :misjoined(_, _) => false
+  }
 }
