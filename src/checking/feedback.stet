@@ -2,8 +2,9 @@
 import ../geometry { Stroke }
 import ../library { Family }
 import ./corner_faults
-import ./corners { bends }
+import ./corners
 import ./directions
+import ./enlarging { at_her_size, enlarging_misleads, figures_to_judge }
 import ./figure { Figure, as_drawn }
 import ./flaws { flaws }
 import ./join_remarks { copies, has_as_many_copies, is_copy, is_misjoined, join_remarks }
@@ -19,7 +20,8 @@ import ./remark {
 }
 import ./sizing
 
-// There are no remarks if the attempt is right.
+// Its size is judged first, and then its strokes and their joins. There are no remarks if it's
+// right.
 pub fn remarks(model: [Stroke], families: [Family], attempt: [Stroke]) -> List<Remark> {
   require families.size == model.size
 
@@ -78,59 +80,17 @@ pub fn remarks(model: [Stroke], families: [Family], attempt: [Stroke]) -> List<R
     }
   }
 
-  (hers, drawn) = (as_drawn(model), as_drawn(attempt))
-  if not sizing.is_too_small(model, attempt) { return differences(hers, families, drawn) }
+  hers = as_drawn(model)
+  if not sizing.is_too_small(model, attempt) {
+    return differences(hers, families, as_drawn(attempt))
+  }
 
   too_small: List<Remark> = [Remark { drawn: [], mistake: :too_small }]
 
   // Rounding alone can make a corner of a curve, or a crossing of a touch.
   if sizing.is_copy_to_scale(model, attempt) { return too_small }
 
-  enlarged = at_her_size(model, attempt)
-  judged = if enlarging_misleads(hers, drawn, enlarged) { drawn } else { enlarged }
-  too_small + differences(hers, families, judged)
-}
-
-fn at_her_size(model: [Stroke], attempt: [Stroke]) -> List<Figure> {
-  proved require sizing.is_too_small(model, attempt)
-
-  // Each stroke is enlarged, and has just the bends that he drew.
-  claim result.size == attempt.size
-  claim every i, stroke in attempt {
-    result[i].stroke == sizing.enlarged(model, attempt)[i]
-      and bends(result[i]) == bends(Figure(stroke))
-  }
-
-  enlarged = sizing.enlarged(model, attempt)
-  proof sizing.enlarging_keeps_directions(model, attempt)
-  List.filled_by(attempt.size, i => Figure.enlarged(attempt[i], enlarged[i]))
-}
-
-// Enlarging can take his strokes off the ones of hers that they sit on. That mustn't change which
-// are called backward or out of turn.
-fn enlarging_misleads(model: [Figure], attempt: [Figure], enlarged: [Figure]) -> Bool {
-  // It's only so if a stroke is marked backward or out of turn in one of them.
-  claim if result {
-    pairing.is_settled_by_place(model, attempt) and any taught in 0..model.size {
-      (here, there) = (marking.mark(model, attempt)[taught], marking.mark(model, enlarged)[taught])
-      here != there
-        and (here?.shape == :backward
-          or here?.out_of_turn_with is not none
-          or there?.shape == :backward
-          or there?.out_of_turn_with is not none)
-    }
-  }
-
-  pairing.is_settled_by_place(model, attempt)
-    and misordered(marking.mark(model, attempt)) != misordered(marking.mark(model, enlarged))
-}
-
-// Keeps just the marks of strokes that are backward or out of turn.
-fn misordered(marks: [Found?]) -> List<Found?> {
-  marks.map(mark => {
-    found = try mark
-    if found.shape is :backward or found.out_of_turn_with is not none { some(found) } else { none }
-  })
+  too_small + differences(hers, families, figures_to_judge(model, attempt))
 }
 
 // A pupil who copies her character to scale, but too small, is told that and nothing else, wherever
