@@ -5,6 +5,9 @@ import ../sketches {
 }
 import ../starter
 import ./corners { legs }
+import ./figure { Figure }
+import ./join_remarks { is_copy }
+import ./remark { Mistake }
 
 // Her strokes are all drawn directly in the character.
 fn checked(model: [Stroke], attempt: [Stroke]) -> List<Remark> {
