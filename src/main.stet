@@ -10,7 +10,6 @@ import unix
 import extra/term_ui as ui
 import extra/tui { Style }
 import ./app { App }
-import ./library { Library }
 import ./screens/view
 import ./storage { Storage }
 
@@ -60,23 +59,9 @@ fn refuse_to_start(reason: Str, news: Text?) -> u8 {
   if news is some(message) { report(message) } else { code }
 }
 
-fn run(edit state: State, started_with: Library, news: Text?) -> u8 {
-  (ending, received) = run_on_screen(edit state) catch e {
-    return refuse_to_start("can't use the terminal: {e}", news)
-  }
-
-  // A signal cancels this task, which would stop it from saving.
-  tasks.uncanceled(forever, () => finish(edit state, started_with, ending, received))
-}
-
 // Saves once more, and returns the exit code.
-fn finish(
-  edit state: State,
-  started_with: Library,
-  ending: ui.Ending,
-  received: unix.SignalKind?,
-) -> u8 {
-  state.storage.save_on_leaving(state.app.library, started_with) catch problem {
+fn finish(edit state: State, ending: ui.Ending, received: unix.SignalKind?) -> u8 {
+  state.storage.save_on_leaving(state.app.library) catch problem {
     place = state.storage.rescue(state.app.library)
     return report("not saved: {problem.message()}. Your drawings are {place}")
   }
@@ -106,12 +91,19 @@ fn main() -> u8 {
   options = cli.read<Options>("strokes") catch e { return cli.report(e) }
   folder: Path = options.folder?.path() else "characters"
   news = storage.news_of_rescues(folder)
-  (opened, started_with) = storage.open(folder) catch problem {
+  (opened, library) = storage.open(folder) catch problem {
     return refuse_to_start(problem.message(), news)
   }
 
-  var state = State { app: App { library: started_with, notice: news else "" }, storage: opened }
+  var state = State { app: App { library, notice: news else "" }, storage: opened }
 
   // The screen has its own limit, but this one also ends a last save that hangs.
-  sockets.until_signal(stop_signals, time_to_stop, () => run(edit state, started_with, news)).0
+  sockets.until_signal(stop_signals, time_to_stop, () => {
+    (ending, received) = run_on_screen(edit state) catch e {
+      return refuse_to_start("can't use the terminal: {e}", news)
+    }
+
+    // A signal cancels this task, which would stop it from saving.
+    tasks.uncanceled(forever, () => finish(edit state, ending, received))
+  }).0
 }

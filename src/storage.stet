@@ -20,21 +20,30 @@ pub fn Problem.message(self) -> Text {
 
 pub type Storage {
   folder: Path,
+  // The drawings that she started with. It's frozen because every key copies the program's state.
+  started_with: Frozen<Map<Id, Drawing>>,
   // What the file held when this program last read or wrote it.
   known: Map<Id, Drawing>?,
   // What it may hold instead, since a save can get through and still report a failure.
   unconfirmed: Map<Id, Drawing>? = none,
 }
+  claim every method { identical(@started_with, old @started_with) }
 
 // A folder that has no library yet gets the starter's.
 pub fn open(folder: Path) -> (Storage, Library) {
+  saved = read_library(folder)
+  known: Map<Id, Drawing>? = saved?.drawings
+  library = saved else starter.library()
+  (Storage { folder, started_with: Frozen.of(library.drawings), known }, library)
+}
+
+fn read_library(folder: Path) -> Library? {
   bytes = io.read(library_file(folder)) catch error {
-    if error.reason is :missing { return (Storage { folder, known: none }, starter.library()) }
+    if error.reason is :missing { return none }
     fail Problem.disk(error)
   }
 
-  library = load(bytes)
-  (Storage { folder, known: library.drawings }, library)
+  load(bytes)
 }
 
 fn library_file(folder: Path) -> Path { "{folder}/library.json" }
@@ -79,10 +88,10 @@ pub fn Storage.save(edit self, library: Library) {
 
 // If the file has been deleted, damaged or replaced since it was saved, this program may have the
 // only copy. But a sound library is accepted if she has no changes to lose.
-pub fn Storage.save_on_leaving(edit self, library: Library, started_with: Library) {
+pub fn Storage.save_on_leaving(edit self, library: Library) {
   // If she has changed her drawings, it doesn't succeed until it has seen them in the file, in her
   // order, or has found no file to read and written one.
-  claim if succeeds and not is_same(started_with.drawings, library.drawings) {
+  claim if succeeds and not is_same(old @started_with.value, library.drawings) {
     (any io.read(from, _) returned bytes {
       from == library_file(@folder)
         and decode(bytes) returns found
@@ -95,22 +104,35 @@ pub fn Storage.save_on_leaving(edit self, library: Library, started_with: Librar
   // Only the starter's drawings, as she found them, may go without a save that succeeds.
   claim if succeeds {
     (Storage.save(library: library) returned _)
-      or (old @known is none and is_same(started_with.drawings, library.drawings))
+      or (old @known is none and is_same(old @started_with.value, library.drawings))
   }
 
-  is_changed = not is_same(started_with.drawings, library.drawings)
-  is_starter = @known is none and not is_changed
+  // Another library may have arrived before the starter's was written, and then she loses nothing.
+  may_give_way = @is_untouched_starter(library)
   @save(library) catch :changed_elsewhere {
-    if not is_starter { fail Problem.changed_elsewhere }
+    if not may_give_way { fail Problem.changed_elsewhere }
   }
 
+  // That save may have skipped the disk, so look at the file itself.
   bytes = io.read(library_file(@folder)) catch _ {
     @write(library) catch io.Error(error) { fail Problem.disk(error) }
     return
   }
 
   found = load(bytes)
-  if is_changed and not is_same(found.drawings, library.drawings) { fail Problem.changed_elsewhere }
+  if @is_changed(library) and not is_same(found.drawings, library.drawings) {
+    fail Problem.changed_elsewhere
+  }
+}
+
+// Her drawings, or their order, differ from those that she started with.
+fn Storage.is_changed(self, library: Library) -> Bool {
+  not is_same(@started_with.value, library.drawings)
+}
+
+// She has only the starter's drawings, unchanged, since no file has been read or written.
+fn Storage.is_untouched_starter(self, library: Library) -> Bool {
+  @known is none and not @is_changed(library)
 }
 
 fn Storage.write(edit self, library: Library) {
@@ -148,6 +170,10 @@ fn Storage.replacement_for(edit self, had: [u8]?, library: Library) -> List<u8> 
   encode(library).into_bytes()
 }
 
+// A rescue's name is these two, with a number between them.
+const rescue_prefix = "unsaved-"
+const rescue_suffix = ".json"
+
 // Puts a library that couldn't be saved in a new file, or failing that on the terminal, and says
 // where it is.
 pub fn Storage.rescue(self, library: Library) -> Text {
@@ -160,7 +186,7 @@ pub fn Storage.rescue(self, library: Library) -> Text {
   text = encode(library)
   var number = 1
   loop {
-    path: Path = "{@folder}/unsaved-{number}.json"
+    path: Path = "{@folder}/{rescue_prefix}{number}{rescue_suffix}"
     io.save_new(path, text) catch error {
       if error.reason is not :exists { break }
       number += 1
@@ -195,7 +221,7 @@ pub fn news_of_rescues(folder: Path) -> Text? {
 }
 
 fn is_rescue(name: Str) -> Bool {
-  name.strip_prefix("unsaved-")?.strip_suffix(".json") is some(number)
+  name.strip_prefix(rescue_prefix)?.strip_suffix(rescue_suffix) is some(number)
     and not number.is_empty()
     and number.bytes.all(byte => byte.is_digit())
 }

@@ -85,9 +85,9 @@ test "she can leave just when the file holds her drawings in her order, or she c
   io.save(library_file(folder), encode(libraries[put_there]))
 
   if hers == put_there or hers == started {
-    storage.save_on_leaving(libraries[hers], libraries[started])
+    storage.save_on_leaving(libraries[hers])
   } else {
-    expect storage.save_on_leaving(libraries[hers], libraries[started]) fails :changed_elsewhere
+    expect storage.save_on_leaving(libraries[hers]) fails :changed_elsewhere
   }
 
   expect io.read_text(library_file(folder)) == encode(libraries[put_there])
