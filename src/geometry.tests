@@ -1,19 +1,19 @@
-import ./sketches { area, bar, post, through }
+import ./sketches { area, bar, post, sketch, sketch_one }
 
-expect through([(0, 0), (3, 4), (3, 6)]).length() == 7 * step
+expect sketch_one("0,0 3,4 3,6").length() == 7 * step
 expect area_around([bar(), post()]) == area(2, 2, 22, 22)
-expect area_around([through([(0, 0), (24, 0)])]) == area(0, 0, 24, 1)
+expect area_around(sketch("0,0 24,0")) == area(0, 0, 24, 1)
 expect squeeze([], whole_square).is_empty()
 
 test "squeezing into the left half halves the width and keeps the height" {
   expect squeeze([bar(), post()], area(2, 2, 12, 22)) == [
     Stroke { points: [Point { x: 250, y: 1200 }, Point { x: 1150, y: 1200 }] },
-    through([(7, 3), (7, 21)]),
+    sketch_one("7,3 7,21"),
   ]
 }
 
 test "a flat stroke goes across the middle of its area" {
-  expect squeeze([bar()], area(2, 0, 22, 8)) == [through([(3, 4), (21, 4)])]
+  expect squeeze([bar()], area(2, 0, 22, 8)) == sketch("3,4 21,4")
 }
 
 test "strokes squeezed into their own area don't move" (strokes: List<Stroke>) {

@@ -1,4 +1,4 @@
-import ./sketches { area, bar, post, through }
+import ./sketches { area, bar, post, sketch, sketch_one, through }
 
 fn using(ids: [Id]) -> Drawing {
   parts = ids.map(component => Part.component(Placement { component, area: area(2, 2, 12, 22) }))
@@ -21,14 +21,14 @@ test "a component's strokes come at its place in the order" {
     parts: [:stroke(bar()), using([1]).parts[0], :stroke(post())],
   })
 
-  expect library.strokes(2) == [bar(), through([(7, 3), (7, 21)]), post()]
+  expect library.strokes(2) == [bar(), sketch_one("7,3 7,21"), post()]
 }
 
 test "a correction reaches characters that use the component through another" {
   var library = nested([post().reversed()])
-  expect library.strokes(3) == [through([(7, 21), (7, 3)])]
+  expect library.strokes(3) == sketch("7,21 7,3")
   library.put(1, Drawing { name: "十", parts: [:stroke(post())] })
-  expect library.strokes(each(2, 3)) == [through([(7, 3), (7, 21)])]
+  expect library.strokes(each(2, 3)) == sketch("7,3 7,21")
 }
 
 test "strokes are siblings only if they're directly in the same copy, however deeply nested" {

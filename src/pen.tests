@@ -1,4 +1,4 @@
-import ./sketches { through }
+import ./sketches { sketch_one, through }
 
 // Draws from the middle to the right, and then down.
 fn bent(bend: Bend) -> Pen {
@@ -12,14 +12,14 @@ fn bent(bend: Bend) -> Pen {
 
 test "a stroke runs through its pins to the tip" {
   var pen = bent(:corner)
-  expect pen.lift() == through([(12, 12), (18, 12), (18, 18)])
+  expect pen.lift() == sketch_one("12,12 18,12 18,18")
   expect not pen.is_down()
 }
 
 test "a curve passes through the same points, and bulges between them" {
   stroke = bent(:curve).stroke() else panic("it has drawn")
   expect stroke.points.size == 13
-  expect [0, 6, 12].map(i => stroke.points[i]) == through([(12, 12), (18, 12), (18, 18)]).points
+  expect [0, 6, 12].map(i => stroke.points[i]) == sketch_one("12,12 18,12 18,18").points
   expect stroke.points[4].y < 1200 and stroke.points[8].x > 1800
 }
 
@@ -35,7 +35,7 @@ test "a pen that's up, or hasn't moved, leaves no stroke" {
 test "unpinning goes back a point at a time" {
   var pen = bent(:corner)
   pen.unpin()
-  expect pen.stroke() == through([(12, 12), (18, 12)])
+  expect pen.stroke() == sketch_one("12,12 18,12")
   pen.unpin()
   expect pen == Pen.new()
 }

@@ -4,16 +4,17 @@ import ./checking/likeness { Likeness }
 import ./geometry { Area, Point, Span, Stroke, step }
 import ./starter
 
-pub fn through(corners: [(Int, Int)]) -> Stroke {
-  Stroke { points: corners.map(((x, y)) => Point { x: x * step, y: y * step }) }
+// Reads strokes such as "3,12 21,12 / 12,3 10,13~ 3,21", which curve through a point with a ~.
+pub fn sketch(paths: Str) -> List<Stroke> { paths.split('/').map(sketch_one) }
+
+pub fn sketch_one(path: Str) -> Stroke {
+  :stroke(stroke) = starter.draw(path) else panic("a path gives a stroke")
+  stroke
 }
 
-// Reads strokes such as "3,12 21,12 / 12,3 10,13~ 3,21", which curve through a point with a ~.
-pub fn sketch(paths: Str) -> List<Stroke> {
-  paths.split('/').map(path => {
-    :stroke(stroke) = starter.draw(path) else panic("a path gives a stroke")
-    stroke
-  })
+// This is for points that a test works out. Unlike the pen, it keeps one that's repeated.
+pub fn through(corners: [(Int, Int)]) -> Stroke {
+  Stroke { points: corners.map(((x, y)) => Point { x: x * step, y: y * step }) }
 }
 
 pub fn area(left: Int, top: Int, right: Int, bottom: Int) -> Area {
@@ -37,8 +38,8 @@ pub fn compared(taught: Stroke, drawn: Stroke) -> Likeness {
 }
 
 // The two strokes of 十.
-pub fn bar() -> Stroke { through([(3, 12), (21, 12)]) }
-pub fn post() -> Stroke { through([(12, 3), (12, 21)]) }
+pub fn bar() -> Stroke { sketch_one("3,12 21,12") }
+pub fn post() -> Stroke { sketch_one("12,3 12,21") }
 
 // 天, and 夫, whose third stroke goes through its first.
 pub fn sky() -> List<Stroke> {
@@ -58,76 +59,39 @@ pub fn small_sky() -> List<Stroke> { sketch("2,3 10,3 / 1,6 11,6 / 6,3 6,6 2,11 
 
 // 学, whose first two dots are nearly alike.
 pub fn study() -> List<Stroke> {
-  [
-    through([(5, 2), (7, 5)]),
-    through([(11, 1), (13, 5)]),
-    through([(19, 1), (16, 6)]),
-    through([(3, 7), (2, 11)]),
-    through([(3, 7), (22, 7), (20, 10)]),
-    through([(7, 11), (17, 11), (12, 14)]),
-    through([(12, 14), (12, 22), (9, 21)]),
-    through([(2, 17), (22, 17)]),
-  ]
+  sketch("""
+    5,2 7,5 / 11,1 13,5 / 19,1 16,6 / 3,7 2,11 / 3,7 22,7 20,10 / 7,11 17,11 12,14 /
+    12,14 12,22 9,21 / 2,17 22,17
+    """)
 }
 
 // 谢, whose strokes are crowded.
 pub fn thanks() -> List<Stroke> {
-  [
-    through([(2, 3), (4, 5)]),
-    through([(1, 9), (4, 9), (4, 19), (6, 17)]),
-    through([(11, 1), (10, 4)]),
-    through([(8, 4), (8, 14)]),
-    through([(8, 4), (14, 4), (14, 22), (12, 21)]),
-    through([(8, 7), (13, 7)]),
-    through([(8, 10), (13, 10)]),
-    through([(6, 14), (14, 13)]),
-    through([(13, 14), (7, 21)]),
-    through([(16, 8), (23, 8)]),
-    through([(21, 2), (21, 22), (18, 21)]),
-    through([(16, 12), (18, 15)]),
-  ]
+  sketch("""
+    2,3 4,5 / 1,9 4,9 4,19 6,17 / 11,1 10,4 / 8,4 8,14 / 8,4 14,4 14,22 12,21 / 8,7 13,7 /
+    8,10 13,10 / 6,14 14,13 / 13,14 7,21 / 16,8 23,8 / 21,2 21,22 18,21 / 16,12 18,15
+    """)
 }
 
 // 黑, which has four dots in a row and three level lines.
 pub fn black() -> List<Stroke> {
-  [
-    through([(5, 2), (6, 10)]),
-    through([(5, 2), (19, 2), (18, 10)]),
-    through([(8, 4), (10, 7)]),
-    through([(16, 4), (14, 7)]),
-    through([(6, 9), (18, 9)]),
-    through([(12, 2), (12, 16)]),
-    through([(5, 13), (19, 13)]),
-    through([(2, 16), (22, 16)]),
-    through([(5, 19), (3, 22)]),
-    through([(9, 19), (10, 22)]),
-    through([(14, 19), (15, 22)]),
-    through([(19, 19), (22, 22)]),
-  ]
+  sketch("""
+    5,2 6,10 / 5,2 19,2 18,10 / 8,4 10,7 / 16,4 14,7 / 6,9 18,9 / 12,2 12,16 / 5,13 19,13 /
+    2,16 22,16 / 5,19 3,22 / 9,19 10,22 / 14,19 15,22 / 19,19 22,22
+    """)
 }
 
 // 我, whose rising stroke is the reverse of its two falling ones.
 pub fn me() -> List<Stroke> {
-  [
-    through([(11, 2), (3, 5)]),
-    through([(2, 9), (22, 9)]),
-    through([(7, 4), (7, 22), (4, 21)]),
-    through([(2, 16), (12, 13)]),
-    through([(14, 2), (15, 12), (21, 22), (22, 18)]),
-    through([(20, 12), (11, 21)]),
-    through([(18, 3), (20, 6)]),
-  ]
+  sketch("""
+    11,2 3,5 / 2,9 22,9 / 7,4 7,22 4,21 / 2,16 12,13 / 14,2 15,12 21,22 22,18 /
+    20,12 11,21 / 18,3 20,6
+    """)
 }
 
 // 汉, whose rising stroke and last sweep cross the square in opposite directions.
 pub fn han() -> List<Stroke> {
-  [
-    through([(3, 3), (6, 5)]),
-    through([(2, 9), (5, 11)]),
-    through([(3, 21), (7, 14)]),
-    through([(9, 4), (20, 4), (16, 15), (8, 22)]),
-    through([(11, 6), (14, 15), (22, 22)]),
-  ]
+  sketch("3,3 6,5 / 2,9 5,11 / 3,21 7,14 / 9,4 20,4 16,15 8,22 / 11,6 14,15 22,22")
 }
 
 // Those five, and all of the starter's.

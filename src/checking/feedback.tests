@@ -1,7 +1,7 @@
 import ../geometry { Point, step }
 import ../sketches {
-  area, bar, black, characters, husband, large_sky, me, moved_by, post, sketch, sky, small_sky,
-  study, thanks, through,
+  area, bar, black, characters, husband, large_sky, me, moved_by, post, sketch, sketch_one, sky,
+  small_sky, study, thanks, through,
 }
 import ../starter
 import ./corners { legs }
@@ -18,8 +18,7 @@ fn said(model: [Stroke], attempt: [Stroke]) -> List<Text> {
   checked(model, attempt).map(remark => remark.text())
 }
 
-expect said([bar(), post()], [through([(4, 13), (19, 11)]), through([(11, 2), (12, 22)])])
-  .is_empty()
+expect said([bar(), post()], sketch("4,13 19,11 / 11,2 12,22")).is_empty()
 
 test "a backward stroke is called backward, and nothing else" {
   expect said([bar(), post()], [bar().reversed(), post()])
@@ -34,31 +33,31 @@ test "strokes out of turn are called that, and nothing else" {
 }
 
 test "missing and extra strokes are named" {
-  expect said([bar(), post()], [bar(), through([(1, 1), (3, 3)])])
+  expect said([bar(), post()], [bar(), sketch_one("1,1 3,3")])
     == ["Stroke 2 is missing. It starts at the top and goes down.", "Your stroke 2 is extra."]
 }
 
 test "a wrong shape is set beside the right one" {
-  expect said([through([(5, 5), (19, 5), (19, 19)])], [through([(5, 5), (10, 13), (19, 19)])])
+  expect said(sketch("5,5 19,5 19,19"), sketch("5,5 10,13 19,19"))
     == ["Stroke 1 has the wrong shape. It goes right, then down. Yours goes down-right in a curve."]
 }
 
 const crooked_dot = "Stroke 1 has the wrong shape. It goes down-right. Yours goes down."
 
-fn study_with_crooked_dot() -> List<Stroke> { [through([(5, 2), (5, 5)])] + study()[1..] }
+fn study_with_crooked_dot() -> List<Stroke> { sketch("5,2 5,5") + study()[1..] }
 
 test "a crooked dot is called the wrong shape, and nothing else" {
   expect said(study(), study_with_crooked_dot()) == [crooked_dot]
 }
 
 test "a crooked dot is called that though its neighbor isn't an exact copy" {
-  attempt = [through([(6, 2), (6, 4)]), through([(11, 2), (13, 5)])] + study()[2..]
+  attempt = sketch("6,2 6,4 / 11,2 13,5") + study()[2..]
   expect said(study(), attempt) == [crooked_dot]
 }
 
 test "a crooked stroke isn't taken for a longer one that has its slope" {
   var attempt = thanks()
-  attempt[2] = through([(11, 1), (12, 4)])
+  attempt[2] = sketch_one("11,1 12,4")
   expect said(thanks(), attempt)
     == ["Stroke 3 has the wrong shape. Look again at its slope and its proportions."]
 }
@@ -85,34 +84,14 @@ fn mistakes(model: [Stroke], attempt: [Stroke]) -> List<Mistake> {
 }
 
 test "a shaky 黑 that's written in order is only told which strokes are crooked" {
-  model = [
-    through([(6, 2), (6, 10)]),
-    through([(6, 2), (18, 2), (18, 10)]),
-    through([(8, 4), (10, 7)]),
-    through([(16, 4), (14, 7)]),
-    through([(6, 10), (18, 10)]),
-    through([(12, 2), (12, 16)]),
-    through([(5, 13), (19, 13)]),
-    through([(2, 16), (22, 16)]),
-    through([(5, 19), (3, 22)]),
-    through([(9, 19), (10, 22)]),
-    through([(14, 19), (15, 22)]),
-    through([(19, 19), (21, 22)]),
-  ]
-  attempt = [
-    through([(6, 1), (7, 11)]),
-    through([(5, 2), (19, 3), (18, 10)]),
-    through([(9, 3), (9, 7)]),
-    through([(16, 4), (13, 8)]),
-    through([(5, 9), (18, 10)]),
-    through([(13, 1), (11, 15)]),
-    through([(4, 14), (18, 12)]),
-    through([(1, 15), (23, 16)]),
-    through([(4, 19), (4, 23)]),
-    through([(8, 18), (10, 22)]),
-    through([(14, 20), (16, 23)]),
-    through([(20, 18), (22, 23)]),
-  ]
+  model = sketch("""
+    6,2 6,10 / 6,2 18,2 18,10 / 8,4 10,7 / 16,4 14,7 / 6,10 18,10 / 12,2 12,16 /
+    5,13 19,13 / 2,16 22,16 / 5,19 3,22 / 9,19 10,22 / 14,19 15,22 / 19,19 21,22
+    """)
+  attempt = sketch("""
+    6,1 7,11 / 5,2 19,3 18,10 / 9,3 9,7 / 16,4 13,8 / 5,9 18,10 / 13,1 11,15 / 4,14 18,12 /
+    1,15 23,16 / 4,19 4,23 / 8,18 10,22 / 14,20 16,23 / 20,18 22,23
+    """)
   expect mistakes(model, attempt) == [:misshapen(2), :misshapen(8)]
 }
 
@@ -121,13 +100,13 @@ test "a crooked dot is called that though another stroke is left out" {
 }
 
 test "a crooked dot is called that though a stroke is added" {
-  attempt = study_with_crooked_dot() + [through([(20, 20), (22, 22)])]
+  attempt = study_with_crooked_dot() + sketch("20,20 22,22")
   expect mistakes(study(), attempt) == [:misshapen(0), :extra(8)]
 }
 
 test "backward and exchanged strokes are reported beside two crooked ones" {
   var attempt = study_with_crooked_dot()
-  attempt[2] = through([(18, 1), (19, 6)])
+  attempt[2] = sketch_one("18,1 19,6")
   attempt[5] = attempt[5].reversed()
   attempt.swap(6, 7)
   expect mistakes(study(), attempt)
@@ -135,8 +114,8 @@ test "backward and exchanged strokes are reported beside two crooked ones" {
 }
 
 test "two strokes that sit on hers with each other's shapes are both crooked" {
-  model = [through([(4, 10), (8, 10)]), through([(12, 8), (12, 12)])]
-  attempt = [through([(6, 8), (6, 12)]), through([(10, 10), (14, 10)])]
+  model = sketch("4,10 8,10 / 12,8 12,12")
+  attempt = sketch("6,8 6,12 / 10,10 14,10")
   expect mistakes(model, attempt) == [:misshapen(0), :misshapen(1)]
 }
 
@@ -166,8 +145,8 @@ test "alike dots that really are exchanged are out of turn" {
 }
 
 test "exchanged lines are out of turn though one lands on the other's place" {
-  two = [through([(4, 4), (20, 4)]), through([(4, 9), (20, 9)])]
-  expect said(two, [through([(4, 14), (20, 14)]), through([(4, 9), (20, 9)])]) == [
+  two = sketch("4,4 20,4 / 4,9 20,9")
+  expect said(two, sketch("4,14 20,14 / 4,9 20,9")) == [
     "Stroke 1 is out of turn. It comes before stroke 2.",
     "Stroke 1 is too low.",
     "Stroke 2 is out of turn. It comes after stroke 1.",
@@ -176,8 +155,8 @@ test "exchanged lines are out of turn though one lands on the other's place" {
 }
 
 test "two lines that tilt into each other's places count as exchanged" {
-  model = [through([(5, 13), (19, 13)]), through([(2, 16), (22, 16)])]
-  attempt = [through([(5, 13), (19, 17)]), through([(2, 16), (22, 10)])]
+  model = sketch("5,13 19,13 / 2,16 22,16")
+  attempt = sketch("5,13 19,17 / 2,16 22,10")
   expect mistakes(model, attempt).filter(mistake => mistake is not :inexact(_)) == [
     :out_of_turn(0, 1),
     :out_of_turn(1, 0),
@@ -204,7 +183,7 @@ test "a backward stroke of a 木 that's drawn in the other half isn't called mis
 }
 
 test "a hook matters" {
-  hooked = through([(12, 3), (12, 21), (10, 19)])
+  hooked = sketch_one("12,3 12,21 10,19")
   expect said([hooked], [post()])
     == ["Stroke 1 needs a corner or a hook. It goes down, then up-left."]
   expect said([post()], [hooked]) == ["Stroke 1 has a corner too many. It goes down."]
@@ -215,12 +194,10 @@ test "a hook that's too small for the pen doesn't" {
     .is_empty()
 }
 
-test "a blunt hook may be left out" {
-  expect said([through([(12, 3), (12, 21), (9, 22)])], [post()]).is_empty()
-}
+test "a blunt hook may be left out" { expect said(sketch("12,3 12,21 9,22"), [post()]).is_empty() }
 
 test "a hook that points the other way isn't accepted" {
-  expect said([through([(12, 3), (12, 21), (9, 18)])], [through([(12, 3), (12, 21), (15, 18)])])
+  expect said(sketch("12,3 12,21 9,18"), sketch("12,3 12,21 15,18"))
     == ["Stroke 1 turns the wrong way. It goes down, then up-left."]
 }
 
@@ -275,22 +252,22 @@ test "specks that are too close to tell apart may be drawn in either order" {
 }
 
 test "士 isn't accepted for 土" {
-  earth = [through([(6, 10), (18, 10)]), post(), through([(3, 21), (21, 21)])]
-  scholar = [through([(3, 10), (21, 10)]), post(), through([(6, 21), (18, 21)])]
+  earth = [sketch_one("6,10 18,10"), post(), sketch_one("3,21 21,21")]
+  scholar = [sketch_one("3,10 21,10"), post(), sketch_one("6,21 18,21")]
   expect said(earth, scholar) == ["Stroke 1 is too long.", "Stroke 3 is too short."]
 }
 
 test "a misplaced stroke is told which way it's off" {
-  (high, low) = (through([(2, 2), (8, 2)]), through([(12, 9), (18, 9)]))
+  (high, low) = (sketch_one("2,2 8,2"), sketch_one("12,9 18,9"))
   expect said([high], [low]) == ["Stroke 1 is too low and too far right."]
   expect said([low], [high]) == ["Stroke 1 is too high and too far left."]
 }
 
 test "a stroke may be three steps out of place, and no more" {
-  dot = through([(10, 10), (12, 12)])
-  expect said([dot], [through([(13, 7), (15, 9)])]).is_empty()
-  expect said([dot], [through([(14, 7), (16, 9)])]) == ["Stroke 1 is too far right."]
-  expect said([dot], [through([(13, 6), (15, 8)])]) == ["Stroke 1 is too high."]
+  dot = sketch_one("10,10 12,12")
+  expect said([dot], sketch("13,7 15,9")).is_empty()
+  expect said([dot], sketch("14,7 16,9")) == ["Stroke 1 is too far right."]
+  expect said([dot], sketch("13,6 15,8")) == ["Stroke 1 is too high."]
 }
 
 // A lone stroke that's too short is also a character that's too small. This leaves its size alone.
@@ -299,8 +276,7 @@ fn said_as_drawn(model: [Stroke], attempt: [Stroke]) -> List<Text> {
 }
 
 test "a stroke may be three steps out of place though hers touches the edge" {
-  expect said_as_drawn([through([(0, 5), (20, 5)])], [through([(1, 5), (13, 5)])])
-    == ["Stroke 1 is too short."]
+  expect said_as_drawn(sketch("0,5 20,5"), sketch("1,5 13,5")) == ["Stroke 1 is too short."]
 }
 
 test "the edges of the square make no difference to what he's told" {
@@ -487,7 +463,7 @@ test "a small 士 isn't accepted for 土" {
 
 test "a small 夫 has its joins measured at her size" {
   var attempt = small_sky()
-  attempt[2] = through([(6, 1), (6, 6), (2, 11)])
+  attempt[2] = sketch_one("6,1 6,6 2,11")
   expect said(large_sky(), attempt) == [too_small, "Stroke 3 shouldn't cross stroke 1."]
 }
 

@@ -1,41 +1,41 @@
-import ../sketches { bar, compared, post, through }
+import ../sketches { bar, compared, post, sketch_one, through }
 import ../starter
 
-fn shape_of(taught: Stroke, drawn: [(Int, Int)]) -> Shape { compared(taught, through(drawn)).shape }
+fn shape_of(taught: Stroke, drawn: Str) -> Shape { compared(taught, sketch_one(drawn)).shape }
 
 expect compared(bar(), bar()) == Likeness { shape: :forward, distance: 0 }
 
-expect compared(bar(), through([(21, 15), (3, 15)]))
+expect compared(bar(), sketch_one("21,15 3,15"))
   == Likeness { shape: :backward, distance: 300, offset: Vector { down: 300 } }
 
 expect compared(bar(), post()).shape is :different
 
 test "a shape may be smaller, elsewhere or a little tilted" {
-  expect shape_of(bar(), [(0, 0), (4, 0)]) is :forward
-  expect shape_of(bar(), [(3, 16), (21, 8)]) is :forward
-  expect shape_of(bar(), [(3, 19), (21, 5)]) is :different
+  expect shape_of(bar(), "0,0 4,0") is :forward
+  expect shape_of(bar(), "3,16 21,8") is :forward
+  expect shape_of(bar(), "3,19 21,5") is :different
 }
 
 test "a dot may be tilted further" {
-  dot = through([(5, 5), (6, 7)])
-  expect shape_of(dot, [(5, 5), (7, 6)]) is :forward
-  expect shape_of(dot, [(5, 5), (3, 6)]) is :different
+  dot = sketch_one("5,5 6,7")
+  expect shape_of(dot, "5,5 7,6") is :forward
+  expect shape_of(dot, "5,5 3,6") is :different
 }
 
 test "the limit is about 30 degrees, or 45 for a stroke of up to three steps" {
-  expect shape_of(bar(), [(3, 17), (21, 7)]) is :forward    // 29 degrees
-  expect shape_of(bar(), [(3, 17), (21, 6)]) is :different  // 31 degrees
-  dot = through([(5, 5), (8, 5)])
-  expect shape_of(dot, [(5, 5), (12, 12)]) is :forward
-  expect shape_of(dot, [(5, 5), (12, 13)]) is :different  // 49 degrees
-  expect shape_of(through([(5, 5), (9, 5)]), [(5, 5), (12, 12)]) is :different
+  expect shape_of(bar(), "3,17 21,7") is :forward    // 29 degrees
+  expect shape_of(bar(), "3,17 21,6") is :different  // 31 degrees
+  dot = sketch_one("5,5 8,5")
+  expect shape_of(dot, "5,5 12,12") is :forward
+  expect shape_of(dot, "5,5 12,13") is :different  // 49 degrees
+  expect shape_of(sketch_one("5,5 9,5"), "5,5 12,12") is :different
 }
 
 test "a corner isn't its diagonal, or the other way round it" {
-  corner = through([(5, 5), (19, 5), (19, 19)])
-  expect shape_of(corner, [(5, 5), (19, 5), (19, 13)]) is :forward
-  expect shape_of(corner, [(5, 5), (19, 19)]) is :different
-  expect shape_of(corner, [(5, 5), (5, 19), (19, 19)]) is :different
+  corner = sketch_one("5,5 19,5 19,19")
+  expect shape_of(corner, "5,5 19,5 19,13") is :forward
+  expect shape_of(corner, "5,5 19,19") is :different
+  expect shape_of(corner, "5,5 5,19 19,19") is :different
 }
 
 test "every stroke of the starter's is backward when it's turned round" {
@@ -89,7 +89,7 @@ fn swerve_of(points: [(Int, Int)]) -> Int {
 }
 
 test "the distance without a drift is that of a stroke which is moved back by it" {
-  likeness = compared(through([(2, 2), (14, 2)]), through([(20, 10), (8, 10)]))
+  likeness = compared(sketch_one("2,2 14,2"), sketch_one("20,10 8,10"))
   expect likeness.distance_without(Vector {}) == 1000
   expect likeness.distance_without(Vector { right: 300, down: 400 }) == 500
   expect likeness.distance_without(Vector { right: 600, down: 800 }) == 0

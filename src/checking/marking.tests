@@ -1,7 +1,8 @@
 import random
 import ../geometry { Point, Stroke, squeeze, step }
 import ../sketches {
-  area, bar, black, characters, compared, han, me, moved_by, post, study, thanks, through,
+  area, bar, black, characters, compared, han, me, moved_by, post, sketch, sketch_one, study,
+  thanks, through,
 }
 import ../starter
 
@@ -27,30 +28,29 @@ test "a stroke can be both backward and out of turn" {
 }
 
 test "a stroke of the right shape isn't missing, even in the far corner" {
-  expect marks_for([through([(0, 0), (4, 0)])], [through([(24, 24), (20, 24)])])
-    == [found(0, :backward)]
+  expect marks_for(sketch("0,0 4,0"), sketch("24,24 20,24")) == [found(0, :backward)]
 }
 
 test "the right shape is preferred to a wrong one that's closer" {
-  marks = marks_for([bar()], [through([(10, 10), (14, 14)]), through([(21, 1), (3, 1)])])
+  marks = marks_for([bar()], sketch("10,10 14,14 / 21,1 3,1"))
   expect marks == [found(1, :backward)] and extras(marks, 2) == [0]
 }
 
 test "a wrong shape is a try at the stroke if it's close" {
-  dot = through([(3, 3), (5, 5)])
-  expect marks_for([dot], [through([(5, 3), (3, 5)])]) == [found(0, :different)]
-  expect marks_for([dot, bar()], [through([(5, 3), (3, 5)])]) == [found(0, :different), none]
+  dot = sketch_one("3,3 5,5")
+  expect marks_for([dot], sketch("5,3 3,5")) == [found(0, :different)]
+  expect marks_for([dot, bar()], sketch("5,3 3,5")) == [found(0, :different), none]
 }
 
 test "close means within seven steps" {
-  model = [through([(2, 2), (2, 4)]), through([(24, 12), (24, 24)])]
-  expect marks_for(model, [through([(7, 3), (10, 3)])]) == [found(0, :different), none]
-  expect marks_for(model, [through([(8, 3), (10, 3)])]) == [none, none]
+  model = sketch("2,2 2,4 / 24,12 24,24")
+  expect marks_for(model, sketch("7,3 10,3")) == [found(0, :different), none]
+  expect marks_for(model, sketch("8,3 10,3")) == [none, none]
 }
 
 test "a wrong shape that's far off is a try only in its turn, with the rest in place" {
-  (dot, far_off) = (through([(3, 3), (5, 5)]), through([(20, 18), (18, 20)]))
-  top = through([(0, 0), (6, 0)])
+  (dot, far_off) = (sketch_one("3,3 5,5"), sketch_one("20,18 18,20"))
+  top = sketch_one("0,0 6,0")
   expect marks_for([dot], [far_off]) == [found(0, :different)]
   expect marks_for([top, dot], [top, far_off]) == [found(0), found(1, :different)]
   expect marks_for([top, dot], [far_off, top]) == [found(1), none]
@@ -59,8 +59,8 @@ test "a wrong shape that's far off is a try only in its turn, with the rest in p
 
 // He draws two strokes with each other's shapes, and then these for a line of hers at height 20.
 fn mark_with_shapes_exchanged(rest: [Stroke]) -> List<Found?> {
-  model = [through([(4, 10), (8, 10)]), through([(12, 8), (12, 12)])] + lines([20])
-  marks_for(model, [through([(6, 8), (6, 12)]), through([(10, 10), (14, 10)])] + rest)
+  model = sketch("4,10 8,10 / 12,8 12,12") + lines([20])
+  marks_for(model, sketch("6,8 6,12 / 10,10 14,10") + rest)
 }
 
 test "two strokes that have each other's shapes are both crooked if every stroke sits on hers" {
@@ -76,8 +76,8 @@ test "they're exchanged if another stroke is two steps off, or ties with one mor
 }
 
 test "a stroke that's sat on has the wrong shape though he drew its shape elsewhere" {
-  dot = through([(3, 3), (5, 5)])
-  marks = marks_for([dot], [through([(13, 13), (15, 15)]), through([(5, 3), (3, 5)])])
+  dot = sketch_one("3,3 5,5")
+  marks = marks_for([dot], sketch("13,13 15,15 / 5,3 3,5"))
   expect marks == [found(1, :different)] and extras(marks, 2) == [0]
 }
 
@@ -317,7 +317,7 @@ test "a shaky hand that sits on her strokes is told just what it shuffled, left 
     })
 
     if left_out.is_empty() and rng.below(2) == 0 {
-      attempt.append(moved_by([shaky(through([(1, 1), (3, 3)]), edit rng)], rng.below(21), 20))
+      attempt.append(moved_by([shaky(sketch_one("1,1 3,3"), edit rng)], rng.below(21), 20))
     }
 
     // README.md promises no order for a stroke that strays, or one that's like a missing one.

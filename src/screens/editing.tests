@@ -1,6 +1,6 @@
 import /src/geometry { Point, Stroke }
 import /src/library { Drawing }
-import /src/sketches { area, bar, post, sketch, sky, through }
+import /src/sketches { area, bar, post, sketch, sketch_one, sky, through }
 import ./user { User }
 
 // A teacher who has just drawn these strokes, as drawing 1.
@@ -16,7 +16,7 @@ fn with_ten() -> User { with_drawn("十", [bar(), post()]) }
 test "strokes are kept in the order that they're drawn" {
   var teacher = with_ten()
   teacher.press("↑7 →→ ↓↓↓\r")
-  expect teacher.strokes(1) == [bar(), post(), through([(11, 19), (13, 19), (13, 22)])]
+  expect teacher.strokes(1) == [bar(), post(), sketch_one("11,19 13,19 13,22")]
   expect teacher.sees("3  right, then down")
 }
 
@@ -28,7 +28,7 @@ test "a stroke can be moved in the order, but not past its ends" {
 
 test "a stroke that's drawn again keeps its turn" {
   var teacher = with_ten()
-  shorter = through([(6, 10), (18, 10)])
+  shorter = sketch_one("6,10 18,10")
   teacher.press("\tr")
   teacher.draw([shorter, bar()])
   expect teacher.strokes(1) == [shorter, post(), bar()]
@@ -66,7 +66,7 @@ test "a component can be squeezed again, and Esc leaves it as it was" {
   teacher.press("⎋n艹\ra\r\rr↓↓⎋")
   expect teacher.strokes(2) == [bar(), post()]
   teacher.press("r↑\r")
-  expect teacher.strokes(2) == [through([(3, 11), (21, 11)]), through([(12, 2), (12, 20)])]
+  expect teacher.strokes(2) == sketch("3,11 21,11 / 12,2 12,20")
 }
 
 test "correcting 木 from inside 林 corrects 林, 森 and 休" {
@@ -86,7 +86,7 @@ test "a drawing isn't offered the characters that contain it" {
 
 test "strokes that are saved as a component stay as they were, and then follow it" {
   var teacher = with_ten()
-  (dot, base) = (through([(1, 1), (2, 2)]), through([(2, 21), (22, 21)]))
+  (dot, base) = (sketch_one("1,1 2,2"), sketch_one("2,21 22,21"))
   teacher.draw([base, dot])
   teacher.press(each("\t\tg↓", "\t\t\tg↑") + "\r丄\r")
   expect teacher.sees("2-3  丄") and teacher.strokes(2) == [post(), base]
@@ -181,7 +181,7 @@ test "correcting a component changes the character's joins at once" {
 }
 
 test "so does changing its area" {
-  var teacher = with_drawn("十", [bar(), through([(12, 12), (12, 21)])])
+  var teacher = with_drawn("十", [bar(), sketch_one("12,12 12,21")])
   teacher.press("g\r丨\rj")
   expect joins_shown(teacher).is_empty()
   teacher.press("jr↑↑\rj")

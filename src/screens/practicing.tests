@@ -1,13 +1,13 @@
 import extra/tui { Color }
 import /src/library { Drawing, Library, Part }
-import /src/sketches { husband, large_sky, sketch, sky, small_sky, through }
+import /src/sketches { husband, large_sky, sketch, sketch_one, sky, small_sky }
 import /src/starter
 import ./user { User }
 
 // The lines of 三, a little off from the teacher's.
-fn top() -> Stroke { through([(6, 6), (18, 5)]) }
-fn middle() -> Stroke { through([(8, 12), (16, 12)]) }
-fn bottom() -> Stroke { through([(4, 19), (21, 19)]) }
+fn top() -> Stroke { sketch_one("6,6 18,5") }
+fn middle() -> Stroke { sketch_one("8,12 16,12") }
+fn bottom() -> Stroke { sketch_one("4,19 21,19") }
 
 test "a good attempt is praised, and leaves the library alone" {
   var pupil = User.new()
