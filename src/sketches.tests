@@ -37,6 +37,9 @@ pub fn compared(taught: Stroke, drawn: Stroke) -> Likeness {
   likeness.compare(Figure(taught), Figure(drawn))
 }
 
+// Lines that differ only in their height.
+pub fn level_lines(heights: [Int]) -> List<Stroke> { heights.map(y => through([(4, y), (20, y)])) }
+
 // The two strokes of 十.
 pub fn bar() -> Stroke { sketch_one("3,12 21,12") }
 pub fn post() -> Stroke { sketch_one("12,3 12,21") }
@@ -50,12 +53,17 @@ pub fn husband() -> List<Stroke> {
   sketch("5,6 19,6 / 3,12 21,12 / 12,2 12,12 4,22 / 12,12 21,22")
 }
 
-// A wider 天, and a copy of it at half its size, in the top left.
+// A wider 天, whose numbers are all even, so that a copy at half its size is on the pen's grid too.
 pub fn large_sky() -> List<Stroke> {
   sketch("4,6 20,6 / 2,12 22,12 / 12,6 12,12 4,22 / 12,12 22,22")
 }
 
 pub fn small_sky() -> List<Stroke> { sketch("2,3 10,3 / 1,6 11,6 / 6,3 6,6 2,11 / 6,6 11,11") }
+
+// The wider 天, but its third stroke bends by just 45 degrees on its second, which makes a corner.
+pub fn cornered_sky() -> List<Stroke> {
+  sketch("4,6 20,6 / 2,12 22,12 / 12,6 12,12 2,22 / 12,12 22,22")
+}
 
 // 学, whose first two dots are nearly alike.
 pub fn study() -> List<Stroke> {
@@ -81,6 +89,14 @@ pub fn black() -> List<Stroke> {
     """)
 }
 
+// 黑 with upright sides. A shaky attempt was once called out of turn against just these points.
+pub fn upright_black() -> List<Stroke> {
+  sketch("""
+    6,2 6,10 / 6,2 18,2 18,10 / 8,4 10,7 / 16,4 14,7 / 6,10 18,10 / 12,2 12,16 / 5,13 19,13 /
+    2,16 22,16 / 5,19 3,22 / 9,19 10,22 / 14,19 15,22 / 19,19 21,22
+    """)
+}
+
 // 我, whose rising stroke is the reverse of its two falling ones.
 pub fn me() -> List<Stroke> {
   sketch("""
@@ -94,8 +110,16 @@ pub fn han() -> List<Stroke> {
   sketch("3,3 6,5 / 2,9 5,11 / 3,21 7,14 / 9,4 20,4 16,15 8,22 / 11,6 14,15 22,22")
 }
 
+// 汉 with curves and steeper dots. Its first dots were once called missing when they were traced.
+pub fn curved_han() -> List<Stroke> {
+  sketch("3,3 6,6 / 2,9 5,12 / 2,21 7,14 / 9,5 20,5 16,15~ 8,22 / 11,7 15,16~ 22,22")
+}
+
+// These are hard to mark. They have no curves, so a test can move any of their points by a step.
+pub fn hard_characters() -> List<List<Stroke>> { [study(), thanks(), black(), me(), han()] }
+
 // Those five, and all of the starter's.
 pub fn characters() -> List<List<Stroke>> {
   library = starter.library()
-  [study(), thanks(), black(), me(), han()] + library.drawings.keys().map(id => library.strokes(id))
+  hard_characters() + library.drawings.keys().map(id => library.strokes(id))
 }

@@ -1,7 +1,7 @@
 import ../geometry { Point, step }
 import ../sketches {
-  area, bar, black, characters, husband, large_sky, me, moved_by, post, sketch, sketch_one, sky,
-  small_sky, study, thanks, through,
+  area, bar, black, characters, cornered_sky, curved_han, husband, large_sky, level_lines, me,
+  moved_by, post, sketch, sketch_one, sky, small_sky, study, thanks, through, upright_black,
 }
 import ../starter
 import ./corners { legs }
@@ -84,15 +84,11 @@ fn mistakes(model: [Stroke], attempt: [Stroke]) -> List<Mistake> {
 }
 
 test "a shaky 黑 that's written in order is only told which strokes are crooked" {
-  model = sketch("""
-    6,2 6,10 / 6,2 18,2 18,10 / 8,4 10,7 / 16,4 14,7 / 6,10 18,10 / 12,2 12,16 /
-    5,13 19,13 / 2,16 22,16 / 5,19 3,22 / 9,19 10,22 / 14,19 15,22 / 19,19 21,22
-    """)
   attempt = sketch("""
     6,1 7,11 / 5,2 19,3 18,10 / 9,3 9,7 / 16,4 13,8 / 5,9 18,10 / 13,1 11,15 / 4,14 18,12 /
     1,15 23,16 / 4,19 4,23 / 8,18 10,22 / 14,20 16,23 / 20,18 22,23
     """)
-  expect mistakes(model, attempt) == [:misshapen(2), :misshapen(8)]
+  expect mistakes(upright_black(), attempt) == [:misshapen(2), :misshapen(8)]
 }
 
 test "a crooked dot is called that though another stroke is left out" {
@@ -130,7 +126,7 @@ test "a stroke that's left out isn't missing while a crooked one has its shape" 
 }
 
 test "a 三 that's a line too low is only too low, though two of its lines sit on hers" {
-  three = [4, 9, 14].map(y => through([(4, y), (20, y)]))
+  three = level_lines([4, 9, 14])
   expect said(three, moved_by(three, 0, 5))
     == ["Stroke 1 is too low.", "Stroke 2 is too low.", "Stroke 3 is too low."]
 }
@@ -165,7 +161,7 @@ test "two lines that tilt into each other's places count as exchanged" {
 }
 
 test "a small 三 that's drawn far too low is out of turn only if it was" {
-  three = [2, 6, 10].map(y => through([(4, y), (20, y)]))
+  three = level_lines([2, 6, 10])
   low = moved_by(three, 0, 8)
   expect said(three, low)
     == ["Stroke 1 is too low.", "Stroke 2 is too low.", "Stroke 3 is too low."]
@@ -590,19 +586,15 @@ fn told(hers: Str, his: Str) -> List<Text> {
   said(sketch(hers), sketch(his)).map(text => "{text.cut('.').0}.")
 }
 
-fn missing(first: Int, last: Int) -> List<Text> {
-  List.filled_by(last - first + 1, i => "Stroke {first + i} is missing.")
-}
-
 test "a pupil who traces the first stroke of 亻 is only told that the second is missing" {
-  expect told("8,2 6,8~ 2,13 / 6,8 6,22", "8,2 6,8~ 2,13") == missing(2, 2)
+  expect told("8,2 6,8~ 2,13 / 6,8 6,22", "8,2 6,8~ 2,13") == ["Stroke 2 is missing."]
 }
 
 test "the first dots of 汉 are judged where he drew them" {
-  hers = "3,3 6,6 / 2,9 5,12 / 2,21 7,14 / 9,5 20,5 16,15~ 8,22 / 11,7 15,16~ 22,22"
-  expect told(hers, "3,3 6,6 / 2,9 5,12") == missing(3, 5)
-  backward: List<Text> = ["Stroke 2 is backward."]
-  expect told(hers, "3,3 6,6 / 5,12 2,9") == backward + missing(3, 5)
+  hers = curved_han()
+  expect mistakes(hers, hers[..2]) == [:missing(2), :missing(3), :missing(4)]
+  expect mistakes(hers, [hers[0], hers[1].reversed()])
+    == [:backward(1), :missing(2), :missing(3), :missing(4)]
 }
 
 test "a first stroke of 我 that's two steps low is still the first" {
@@ -659,10 +651,10 @@ test "a hook is asked for though her own stroke bends elsewhere" {
 }
 
 test "the bend in 天's third stroke doesn't excuse a hook on it" {
-  expect told(
-    "4,6 20,6 / 2,12 22,12 / 12,6 12,12 2,22 / 12,12 22,22",
-    "4,6 20,6 / 2,12 22,12 / 12,6 12,12 2,22 2,19 / 12,12 22,22",
-  ) == ["Stroke 3 has a corner too many."]
+  var attempt = cornered_sky()
+  attempt[2] = sketch_one("12,6 12,12 2,22 2,19")
+  expect said(cornered_sky(), attempt)
+    == ["Stroke 3 has a corner too many. It goes down, then down-left."]
 }
 
 // Each of these runs right into 20,20. In a group, the others are the first with a bend in it.
@@ -756,11 +748,11 @@ test "the narrow fold of 累 is backward just when it's drawn from its other end
   expect told(hers, each("12,10 8,14 13,11", "11,10 8,14 13,11")) == []
 }
 
-test "a small 天 isn't said to cross where its third stroke turns on the second" {
-  hers = "4,6 20,6 / 2,12 22,12 / 12,6 12,12 2,22 / 12,12 22,22"
-  expect told(hers, "8,6 16,6 / 6,9 17,9 / 12,6 12,9 6,15 / 12,9 17,14") == [too_small]
-  expect told(hers, "8,6 16,6 / 6,9 17,9 / 12,4 12,9 6,15 / 12,9 17,14")
-    == [too_small, "Stroke 3 shouldn't cross stroke 1."]
+test "a small 天 isn't said to cross where its third stroke bends on the second" {
+  var attempt = sketch("8,6 16,6 / 6,9 17,9 / 12,6 12,9 6,15 / 12,9 17,14")
+  expect said(cornered_sky(), attempt) == [too_small]
+  attempt[2] = sketch_one("12,4 12,9 6,15")
+  expect said(cornered_sky(), attempt) == [too_small, "Stroke 3 shouldn't cross stroke 1."]
 }
 
 // Leaves out the remarks about size, length and place.

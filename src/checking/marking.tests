@@ -1,8 +1,8 @@
 import random
 import ../geometry { Point, Stroke, squeeze, step }
 import ../sketches {
-  area, bar, black, characters, compared, han, me, moved_by, post, sketch, sketch_one, study,
-  thanks, through,
+  area, bar, characters, compared, hard_characters, level_lines, moved_by, post, sketch, sketch_one,
+  study, thanks,
 }
 import ../starter
 
@@ -13,9 +13,6 @@ fn marks_for(model: [Stroke], attempt: [Stroke]) -> List<Found?> {
 fn found(drawn: Size, shape: Shape = :forward, out_of_turn_with: Size? = none) -> Found? {
   Found { drawn, shape, out_of_turn_with }
 }
-
-// Lines that differ only in their height.
-fn lines(heights: [Int]) -> List<Stroke> { heights.map(y => through([(4, y), (20, y)])) }
 
 expect marks_for([bar(), post()], [bar(), post()]) == [found(0), found(1)]
 expect marks_for([bar(), bar()], [bar(), bar()]) == [found(0), found(1)]
@@ -59,7 +56,7 @@ test "a wrong shape that's far off is a try only in its turn, with the rest in p
 
 // He draws two strokes with each other's shapes, and then these for a line of hers at height 20.
 fn mark_with_shapes_exchanged(rest: [Stroke]) -> List<Found?> {
-  model = sketch("4,10 8,10 / 12,8 12,12") + lines([20])
+  model = sketch("4,10 8,10 / 12,8 12,12") + level_lines([20])
   marks_for(model, sketch("6,8 6,12 / 10,10 14,10") + rest)
 }
 
@@ -71,7 +68,7 @@ test "two strokes that have each other's shapes are both crooked if every stroke
 }
 
 test "they're exchanged if another stroke is two steps off, or ties with one more" {
-  expect mark_with_shapes_exchanged(each(lines([22]), lines([19, 21])))
+  expect mark_with_shapes_exchanged(each(level_lines([22]), level_lines([19, 21])))
     == [found(1, :forward, 1), found(0, :forward, 0), found(2)]
 }
 
@@ -82,26 +79,29 @@ test "a stroke that's sat on has the wrong shape though he drew its shape elsewh
 }
 
 test "a stroke that's as near to two of hers is in neither's place" {
-  expect comparisons.nearest(lines([0, 8, 12]).map(taught => [compared(taught, lines([10])[0])]), 0)
-    is none
+  expect comparisons.nearest(
+    level_lines([0, 8, 12]).map(taught => [compared(taught, level_lines([10])[0])]),
+    0,
+  ) is none
 }
 
 test "a missing or an extra stroke doesn't put the rest out of turn" {
-  expect marks_for(lines([4, 12, 20]), lines([4, 20])) == [found(0), none, found(1)]
-  expect marks_for(lines([4, 20]), lines([12, 4, 20])) == [found(1), found(2)]
+  expect marks_for(level_lines([4, 12, 20]), level_lines([4, 20])) == [found(0), none, found(1)]
+  expect marks_for(level_lines([4, 20]), level_lines([12, 4, 20])) == [found(1), found(2)]
 }
 
 test "lines that are all drawn a line too low are still in turn" {
-  expect marks_for(lines([4, 9, 14]), lines([9, 14, 19])) == [found(0), found(1), found(2)]
+  expect marks_for(level_lines([4, 9, 14]), level_lines([9, 14, 19]))
+    == [found(0), found(1), found(2)]
 }
 
 test "one stroke that's left until last is the only one blamed" {
-  expect marks_for(lines([4, 8, 12, 16]), lines([8, 12, 16, 4]))
+  expect marks_for(level_lines([4, 8, 12, 16]), level_lines([8, 12, 16, 4]))
     == [found(3, :forward, 1), found(0), found(1), found(2)]
 }
 
 test "the stroke between two that are exchanged isn't blamed" {
-  expect marks_for(lines([4, 12, 20]), lines([20, 12, 4]))
+  expect marks_for(level_lines([4, 12, 20]), level_lines([20, 12, 4]))
     == [found(2, :forward, 1), found(1), found(0, :forward, 0)]
 }
 
@@ -163,7 +163,7 @@ test "a copy is told just what it reversed or shuffled, wherever in the square i
 }
 
 test "the stroke that's left out of a copy in another quarter is the one that's missing" {
-  model = squeeze(each(study(), thanks(), black(), me(), han()), area(1, 1, 12, 12))
+  model = squeeze(each(hard_characters()), area(1, 1, 12, 12))
   (right, down) = each((11, 0), (0, 11), (11, 11))
   strokes = moved_by(model, right, down)
   for left_out in 0..model.size {
@@ -257,7 +257,7 @@ test "a hand that misses every corner by a step is told just what it reversed or
   seed: u32,
 ) {
   var rng = random.new(seed)
-  for model in [study(), thanks(), black(), me(), han()] {
+  for model in hard_characters() {
     // README.md's limit allows one crooked stroke, so he draws any other again.
     var strokes = List<Stroke>(), has_crooked = false
     for taught in model {
@@ -308,7 +308,7 @@ test "a shaky hand that sits on her strokes is told just what it shuffled, left 
   seed: u32,
 ) {
   var rng = random.new(seed)
-  for model in [study(), thanks(), black(), me(), han()] {
+  for model in hard_characters() {
     var order = List.filled_by(model.size, taught => taught)
     if rng.below(2) == 0 { rng.shuffle(edit order) }
     left_out = List.filled_by(rng.below(3), _ => order.remove(rng.below(order.size)))
@@ -332,7 +332,7 @@ test "a shaky hand that sits on her strokes is told just what it shuffled, left 
 }
 
 test "a traced stroke of an unfinished character isn't missing, however untidy the others are" {
-  model = each(study(), thanks(), black(), me(), han())
+  model = each(hard_characters())
   var rng = random.new(1)
   for _ in 0..600 {
     count = 2 + rng.below(3)
