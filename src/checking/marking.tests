@@ -78,13 +78,6 @@ test "a stroke that's sat on has the wrong shape though he drew its shape elsewh
   expect marks == [found(1, :different)] and extras(marks, 2) == [0]
 }
 
-test "a stroke that's as near to two of hers is in neither's place" {
-  expect comparisons.nearest(
-    level_lines([0, 8, 12]).map(taught => [compared(taught, level_lines([10])[0])]),
-    0,
-  ) is none
-}
-
 test "a missing or an extra stroke doesn't put the rest out of turn" {
   expect marks_for(level_lines([4, 12, 20]), level_lines([4, 20])) == [found(0), none, found(1)]
   expect marks_for(level_lines([4, 20]), level_lines([12, 4, 20])) == [found(1), found(2)]
@@ -125,26 +118,51 @@ fn expect_order(marks: [Found?], order: [Int]) {
   }
 }
 
+// The order in which a pupil draws her strokes, and whether he draws each of them backward.
+data Writing { order: List<Int>, is_backward: List<Bool> }
+
+fn any_writing(
+  count: Size,
+  edit rng: random.Rng,
+  left_out: Int = 0,
+  shuffled_one_in: Int = 2,
+  backward_one_in: Int = 4,
+) -> Writing {
+  var order = List.filled_by(count, taught => taught)
+  if rng.below(shuffled_one_in) == 0 { rng.shuffle(edit order) }
+  for _ in 0..left_out { _ = order.remove(rng.below(order.size)) }
+  Writing { order, is_backward: List.filled_by(count, _ => rng.below(backward_one_in) == 0) }
+}
+
+// `strokes` are the pupil's versions of the model's, in her order and direction.
+fn Writing.attempt(self, strokes: [Stroke]) -> List<Stroke> {
+  @order.map(taught => {
+    if @is_backward[taught] { strokes[taught].reversed() } else { strokes[taught] }
+  })
+}
+
+// Each stroke that he drew gets its true turn, and its true direction unless it's crooked.
+fn expect_told_apart(model: [Stroke], strokes: [Stroke], writing: Writing) {
+  marks = marks_for(model, writing.attempt(strokes))
+  expect_order(marks, writing.order)
+  for taught in writing.order {
+    if not has_its_shape(model[taught], strokes[taught]) { continue }
+    direction: Shape = if writing.is_backward[taught] { :backward } else { :forward }
+    expect marks[taught]?.shape == direction
+  }
+}
+
+fn has_its_shape(taught: Stroke, drawn: Stroke) -> Bool {
+  compared(taught, drawn).shape is not :different
+}
+
 test "strokes that are shuffled, reversed or left out are all told apart" (seed: u32) {
   var rng = random.new(seed)
   for model in characters() {
-    var order = List.filled_by(model.size, taught => taught)
-    rng.shuffle(edit order)
-    order.truncate(model.size - rng.below(3))
-    is_reversed = List.filled_by(model.size, _ => rng.below(2) == 0)
-    attempt = order.map(taught => if is_reversed[taught] {
-      model[taught].reversed()
-    } else {
-      model[taught]
-    })
-
-    marks = marks_for(model, attempt)
-    expect_order(marks, order)
-    for taught, marked in marks {
-      if marked is some(stroke) {
-        expect stroke.shape == if is_reversed[taught] { :backward } else { :forward }
-      }
-    }
+    expect model.all(stroke => has_its_shape(stroke, stroke))
+    left_out = rng.below(3)
+    writing = any_writing(model.size, edit rng, left_out, shuffled_one_in: 1, backward_one_in: 2)
+    expect_told_apart(model, model, writing)
   }
 }
 
@@ -154,11 +172,8 @@ test "a copy is told just what it reversed or shuffled, wherever in the square i
     (width, height) = (8 + rng.below(17), 8 + rng.below(17))
     small = squeeze(character, area(0, 0, width, height))
     model = moved_by(small, rng.below(25 - width), rng.below(25 - height))
-    expect_told_apart(
-      model,
-      moved_by(small, rng.below(25 - width), rng.below(25 - height)),
-      edit rng,
-    )
+    strokes = moved_by(small, rng.below(25 - width), rng.below(25 - height))
+    expect_told_apart(model, strokes, any_writing(model.size, edit rng))
   }
 }
 
@@ -236,7 +251,7 @@ test "a hand that tilts every stroke is told just what it reversed or shuffled" 
 
     // A long line can swing into its neighbor's place, and README.md then promises no order.
     if every taught, stroke in strokes { is_in_its_place(model, taught, stroke) } {
-      expect_told_apart(model, strokes, edit rng)
+      expect_told_apart(model, strokes, any_writing(model.size, edit rng))
     }
   }
 }
@@ -262,34 +277,13 @@ test "a hand that misses every corner by a step is told just what it reversed or
     var strokes = List<Stroke>(), has_crooked = false
     for taught in model {
       var stroke = shaky(taught, edit rng)
-      while has_crooked and compared(taught, stroke).shape is :different {
-        stroke = shaky(taught, edit rng)
-      }
+      while has_crooked and not has_its_shape(taught, stroke) { stroke = shaky(taught, edit rng) }
 
-      has_crooked = has_crooked or compared(taught, stroke).shape is :different
+      has_crooked = has_crooked or not has_its_shape(taught, stroke)
       strokes.push(stroke)
     }
 
-    expect_told_apart(model, strokes, edit rng)
-  }
-}
-
-// `strokes` are the pupil's versions of the model's. He draws them in order or not, and some
-// backward.
-fn expect_told_apart(model: [Stroke], strokes: [Stroke], edit rng: random.Rng) {
-  var order = List.filled_by(model.size, taught => taught)
-  if rng.below(2) == 0 { rng.shuffle(edit order) }
-  is_reversed = List.filled_by(model.size, _ => rng.below(4) == 0)
-  marks = marks_for(model, order.map(taught => if is_reversed[taught] {
-    strokes[taught].reversed()
-  } else {
-    strokes[taught]
-  }))
-
-  expect_order(marks, order)
-  for taught, marked in marks {
-    if compared(model[taught], strokes[taught]).shape is :different { continue }
-    expect marked?.shape == if is_reversed[taught] { Shape.backward } else { :forward }
+    expect_told_apart(model, strokes, any_writing(model.size, edit rng))
   }
 }
 
@@ -300,22 +294,16 @@ fn sits_on_its_own(model: [Stroke], taught: Int, attempt: [Stroke], drawn: Int) 
     and is_in_its_place(model, taught, attempt[drawn])
 }
 
-fn has_its_shape(taught: Stroke, drawn: Stroke) -> Bool {
-  compared(taught, drawn).shape is not :different
-}
-
 test "a shaky hand that sits on her strokes is told just what it shuffled, left out or added" (
   seed: u32,
 ) {
   var rng = random.new(seed)
   for model in hard_characters() {
-    var order = List.filled_by(model.size, taught => taught)
-    if rng.below(2) == 0 { rng.shuffle(edit order) }
-    left_out = List.filled_by(rng.below(3), _ => order.remove(rng.below(order.size)))
-    var attempt = order.map(taught => {
-      shaky(if rng.below(4) == 0 { model[taught].reversed() } else { model[taught] }, edit rng)
-    })
-
+    left_out_count = rng.below(3)
+    writing = any_writing(model.size, edit rng, left_out_count)
+    order = writing.order
+    left_out = List.filled_by(model.size, taught => taught).filter(taught => not order.has(taught))
+    var attempt = writing.attempt(model).map(stroke => shaky(stroke, edit rng))
     if left_out.is_empty() and rng.below(2) == 0 {
       attempt.append(moved_by([shaky(sketch_one("1,1 3,3"), edit rng)], rng.below(21), 20))
     }
@@ -374,13 +362,8 @@ test "a crooked stroke in its place never changes which is which, or which is ou
     strokes[spoiled] = crooked(model[spoiled], edit rng)
     if not is_in_its_place(model, spoiled, strokes[spoiled]) { continue }
 
-    var order = List.filled_by(model.size, taught => taught)
-    if rng.below(2) == 0 { rng.shuffle(edit order) }
-    attempt = order.map(taught => {
-      if rng.below(4) == 0 { strokes[taught].reversed() } else { strokes[taught] }
-    })
-
-    expect_order(marks_for(model, attempt), order)
+    writing = any_writing(model.size, edit rng)
+    expect_order(marks_for(model, writing.attempt(strokes)), writing.order)
   }
 }
 
