@@ -33,6 +33,12 @@ pub fn moved_by(strokes: [Stroke], right: Int, down: Int) -> List<Stroke> {
   })
 }
 
+// Turns a stroke clockwise about the middle of the square.
+pub fn rotated(corners: [(Int, Int)], quarters: Int) -> Stroke {
+  if quarters == 0 { return through(corners) }
+  rotated(corners.map(((x, y)) => (24 - y, x)), quarters - 1)
+}
+
 pub fn compared(taught: Stroke, drawn: Stroke) -> Likeness {
   likeness.compare(Figure(taught), Figure(drawn))
 }

@@ -1,22 +1,15 @@
 import ../geometry { Point, step }
 import ../sketches {
   area, bar, black, characters, cornered_sky, curved_han, husband, large_sky, level_lines, me,
-  moved_by, post, sketch, sketch_one, sky, small_sky, study, thanks, through, upright_black,
+  moved_by, post, rotated, sketch, sketch_one, sky, small_sky, study, thanks, through,
+  upright_black,
 }
 import ../starter
 import ./corners { legs }
 import ./figure { Figure }
 import ./join_remarks { is_copy }
+import ./pupil { checked, first_sentence, mistakes, said, told }
 import ./remark { Mistake }
-
-// Her strokes are all drawn directly in the character.
-fn checked(model: [Stroke], attempt: [Stroke]) -> List<Remark> {
-  remarks(model, model.map(_ => 0), attempt)
-}
-
-fn said(model: [Stroke], attempt: [Stroke]) -> List<Text> {
-  checked(model, attempt).map(remark => remark.text())
-}
 
 expect said([bar(), post()], sketch("4,13 19,11 / 11,2 12,22")).is_empty()
 
@@ -77,10 +70,6 @@ test "exchanged strokes are reported beside a crooked one" {
     "Stroke 7 is out of turn. It comes before stroke 8.",
     "Stroke 8 is out of turn. It comes after stroke 7.",
   ]
-}
-
-fn mistakes(model: [Stroke], attempt: [Stroke]) -> List<Mistake> {
-  checked(model, attempt).map(remark => remark.mistake)
 }
 
 test "a shaky 黑 that's written in order is only told which strokes are crooked" {
@@ -172,9 +161,7 @@ test "a small 三 that's drawn far too low is out of turn only if it was" {
 test "a backward stroke of a 木 that's drawn in the other half isn't called missing" {
   tree = geometry.squeeze(starter.library().strokes(4), area(1, 1, 12, 23))
   attempt = moved_by(tree, 10, 0).map(stroke => stroke.reversed())
-  expect checked(tree, attempt)
-      .map(remark => remark.mistake)
-      .filter(mistake => mistake is not :inexact(_))
+  expect mistakes(tree, attempt).filter(mistake => mistake is not :inexact(_))
     == [:backward(0), :backward(1), :backward(2), :backward(3)]
 }
 
@@ -195,12 +182,6 @@ test "a blunt hook may be left out" { expect said(sketch("12,3 12,21 9,22"), [po
 test "a hook that points the other way isn't accepted" {
   expect said(sketch("12,3 12,21 9,18"), sketch("12,3 12,21 15,18"))
     == ["Stroke 1 turns the wrong way. It goes down, then up-left."]
-}
-
-// Turns a stroke clockwise about the middle of the square.
-fn rotated(corners: [(Int, Int)], quarters: Int) -> Stroke {
-  if quarters == 0 { return through(corners) }
-  rotated(corners.map(((x, y)) => (24 - y, x)), quarters - 1)
 }
 
 test "a hook is accepted only on its own side and at its own end, whichever way the stroke runs" {
@@ -558,14 +539,14 @@ test "a small character isn't enlarged if a stroke that's in its place would the
     == [:too_small, :inexact(0), :misshapen(1), :inexact(2)]
 }
 
-fn about_order(model: [Stroke], attempt: [Stroke]) -> List<Mistake> {
-  mistakes(model, attempt).filter(mistake => mistake is :backward(_) | :out_of_turn(_, _))
-}
+fn is_about_order(mistake: Mistake) -> Bool { mistake is :backward(_) | :out_of_turn(_, _) }
 
 test "no run of her own strokes is called backward or out of turn, however small it is" {
   for model in characters() {
     for start in 0..model.size {
-      for end in start..=model.size { expect about_order(model, model[start..end]) == [] }
+      for end in start..=model.size {
+        expect mistakes(model, model[start..end]).filter(is_about_order) == []
+      }
     }
   }
 }
@@ -573,17 +554,13 @@ test "no run of her own strokes is called backward or out of turn, however small
 test "a backward or exchanged stroke of an unfinished character is reported as that" {
   for model in characters() {
     for count in 1..=model.size {
-      expect about_order(model, [model[0].reversed()][..] + model[1..count]) == [:backward(0)]
+      expect mistakes(model, [model[0].reversed()][..] + model[1..count]).filter(is_about_order)
+        == [:backward(0)]
       if count == 1 { continue }
-      expect about_order(model, [model[1], model[0]][..] + model[2..count])
+      expect mistakes(model, [model[1], model[0]][..] + model[2..count]).filter(is_about_order)
         == [:out_of_turn(0, 1), :out_of_turn(1, 0)]
     }
   }
-}
-
-// Returns the first sentence of each remark.
-fn told(hers: Str, his: Str) -> List<Text> {
-  said(sketch(hers), sketch(his)).map(text => "{text.cut('.').0}.")
 }
 
 test "a pupil who traces the first stroke of 亻 is only told that the second is missing" {
@@ -683,11 +660,7 @@ fn with_hook(lead: Str, hook: (Int, Int), is_at_start: Bool) -> Stroke {
   if is_at_start { stroke.reversed() } else { stroke }
 }
 
-fn about_corners(hers: Stroke, his: Stroke) -> List<Text> {
-  said([hers], [his])
-    .map(text => "{text.cut('.').0}.")
-    .filter(text => text.contains("corner") or text.contains("wrong way"))
-}
+fn is_about_corners(text: Str) -> Bool { text.contains("corner") or text.contains("wrong way") }
 
 test "he's told the same about a hook, wherever else either stroke bends" {
   (group, is_at_start, is_backward) = (each(0..3), each(false, true), each(false, true))
@@ -704,7 +677,8 @@ test "he's told the same about a hook, wherever else either stroke bends" {
       if due.is_empty() and is_at_start and are_both_hooked and her_hook != his_hook { continue }
       for hers in leads.map(lead => with_hook(lead, her_hook, is_at_start)) {
         for his in leads.map(lead => with_hook(lead, his_hook, is_at_start != is_backward)) {
-          expect sketches.compared(hers, his).shape is :different or about_corners(hers, his) == due
+          if sketches.compared(hers, his).shape is :different { continue }
+          expect said([hers], [his]).map(first_sentence).filter(is_about_corners) == due
         }
       }
     }
@@ -755,10 +729,8 @@ test "a small 天 isn't said to cross where its third stroke bends on the second
   expect said(cornered_sky(), attempt) == [too_small, "Stroke 3 shouldn't cross stroke 1."]
 }
 
-// Leaves out the remarks about size, length and place.
-fn about_form(hers: Str, his: Str) -> List<Text> {
-  told(hers, his).filter(text => not text.contains("is too"))
-}
+// It isn't about size, length or place.
+fn is_about_form(text: Str) -> Bool { not text.contains("is too") }
 
 test "a small copy of any turn, made on a line, has her corner and her join at any size" {
   // The line sets the sizes, so that enlarging has to round.
@@ -769,7 +741,7 @@ test "a small copy of any turn, made on a line, has her corner and her join at a
       hers =
         "0,10 {her_size},10 / {10 + 2 * x},{10 + 2 * y} 10,10 {10 + 2 * next_x},{10 + 2 * next_y}"
       his = "0,5 {his_size},5 / {5 + x},{5 + y} 5,5 {5 + next_x},{5 + next_y}"
-      expect about_form(hers, his) == []
+      expect told(hers, his).filter(is_about_form) == []
     }
   }
 }
@@ -784,8 +756,8 @@ test "a small stroke's hooks and direction are judged as they are at just twice 
   [small, doubled] = [1, 2].map(scale => his.map(((x, y)) => "{scale * x},{scale * y}").join(" "))
     else panic("there are two")
   model = "0,0 {her_size},0 / {hers}"
-  expect about_form(model, "0,0 {his_size},0 / {small}")
-    == about_form(model, "0,0 {her_size},0 / {doubled}")
+  expect told(model, "0,0 {his_size},0 / {small}").filter(is_about_form)
+    == told(model, "0,0 {her_size},0 / {doubled}").filter(is_about_form)
 }
 
 test "a hook may be left out if no one corner of it turns by a right angle, as in 心" {
