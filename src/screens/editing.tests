@@ -3,15 +3,7 @@ import /src/library { Drawing }
 import /src/sketches { area, bar, post, sketch, sketch_one, sky, through }
 import ./user { User }
 
-// A teacher who has just drawn these strokes, as drawing 1.
-fn with_drawn(name: Str, strokes: [Stroke]) -> User {
-  var teacher = User.new(Library.of(Map.of_pairs([(1, Drawing { name })])))
-  teacher.press("\r")
-  teacher.draw(strokes)
-  teacher
-}
-
-fn with_ten() -> User { with_drawn("十", [bar(), post()]) }
+fn with_ten() -> User { User.who_drew("十", [bar(), post()]) }
 
 test "strokes are kept in the order that they're drawn" {
   var teacher = with_ten()
@@ -111,7 +103,7 @@ fn joins_shown(teacher: User) -> List<Text> {
 }
 
 test "j shows the joins in place of the parts" {
-  var teacher = with_drawn("天", sky())
+  var teacher = User.who_drew("天", sky())
   expect teacher.sees("j joins") and teacher.sees("Esc back") and teacher.sees("1  right")
   teacher.press("j")
   expect not teacher.sees("1  right")
@@ -138,7 +130,7 @@ test "j does nothing while the pen is down or a stroke is being redrawn" {
 }
 
 test "no key changes anything while the joins show, and j or Esc goes back" {
-  var teacher = with_drawn("天", sky())
+  var teacher = User.who_drew("天", sky())
   teacher.press("\t\t")
   (before, screen) = (copy teacher.app, copy teacher.screen)
   teacher.press("j\t[]rfxugae →↓3c\r⌫\x1b[Z⇟")
@@ -155,7 +147,7 @@ test "a long list of joins can all be read, and opens at its top each time" {
   all = joins.listed(teacher.strokes(6), teacher.app.library.families(6)).map(join => join.text())
   expect all.size == 18 and joins_shown(teacher) == all
 
-  teacher = with_drawn("米", List.filled_by(9, i => through([(4 + 2 * i, 2), (20 - 2 * i, 22)])))
+  teacher = User.who_drew("米", List.filled_by(9, i => through([(4 + 2 * i, 2), (20 - 2 * i, 22)])))
   teacher.press("j")
   top = joins_shown(teacher)
   var seen = Set.of(top)
@@ -171,7 +163,7 @@ test "a long list of joins can all be read, and opens at its top each time" {
 }
 
 test "correcting a component changes the character's joins at once" {
-  var teacher = with_drawn("刀", sketch("4,7 19,7 18,21 15,19 / 11,7 10,14 4,21"))
+  var teacher = User.who_drew("刀", sketch("4,7 19,7 18,21 15,19 / 11,7 10,14 4,21"))
   teacher.press("g↑\r部\rj")
   expect joins_shown(teacher) == ["Stroke 2 touches stroke 1."]
   teacher.press("je\tr")
@@ -181,7 +173,7 @@ test "correcting a component changes the character's joins at once" {
 }
 
 test "so does changing its area" {
-  var teacher = with_drawn("十", [bar(), sketch_one("12,12 12,21")])
+  var teacher = User.who_drew("十", [bar(), sketch_one("12,12 12,21")])
   teacher.press("g\r丨\rj")
   expect joins_shown(teacher).is_empty()
   teacher.press("jr↑↑\rj")
@@ -189,7 +181,7 @@ test "so does changing its area" {
 }
 
 test "a correction to a flat component is magnified, and its margin stops at the square's edge" {
-  var teacher = with_drawn("一", sketch("4,12 20,12"))
+  var teacher = User.who_drew("一", sketch("4,12 20,12"))
   teacher.press("⎋n旦\ra\r5\r")
   expect teacher.strokes(2) == [line_across(1200, 1200)]
 

@@ -1,5 +1,4 @@
 import extra/tui { Color }
-import /src/library { Drawing, Library, Part }
 import /src/sketches { husband, large_sky, sketch, sketch_one, sky, small_sky }
 import /src/starter
 import ./user { User }
@@ -80,26 +79,20 @@ test "every remark can be read, by scrolling if there are many" {
   for number in 1..=12 { expect seen.contains("Stroke {number} is missing.") }
 }
 
-fn with_character(name: Str, strokes: [Stroke]) -> User {
-  parts = strokes.map(stroke => Part.stroke(stroke))
-  User.new(Library.of(Map.of_pairs([(1, Drawing { name, parts })])))
-}
-
-fn with_sky() -> User { with_character("天", sky()) }
-
 fn colors(pupil: User) -> List<Color> {
   some(:practicing(practice)) = pupil.app.screens.last() else panic("he's practicing")
   List.filled_by(practice.attempt.size, drawn => ink_for(practice, drawn).style.color)
 }
 
+// He leaves the screen that's open, draws the attempt in practice, and checks it.
 fn try_it(edit pupil: User, attempt: [Stroke]) {
-  pupil.press("p")
+  pupil.press("⎋p")
   pupil.draw(attempt)
   pupil.press("\r")
 }
 
 test "a wrong join is a difference, and turns both of its strokes red" {
-  var pupil = with_sky()
+  var pupil = User.who_drew("天", sky())
   try_it(edit pupil, husband())
   expect pupil.sees("1 difference") and pupil.sees("Stroke 3 shouldn't cross stroke 1.")
   expect colors(pupil) == [:red, :green, :red, :green]
@@ -107,39 +100,38 @@ test "a wrong join is a difference, and turns both of its strokes red" {
 }
 
 test "strokes that she groups no longer have to touch the others, and still mustn't cross them" {
-  var user = with_sky(), attempt = sky()
+  var user = User.who_drew("天", sky()), attempt = sky()
   attempt[2] = sketch("12,9 12,12 4,22")[0]
   try_it(edit user, attempt)
   expect user.sees("1 difference") and user.sees("Stroke 3 should touch stroke 1.")
-  user.press("⎋\r\tg↓↓\r大\r⎋")
+  user.press("⎋\r\tg↓↓\r大\r")
   try_it(edit user, attempt)
   expect user.sees("Practicing 天") and user.sees("Every stroke is right.")
-  user.press("⎋")
   try_it(edit user, husband())
   expect user.sees("1 difference") and user.sees("Stroke 3 shouldn't cross stroke 1.")
 }
 
 test "a small character is one difference, and stays green where he drew it" {
-  var pupil = with_character("天", large_sky())
+  var pupil = User.who_drew("天", large_sky())
   try_it(edit pupil, small_sky())
   expect pupil.sees("1 difference") and pupil.sees("Your character is too small.")
   expect colors(pupil) == [:green, :green, :green, :green]
 
   // The same cells are green as for a teacher who drew it that small.
-  var other = with_character("天", small_sky())
+  var other = User.who_drew("天", small_sky())
   try_it(edit other, small_sky())
   expect other.sees("Every stroke is right.")
   expect pupil.dotted_in(:green).size > 20 and pupil.dotted_in(:green) == other.dotted_in(:green)
 }
 
 test "a small character's wrong strokes turn red" {
-  var pupil = with_character("土", sketch("6,10 18,10 / 12,4 12,20 / 2,20 22,20"))
+  var pupil = User.who_drew("土", sketch("6,10 18,10 / 12,4 12,20 / 2,20 22,20"))
   try_it(edit pupil, sketch("1,5 11,5 / 6,2 6,10 / 3,10 9,10"))
   expect pupil.sees("3 differences") and colors(pupil) == [:red, :green, :red]
 }
 
 test "he can undo a stroke of a small character, add one and check again" {
-  var pupil = with_character("天", large_sky())
+  var pupil = User.who_drew("天", large_sky())
   try_it(edit pupil, small_sky()[..3] + [small_sky()[3].reversed()])
   expect pupil.sees("2 differences") and pupil.sees("Stroke 4 is backward.")
   pupil.press("u")

@@ -3,7 +3,7 @@ import extra/term_ui as ui
 import extra/tui { Color, Run }
 import /src/app { App }
 import /src/geometry { Point, Stroke, step }
-import /src/library { Id, Library }
+import /src/library { Drawing, Id, Library }
 import /src/starter
 import ./view
 
@@ -18,6 +18,14 @@ pub fn User.new(take library: Library = starter.library(), size: (Int, Int) = (8
   var user = User { app: App { library }, session: ui.Session.new(size) }
   user.press("")
   user
+}
+
+// A teacher who has just drawn these strokes as her only drawing, whose id is 1. It's still open.
+pub fn User.who_drew(name: Str, strokes: [Stroke]) -> User {
+  var teacher = User.new(Library.of(Map.of_pairs([(1, Drawing { name })])))
+  teacher.press("\r")
+  teacher.draw(strokes)
+  teacher
 }
 
 const key_codes = [
