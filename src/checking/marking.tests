@@ -273,7 +273,7 @@ test "a hand that misses every corner by a step is told just what it reversed or
 ) {
   var rng = random.new(seed)
   for model in hard_characters() {
-    // README.md's limit allows one crooked stroke, so he draws any other again.
+    // Pairing by place allows one crooked stroke, so he draws any other again.
     var strokes = List<Stroke>(), has_crooked = false
     for taught in model {
       var stroke = shaky(taught, edit rng)

@@ -31,8 +31,7 @@ pub fn find_partners(likenesses: [List<Likeness>], drawn_count: Size) -> List<Si
   partners_by_shape(likenesses, drawn_count)
 }
 
-// The attempt is within the limit that README.md gives, so where his strokes lie settles which of
-// hers each stands for.
+// Where his strokes lie settles which of hers each stands for, in one of the first two ways.
 pub fn is_settled_by_place(model: [Figure], attempt: [Figure]) -> Bool {
   claim result
     == (goes_by_sitting(compare_all(model, attempt), attempt.size)
