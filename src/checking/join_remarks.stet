@@ -104,8 +104,4 @@ pub proof fn has_as_many_copies(
   reversed = stroke.reversed()
   prove shuffled.count(other => other == stroke or other == reversed)
     == attempt.count(other => other == stroke or other == reversed)
-  prove copies(stroke, as_drawn(model))
-    == model.count(other => other == stroke or other == reversed)
-  prove copies(stroke, as_drawn(attempt))
-    == attempt.count(other => other == stroke or other == reversed)
 }
