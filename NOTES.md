@@ -7,7 +7,7 @@ README.md gives the limits of those about checking an attempt.
 1. Each practice box adds exactly one stroke, in the teacher's order.
 2. Correcting a component corrects every character that uses it.
 3. A character never loses a component that it uses, and never contains itself.
-4. A stroke of the right shape is reported as backward or out of turn when it was, and only then. It never leaves a stroke of that shape to be called missing, unless it's counted as the right shape for another. If an attempt is settled by place, each stroke is judged only against the one in whose place it lies, and neither a crooked stroke nor enlarging changes what's called backward or out of turn.
+4. A stroke of the right shape drawn backward or out of turn is reported as that mistake, and no stroke is called either when it wasn't. A stroke is never called missing while he drew one of its shape that isn't counted as the right shape for another. If an attempt is settled by place, each stroke of his is judged only against the one in whose place it lies, a crooked one puts nothing out of turn, and enlarging never changes what's called backward or out of turn.
 5. A stroke that a pupil traced exactly is never called missing because he hasn't finished.
 6. A bend elsewhere in a stroke never hides a missing, extra or wrong hook.
 7. A pupil whose character is a copy of hers to scale, but too small, is told that and nothing else, wherever in the square he wrote it.
