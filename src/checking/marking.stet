@@ -1,5 +1,4 @@
 // Marks a pupil's attempt at a character against the teacher's model of it.
-import ../geometry
 import ./figure { Figure }
 import ./likeness { Shape, compare }
 import ./order
